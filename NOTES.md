@@ -1,0 +1,26 @@
+# Notes
+
+## Open questions about the spec
+1. **What if the turbines can't carry the required flow?** The caller may reject every release that
+   is large enough. Both rules then hold only if water can bypass the turbines, so the rest of the
+   required flow is spilled, and earns nothing. A dam that can't spill at low levels isn't modeled.
+2. **Should the plan save water for a later week's required flow?** The spec only asks for the flow
+   when there's enough water, which a plan can dodge by emptying the reservoir early. So each week
+   has a cost for each unit that the river goes short. At a cost of 0, the plan saves nothing for it.
+3. **Is a week's inflow known when its release is chosen?** We take it that it is, and that later
+   weeks' aren't. So the table goes by week, storage and inflow.
+4. **Do dry weeks come in runs?** The plan treats each week's inflow as independent of the others,
+   which understates a long drought. Only the replay of real years shows that risk.
+
+## Rules that must always hold
+1. **No water appears or vanishes.** Starting storage plus inflow equals release, spill and ending
+   storage exactly, and each week of a replay starts with what the week before left.
+2. **The river comes first.** Its required flow is met whenever there's enough water. When there
+   isn't, it gets all that there is, and nothing is saved.
+3. **A release that my model rejects never enters the table.**
+4. **The table can be followed.** It never asks for water that isn't there or for more than the
+   week's limit, and the reservoir never holds more than its capacity.
+5. **No other policy is expected to earn more,** after the cost of shortages and counting the water
+   that's left at the end of the year.
+6. **No shortage is hidden.** A week is reported exactly when the river goes short in it in some
+   sample year.
