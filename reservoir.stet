@@ -1,6 +1,5 @@
-// Chooses a reservoir's weekly releases, by stochastic dynamic programming over whole storage
-// units.
+// Chooses a reservoir's weekly releases, by stochastic dynamic programming over whole units.
 
-import ./water
+import ./dam
 
-pub type Units = water.Units
+pub type Dam = dam.Dam

@@ -1,0 +1,51 @@
+// What the caller says about the dam and its year, and the checks on it.
+
+import ./problem { Problem }
+import ./water { Units }
+
+// One inflow that a week might bring.
+pub data Inflow {
+  units: Units,
+  // How likely it is beside the week's other inflows. Weights needn't add up to 1.
+  weight: F64,
+}
+
+pub data Week {
+  // In any order, and repeats are allowed, so a column of a historical record will do.
+  inflows: List<Inflow>,
+  // What the river must get, from release and spill together.
+  required_flow: Units,
+  // The most that the turbines can take. The caller is asked about each release up to this.
+  max_release: Units,
+  // What each unit that the river goes short costs, in the same money as earnings. If it's 0, no
+  // water is saved for the river's sake.
+  shortage_cost: F64,
+}
+
+pub data Dam {
+  capacity: Units,
+  weeks: List<Week>,
+  // What it's worth to end the year with each storage from 0 to the capacity. If these are all the
+  // same, the plan empties the reservoir by the last week.
+  ending_values: List<F64>,
+}
+
+pub fn Dam.check(self) fails Problem {
+  claim if succeeds { @ending_values.size == @capacity + 1 }
+
+  if @ending_values.size != @capacity + 1 { fail :wrong_ending_count }
+  if @ending_values.find_where(value => not value.is_finite()) is some(storage) {
+    fail :bad_ending_value(storage)
+  }
+
+  for number, week in @weeks {
+    if not week.has_usable_weights() { fail :bad_weights(number) }
+    if not 0.0 <= week.shortage_cost < F64.infinity() { fail :bad_shortage_cost(number) }
+  }
+}
+
+pub fn Week.total_weight(self) -> F64 { @inflows.sum(inflow => inflow.weight) }
+
+fn Week.has_usable_weights(self) -> Bool {
+  @inflows.all(inflow => inflow.weight >= 0.0) and 0.0 < @total_weight() < F64.infinity()
+}

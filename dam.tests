@@ -1,0 +1,37 @@
+// A dam whose second week has these weights and this cost.
+fn dam_with(weights: [F64], shortage_cost: F64 = 0.0, ending_values: [F64] = [0.0, 1.0]) -> Dam {
+  first = Week {
+    inflows: [Inflow { units: 1, weight: 1.0 }],
+    required_flow: 0,
+    max_release: 1,
+    shortage_cost: 0.0,
+  }
+
+  inflows = weights.map(weight => Inflow { units: 1, weight })
+  Dam { capacity: 1, weeks: [first, Week { ..first, inflows, shortage_cost }], ending_values }
+}
+
+test "weights may have any positive total, and some may be 0" {
+  dam_with([3.0, 0.0, 0.25]).check()
+  dam_with([1e-320]).check()
+}
+
+test "weights that give no probabilities are refused" {
+  expect dam_with([]).check() fails :bad_weights(1)
+  expect dam_with([0.0, 0.0]).check() fails :bad_weights(1)
+  expect dam_with([2.0, each(-1.0, F64.nan(), F64.infinity())]).check() fails :bad_weights(1)
+  expect dam_with([F64.max_value(), F64.max_value()]).check() fails :bad_weights(1)
+}
+
+test "a shortage can't be rewarded, or cost without limit" {
+  expect dam_with([1.0], each(-0.5, F64.nan(), F64.infinity())).check() fails :bad_shortage_cost(1)
+}
+
+test "each storage needs one finite ending value" {
+  dam_with([1.0], ending_values: [-5.0, -9.0]).check()
+  expect dam_with([1.0], ending_values: [0.0]).check() fails :wrong_ending_count
+  expect dam_with([1.0], ending_values: [0.0, 1.0, 2.0]).check() fails :wrong_ending_count
+
+  bad = each(F64.nan(), -F64.infinity())
+  expect dam_with([1.0], ending_values: [0.0, bad]).check() fails :bad_ending_value(1)
+}

@@ -1,0 +1,26 @@
+// Why a call can't give an answer.
+
+import ./water { Units }
+
+// Weeks are counted from 0.
+pub type Problem =
+  // There isn't exactly one ending value for each storage from 0 to the capacity.
+  | wrong_ending_count
+  // The ending value for this storage isn't finite.
+  | bad_ending_value(Units)
+  // This week has a negative weight, or its weights don't have a positive, finite total.
+  | bad_weights(Size)
+  // This week's shortage cost is negative or isn't finite.
+  | bad_shortage_cost(Size)
+
+Problem is Shown {
+  fn text(self) -> Text {
+    match self {
+      :wrong_ending_count =>
+        "there must be one ending value for each storage from 0 to the capacity"
+      :bad_ending_value(storage) => "the ending value for storage {storage} isn't finite"
+      :bad_weights(week) => "week {week} needs weights of at least 0, with a positive, finite total"
+      :bad_shortage_cost(week) => "week {week} needs a finite shortage cost of at least 0"
+    }
+  }
+}
