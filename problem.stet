@@ -1,5 +1,6 @@
 // Why a call can't give an answer.
 
+import ./offers { Proposal }
 import ./water { Units }
 
 // Weeks are counted from 0.
@@ -12,6 +13,8 @@ pub type Problem =
   | bad_weights(Size)
   // This week's shortage cost is negative or isn't finite.
   | bad_shortage_cost(Size)
+  // The caller accepted this proposal, with earnings that aren't finite.
+  | bad_earnings(Proposal)
 
 Problem is Shown {
   fn text(self) -> Text {
@@ -21,6 +24,9 @@ Problem is Shown {
       :bad_ending_value(storage) => "the ending value for storage {storage} isn't finite"
       :bad_weights(week) => "week {week} needs weights of at least 0, with a positive, finite total"
       :bad_shortage_cost(week) => "week {week} needs a finite shortage cost of at least 0"
+      :bad_earnings(asked) =>
+        "release {asked.release} at storage {asked.storage} in week {asked.week} "
+          + "has earnings that aren't finite"
     }
   }
 }

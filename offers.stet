@@ -1,0 +1,78 @@
+// Asks the caller what releases earn, and picks the best of those that it accepts.
+
+import ./problem { Problem }
+import ./water { Units }
+
+// A release for the caller to value.
+pub data Proposal {
+  // Counted from 0.
+  week: Size,
+  // What's in the reservoir at the start of the week, which gives the water level.
+  storage: Units,
+  release: Units,
+}
+
+// A release that the caller accepted, and what it said that the release earns.
+pub data Offer { release: Units, earnings: F64 }
+
+// Every question goes through here, since a claim can name this function's calls but not `earn`'s.
+fn ask(week: Size, storage: Units, release: Units, earn: fn(Proposal) -> F64?) -> F64? {
+  earn(Proposal { week, storage, release })
+}
+
+// Whether the caller was asked about this release in this week at this storage, and gave it these
+// earnings.
+pub spec fn was_accepted(week: Int, storage: Int, offer: Offer) -> Bool {
+  any ask(asked_week, asked_storage, release, _) returned answer {
+    asked_week == week
+      and asked_storage == storage
+      and release == offer.release
+      and identical(answer, some(offer.earnings))
+  }
+}
+
+// Asks about each release from 0 to `most`, and returns the accepted ones, smallest first.
+pub fn collect(week: Size, storage: Units, most: Units, earn: fn(Proposal) -> F64?) -> List<Offer>
+    fails Problem {
+  claim if succeeds {
+    every offer in result { offer.release <= most and was_accepted(week, storage, offer) }
+  }
+
+  var offers = List<Offer>()
+  for release in 0..most + 1 {
+    earnings = ask(week, storage, release, earn) else continue
+    if not earnings.is_finite() { fail :bad_earnings(Proposal { week, storage, release }) }
+    offers.push(Offer { release, earnings })
+  }
+
+  offers
+}
+
+// What an offer earns now, plus the worth of the water that it leaves. `later` has that worth for
+// each storage up to the capacity. A shortage isn't counted, since no release changes this week's.
+pub fn worth(offer: Offer, available: Int, required_flow: Units, later: [F64]) -> F64 {
+  require offer.release <= available, not later.is_empty()
+
+  offer.earnings
+    + later[water.route(available, offer.release, required_flow, later.size - 1).ending]
+}
+
+// Returns the offer that's worth most, or none if there isn't enough water for any. The earliest
+// wins a tie, so water is only released for a gain.
+pub fn best(offers: [Offer], available: Int, required_flow: Units, later: [F64]) -> Offer? {
+  require not later.is_empty()
+
+  claim (result is none) == offers.all(offer => offer.release > available)
+  claim if result is some(chosen) {
+    chosen.release <= available and any offer in offers { identical(offer, chosen) }
+  }
+
+  var leader: Offer? = none, most = 0.0
+  for offer in offers {
+    if offer.release > available { continue }
+    total = worth(offer, available, required_flow, later)
+    if leader is none or total > most { (leader, most) = (offer, total) }
+  }
+
+  leader
+}
