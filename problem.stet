@@ -3,6 +3,9 @@
 import ./offers { Proposal }
 import ./water { Units }
 
+// A row of the table.
+pub data State { week: Size, storage: Units }
+
 // Weeks are counted from 0.
 pub type Problem =
   // There isn't exactly one ending value for each storage from 0 to the capacity.
@@ -15,6 +18,10 @@ pub type Problem =
   | bad_shortage_cost(Size)
   // The caller accepted this proposal, with earnings that aren't finite.
   | bad_earnings(Proposal)
+  // The caller rejected every release that this storage could supply with no inflow, even 0.
+  | no_release(State)
+  // The expected value is too large for a float.
+  | overflow(State)
 
 Problem is Shown {
   fn text(self) -> Text {
@@ -27,6 +34,9 @@ Problem is Shown {
       :bad_earnings(asked) =>
         "release {asked.release} at storage {asked.storage} in week {asked.week} "
           + "has earnings that aren't finite"
+      :no_release(state) =>
+        "every release that storage {state.storage} can supply in week {state.week} was rejected"
+      :overflow(state) => "the value of storage {state.storage} in week {state.week} is too large"
     }
   }
 }

@@ -1,0 +1,141 @@
+// One week of the release table, worked out from what water is worth a week later.
+
+import ./dam { Week }
+import ./offers { Offer, Proposal }
+import ./problem { Problem }
+import ./water { Units }
+
+pub type Stage {
+  pub readonly required_flow: Units,
+  // The inflow that each column is for, driest first.
+  pub readonly inflows: List<Units>,
+  // A row for each storage, which has the chosen release for each column.
+  pub readonly rows: List<List<Offer>>,
+  // For each storage, what the rest of the year is expected to be worth as this week begins.
+  pub readonly values: List<F64>,
+}
+  // There's a column for any inflow, however dry.
+  claim not @inflows.is_empty() and @inflows[0] == 0
+  claim @values.size == @rows.size
+  // The table never asks for water that isn't there.
+  claim every storage, row in @rows { can_be_followed(row, storage, @inflows) }
+
+spec fn can_be_followed(row: [Offer], storage: Int, inflows: [Units]) -> Bool {
+  row.size == inflows.size
+    and every column, offer in row { offer.release <= storage + inflows[column] }
+}
+
+// Whether the caller accepted each release in the stage, and each is within the week's limit.
+pub spec fn Stage.is_approved(self, number: Int, max_release: Int) -> Bool {
+  every storage, row in @rows { is_row_approved(row, number, storage, max_release) }
+}
+
+spec fn is_row_approved(row: [Offer], number: Int, storage: Int, max_release: Int) -> Bool {
+  every offer in row {
+    offer.release <= max_release and offers.was_accepted(number, storage, offer)
+  }
+}
+
+// `later` has the worth of ending the week with each storage, from 0 to the capacity.
+pub fn Stage.solve(number: Size, week: Week, later: [F64], earn: fn(Proposal) -> F64?) -> Stage
+    fails Problem {
+  require not later.is_empty()
+
+  claim if succeeds { result.is_approved(number, week.max_release) }
+  claim if succeeds {
+    result.rows.size == later.size and result.required_flow == week.required_flow
+  }
+
+  inflows = column_inflows(week)
+  chances = column_chances(week, inflows)
+  var rows = List<List<Offer>>(), values = List<F64>()
+  for storage in 0..later.size {
+    invariant rows.size == storage and values.size == storage
+    invariant every done, row in rows { can_be_followed(row, done, inflows) }
+    invariant every done, row in rows { is_row_approved(row, number, done, week.max_release) }
+
+    most = min(week.max_release, storage + inflows[inflows.size - 1])
+    accepted = offers.collect(number, storage, most, earn)
+    row = choose_row(accepted, storage, inflows, week.required_flow, later)
+      else fail :no_release(problem.State { week: number, storage })
+
+    var value = 0.0
+    for column, offer in row {
+      available = storage + inflows[column]
+      penalty = week.shortage_cost * F64(max(week.required_flow - available, 0))
+      value += chances[column]
+        * (offers.worth(offer, available, week.required_flow, later) - penalty)
+    }
+
+    if not value.is_finite() { fail :overflow(problem.State { week: number, storage }) }
+    rows.push(row)
+    values.push(value)
+  }
+
+  Stage { required_flow: week.required_flow, inflows, rows, values }
+}
+
+// Returns the best offer for each inflow, or none if one of them leaves too little water for any.
+fn choose_row(
+  accepted: [Offer],
+  storage: Units,
+  inflows: [Units],
+  required_flow: Units,
+  later: [F64],
+) -> List<Offer>? {
+  require not later.is_empty()
+
+  claim if result is some(row) { can_be_followed(row, storage, inflows) }
+  claim if result is some(row) {
+    every chosen in row {
+      any offer in accepted { identical(offer, chosen) }
+    }
+  }
+
+  var row = List<Offer>()
+  for inflow in inflows {
+    row.push(try offers.best(accepted, storage + inflow, required_flow, later))
+  }
+
+  row
+}
+
+// The week's distinct inflows, and also 0, since a real week may be drier than every scenario.
+fn column_inflows(week: Week) -> List<Units> {
+  claim not result.is_empty() and result[0] == 0
+
+  var inflows = week.inflows.map(inflow => inflow.units)
+  inflows.push(0)
+  inflows.sort()
+  inflows.dedup()
+  inflows
+}
+
+fn column_chances(week: Week, inflows: [Units]) -> List<F64> {
+  total = week.total_weight()
+  var chances = List.filled(inflows.size, 0.0)
+  for inflow in week.inflows {
+    chances[column_for(inflows, inflow.units)] += inflow.weight / total
+  }
+
+  chances
+}
+
+// An inflow between two columns goes by the drier one, whose release it can always supply.
+fn column_for(inflows: [Units], inflow: Units) -> Size {
+  require not inflows.is_empty(), inflows[0] == 0
+
+  claim result < inflows.size and inflows[result] <= inflow
+
+  inflows.partition_point(units => units <= inflow) - 1
+}
+
+// Returns the table's entry for a week that begins with this storage and brings this inflow.
+pub fn Stage.entry(self, storage: Units, inflow: Units) -> Offer {
+  require storage < @rows.size
+
+  claim result.release <= storage + inflow
+  claim any offer in @rows[storage] { identical(offer, result) }
+
+  @rows[storage][column_for(@inflows, inflow)]
+}

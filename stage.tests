@@ -1,0 +1,59 @@
+import ./dam { Inflow }
+
+// A week that brings 5 units three times in four, and otherwise 2.
+fn wet_or_dry(required_flow: Units = 0, shortage_cost: F64 = 0.0) -> Week {
+  inflows = [(5, 2.0), (2, 1.0), (5, 1.0)].map(((units, weight)) => Inflow { units, weight })
+  Week { inflows, required_flow, max_release: 4, shortage_cost }
+}
+
+fn ten_a_unit(proposal: Proposal) -> F64? { 10.0 * F64(proposal.release) }
+
+test "unsorted and repeated inflows become columns, with one for no inflow" {
+  stage = Stage.solve(0, wet_or_dry(), [0.0, 1.0], ten_a_unit)
+  expect stage.inflows == [0, 2, 5]
+  expect stage.rows.map(row => row.map(offer => offer.release)) == [[0, 2, 4], [1, 3, 4]]
+  expect stage.values == [0.25 * 20.0 + 0.75 * 41.0, 0.25 * 30.0 + 0.75 * 41.0]
+}
+
+test "an inflow that isn't in the table goes by the next drier one" {
+  stage = Stage.solve(0, wet_or_dry(), [0.0, 1.0], ten_a_unit)
+  expect [0, 1, 2, 4, 5, 900].map(inflow => stage.entry(1, inflow).release) == [1, 1, 3, 3, 4, 4]
+}
+
+test "each unit of shortage has its cost" {
+  stage = Stage.solve(0, wet_or_dry(4, 100.0), [0.0, 1.0], ten_a_unit)
+  expect stage.values == [0.25 * (20.0 - 200.0) + 0.75 * 41.0, 0.25 * (30.0 - 100.0) + 0.75 * 41.0]
+}
+
+test "a storage at which every release is rejected is an error" {
+  expect Stage.solve(7, wet_or_dry(), [0.0, 1.0], asked => if asked.storage == 1 {
+    none
+  } else {
+    0.0
+  }) fails :no_release(problem.State { week: 7, storage: 1 })
+}
+
+test "some release has to be possible with no inflow" {
+  expect Stage.solve(7, wet_or_dry(), [0.0, 1.0], asked => if asked.release == 0 {
+    none
+  } else {
+    0.0
+  }) fails :no_release(problem.State { week: 7, storage: 0 })
+}
+
+test "a value that's too large for a float is an error" {
+  expect Stage.solve(7, wet_or_dry(), [F64.max_value()], _ => F64.max_value()) fails :overflow(
+    problem.State { week: 7, storage: 0 }
+  )
+}
+
+test "the caller is asked once about each release that there could be water for" {
+  var asked = List<(Int, Int)>()
+  _ = Stage.solve(0, Week { ..wet_or_dry(), max_release: 1 << 56 }, [0.0, 1.0], proposal => {
+    asked.push((proposal.storage, proposal.release))
+    0.0
+  })
+
+  expect asked
+    == List.filled_by(6, release => (0, release)) + List.filled_by(7, release => (1, release))
+}
