@@ -40,3 +40,6 @@ Problem is Shown {
     }
   }
 }
+
+// Says what went wrong, in a sentence for a person.
+export fn Problem.message(self) -> Text { "{self}" }

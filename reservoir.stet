@@ -1,5 +1,7 @@
 // Chooses a reservoir's weekly releases, by stochastic dynamic programming over whole units.
 
-import ./dam
+must only panic explicitly
 
-pub type Dam = dam.Dam
+import ./plan
+
+pub type Plan = plan.Plan

@@ -112,6 +112,8 @@ fn column_inflows(week: Week) -> List<Units> {
 }
 
 fn column_chances(week: Week, inflows: [Units]) -> List<F64> {
+  require not inflows.is_empty(), inflows[0] == 0
+
   total = week.total_weight()
   var chances = List.filled(inflows.size, 0.0)
   for inflow in week.inflows {

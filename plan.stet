@@ -1,0 +1,84 @@
+// The release table for a whole year, and what stored water is worth under it.
+
+import ./dam { Dam }
+import ./offers { Proposal }
+import ./problem { Problem }
+import ./stage { Stage }
+import ./water { Units }
+
+// A solved year. It keeps nothing of the caller's, and never changes.
+pub type Plan { pub readonly capacity: Units, pub readonly stages: List<Stage> }
+  claim every week in @stages { week.rows.size == @capacity + 1 }
+
+// Works backward from the last week, and chooses the releases with the highest expected value.
+//
+// `earn` returns what a release earns, or none to reject it. It's asked about each proposal at most
+// once. At each storage it has to accept a release that needs no inflow, which is usually 0.
+export fn Plan.new(dam: Dam, earn: fn(Proposal) -> F64?) -> Plan fails Problem {
+  // A release that the caller rejects never enters the table.
+  claim if succeeds {
+    result.stages.size == dam.weeks.size and every number, solved in result.stages {
+      solved.is_approved(number, dam.weeks[number].max_release)
+    }
+  }
+
+  // The plan is for this dam, and for its river.
+  claim if succeeds {
+    result.capacity == dam.capacity
+      and result.stages.size == dam.weeks.size
+      and every number, solved in result.stages {
+        solved.required_flow == dam.weeks[number].required_flow
+      }
+  }
+
+  dam.check()
+  var stages = List<Stage>()
+  for number, week in reverse dam.weeks {
+    invariant stages.size == dam.weeks.size - number
+    invariant every back, solved in stages {
+      solved.is_approved(
+        dam.weeks.size - 1 - back,
+        dam.weeks[dam.weeks.size - 1 - back].max_release,
+      )
+    }
+
+    later = if stages.last() is some(next) { next.values[..] } else { dam.ending_values[..] }
+    stages.push(Stage.solve(number, week, later, earn))
+  }
+
+  stages.reverse()
+  Plan { capacity: dam.capacity, stages }
+}
+
+// Returns what to release in a week that begins with `storage` and brings `inflow`, or none if the
+// plan has no such week or storage. An inflow that isn't one of the week's gets the release for the
+// next drier one, or for no inflow at all.
+export fn Plan.release(self, week: Int, storage: Int, inflow: Units) -> Units? {
+  claim (result is not none) == @has(week, storage)
+  claim if result is some(release) {
+    release <= storage + inflow
+      and any offer in @stages[week].rows[storage] { offer.release == release }
+  }
+
+  if not @has(week, storage) { return none }
+  @stages[week].entry(storage, inflow).release
+}
+
+// Returns what the rest of the year is expected to be worth as a week begins with `storage`, which
+// is earnings less the cost of shortages, plus the ending value. It's none if the plan has no such
+// week or storage.
+export fn Plan.value(self, week: Int, storage: Int) -> F64? {
+  if not @has(week, storage) { return none }
+  @stages[week].values[storage]
+}
+
+// Returns what one more unit in storage would add to `value`, or none if the plan has no such week
+// or storage, or the reservoir is already full.
+export fn Plan.water_value(self, week: Int, storage: Int) -> F64? {
+  without = try @value(week, storage)
+  (try @value(week, storage + 1)) - without
+}
+
+fn Plan.has(self, week: Int, storage: Int) -> Bool {
+  0 <= week < @stages.size and 0 <= storage <= @capacity
+}

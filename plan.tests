@@ -1,0 +1,98 @@
+import ./dam { Week }
+import ./samples { SmallDam, at_prices, dam_of, week_of }
+
+test "water is saved for the week that pays more" {
+  plan = Plan.new(dam_of(6, [week_of([0]), week_of([0])]), asked => at_prices(asked, [1.0, 3.0]))
+
+  // The second week's turbines take only 4 units, so the rest is sold in the first.
+  expect List.filled_by(7, storage => plan.release(0, storage, 0)) == [0, 0, 0, 0, 0, 1, 2]
+  expect List.filled_by(7, storage => plan.water_value(0, storage))
+    == [3.0, 3.0, 3.0, 3.0, 1.0, 1.0, none]
+  expect plan.value(0, 6) == 14.0 and plan.value(1, 6) == 12.0
+}
+
+// The second week is dry half the time, and its river needs 2 units.
+fn first_release(shortage_cost: F64) -> Units? {
+  dam = dam_of(4, [week_of([0]), week_of([0, 4], 2, shortage_cost)])
+  Plan.new(dam, asked => at_prices(asked, [10.0, 0.0])).release(0, 4, 0)
+}
+
+test "water is kept for the river if a shortage is expected to cost more than the water earns" {
+  expect first_release(0.0) == 4 and first_release(19.0) == 4
+  expect first_release(21.0) == 2
+}
+
+test "water is kept for next year if it's worth more then" {
+  dam = Dam { ..dam_of(3, [week_of([0])]), ending_values: [0.0, 9.0, 15.0, 16.0] }
+  expect Plan.new(dam, asked => at_prices(asked, [5.0])).release(0, 3, 0) == 1
+}
+
+test "there are no answers outside the table" {
+  plan = Plan.new(dam_of(2, [week_of([1])]), asked => at_prices(asked, [1.0]))
+  (week, storage) =
+    each((-1, 0), (1, 0), (0, -1), (0, 3), (0, Int.max_value()), (Int.min_value(), 0))
+  expect plan.release(week, storage, 0) is none
+  expect plan.value(week, storage) is none and plan.water_value(week, storage) is none
+}
+
+test "a year with no weeks has an empty table" {
+  expect Plan.new(dam_of(2, []), _ => none).release(0, 0, 0) is none
+}
+
+test "a bad dam is refused before the caller is asked anything" {
+  expect Plan.new(dam_of(2, [week_of([]), week_of([1])]), _ => panic("asked")) fails :bad_weights(0)
+}
+
+// The plain model, written from the spec. It tries every release in every future, with no table.
+fn best_value(small: SmallDam, dam: Dam, number: Size, storage: Size) -> F64 {
+  if number == dam.weeks.size { return dam.ending_values[storage] }
+
+  var sum = 0.0, weights = 0.0
+  for inflow in dam.weeks[number].inflows {
+    var best = -F64.infinity()
+    for release in 0..=min(dam.weeks[number].max_release, storage + inflow.units) {
+      if value_of(small, dam, Proposal { week: number, storage, release }, inflow.units)
+          is some(value) {
+        best = max(best, value)
+      }
+    }
+
+    sum += inflow.weight * best
+    weights += inflow.weight
+  }
+
+  sum / weights
+}
+
+// Moves the water a unit at a time: to the turbines, to the river, and then over the top.
+fn value_of(small: SmallDam, dam: Dam, proposal: Proposal, inflow: Size) -> F64? {
+  week = dam.weeks[proposal.week]
+  var value = try small.earn(proposal), left = proposal.storage + inflow - proposal.release
+  for _ in proposal.release..week.required_flow {
+    if left > 0 { left -= 1 } else { value -= week.shortage_cost }
+  }
+
+  while left > dam.capacity { left -= 1 }
+  value + best_value(small, dam, proposal.week + 1, left)
+}
+
+test "no policy is expected to earn more than the table" (small: SmallDam, start: samples.Few) {
+  dam = small.dam()
+  plan = Plan.new(dam, proposal => small.earn(proposal))
+  storage = min(start, dam.capacity)
+  for number, week in dam.weeks {
+    best = best_value(small, dam, number, storage)
+    expect plan.value(number, storage) is some(value) and value.is_near(best, 1e-9)
+
+    // The table's own releases have to reach that value, and the caller has to accept them.
+    var sum = 0.0, weights = 0.0
+    for inflow in week.inflows {
+      release = plan.release(number, storage, inflow.units) else panic("it's in the table")
+      reached = value_of(small, dam, Proposal { week: number, storage, release }, inflow.units)
+      sum += inflow.weight * (reached else panic("the caller rejects it"))
+      weights += inflow.weight
+    }
+
+    expect (sum / weights).is_near(best, 1e-9)
+  }
+}

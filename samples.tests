@@ -1,0 +1,66 @@
+// Dams and turbine models that several tests share.
+
+import random
+import ./dam { Dam, Inflow, Week }
+import ./offers { Proposal }
+import ./water { Units }
+
+// A week whose inflows are equally likely.
+pub fn week_of(inflows: [Units], required_flow: Units = 0, shortage_cost: F64 = 0.0) -> Week {
+  Week {
+    inflows: inflows.map(units => Inflow { units, weight: 1.0 }),
+    required_flow,
+    max_release: 4,
+    shortage_cost,
+  }
+}
+
+// A dam whose water is worth nothing once the year is over.
+pub fn dam_of(capacity: Units, weeks: [Week]) -> Dam {
+  Dam { capacity, weeks, ending_values: List.filled(capacity + 1, 0.0) }
+}
+
+pub fn at_prices(proposal: Proposal, prices: [F64]) -> F64? {
+  prices[proposal.week] * F64(proposal.release)
+}
+
+// Amounts are small, so that full and empty reservoirs, shortages and ties are all common.
+pub type Few = Int where 0 <= it <= 5
+
+pub data SmallWeek {
+  inflows: [(Few, Few); 3],
+  required_flow: Few,
+  max_release: Few,
+  shortage_cost: Few,
+}
+
+// A dam to generate. Its earnings follow no pattern, so a plan can't rely on their shape.
+pub data SmallDam { capacity: Few, weeks: [SmallWeek; 3], ending_values: [i8; 6], seed: u32 }
+
+pub fn SmallDam.dam(self) -> Dam {
+  weeks = @weeks.map(week => {
+    var inflows = week.inflows.map(((units, weight)) => Inflow { units, weight: F64(weight) })
+    inflows[0].weight += 1.0  // A dam is refused if all of a week's weights are 0.
+    Week {
+      inflows,
+      required_flow: week.required_flow,
+      max_release: week.max_release,
+      shortage_cost: 7.0 * F64(week.shortage_cost),
+    }
+  })
+
+  Dam {
+    capacity: @capacity,
+    weeks,
+    ending_values: @ending_values[..=@capacity].map(value => F64(value)),
+  }
+}
+
+// Rejects about a third of the releases, and sometimes 0 too, if there's a unit in storage.
+pub fn SmallDam.earn(self, proposal: Proposal) -> F64? {
+  var rng =
+    random.new(((Int(@seed) * 8 + proposal.week) * 8 + proposal.storage) * 8 + proposal.release)
+  always_accepted = min(min(proposal.storage, @weeks[proposal.week].max_release), @seed % 2)
+  if proposal.release != always_accepted and rng.below(3) == 0 { return none }
+  F64(rng.below(60) - 10)
+}
