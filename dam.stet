@@ -26,7 +26,7 @@ pub data Dam {
   capacity: Units,
   weeks: List<Week>,
   // What it's worth to end the year with each storage from 0 to the capacity. If these are all the
-  // same, the plan empties the reservoir by the last week.
+  // same, no water is saved for next year.
   ending_values: List<F64>,
 }
 

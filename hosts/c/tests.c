@@ -1,0 +1,125 @@
+// Tests what only a caller in C can see: the callback, errors, stops and memory.
+#include <math.h>
+#include <pthread.h>
+#include <stdio.h>
+#include <stdlib.h>
+#include <string.h>
+#include "reservoir.h"
+
+#define EXPECT(condition) expect(condition, #condition, __LINE__)
+
+static void expect(bool is_true, const char *text, int line) {
+  if (is_true) return;
+  fprintf(stderr, "tests.c:%d: failed: %s\n", line, text);
+  exit(1);
+}
+
+typedef struct {
+  double prices[2];
+  int64_t rejected;  // A release that the turbines can't run at, or -1.
+} Market;
+
+static reservoir_F64OrNone earn(void *context, const reservoir_Proposal *proposal) {
+  const Market *market = context;
+  return (reservoir_F64OrNone){
+    .is_some = proposal->release != market->rejected,
+    .value = market->prices[proposal->week] * (double)proposal->release,
+  };
+}
+
+// Two weeks with no inflow, in the second of which the river needs 3 units.
+static reservoir_Inflow no_inflow[] = {{.units = 0, .weight = 1}};
+static reservoir_Week weeks[] = {
+  {.inflows = {no_inflow, 1, 0}, .required_flow = 0, .max_release = 4, .shortage_cost = 0},
+  {.inflows = {no_inflow, 1, 0}, .required_flow = 3, .max_release = 4, .shortage_cost = 0},
+};
+static double ending_values[7];
+static const reservoir_Dam dam = {
+  .capacity = 6, .weeks = {weeks, 2, 0}, .ending_values = {ending_values, 7, 0},
+};
+
+static reservoir_Plan plan_for(Market market) {
+  reservoir_PlanOrProblem made = reservoir_Plan_new(&dam, earn, &market);
+  EXPECT(made.kind == reservoir_PlanOrProblem_ok);
+  return made.ok;
+}
+
+static bool has_message(const reservoir_Problem *problem, const char *expected) {
+  reservoir_Text text = reservoir_Problem_message(problem);
+  bool is_same = text.size == strlen(expected) && memcmp(text.data, expected, text.size) == 0;
+  reservoir_drop_Text(&text);
+  return is_same;
+}
+
+static void test_table(void) {
+  reservoir_Plan plan = plan_for((Market){{1, 3}, -1});
+  EXPECT(reservoir_Plan_release(&plan, 0, 6, 0).value == 2);
+  EXPECT(reservoir_Plan_release(&plan, 1, 6, 0).value == 4);
+  EXPECT(reservoir_Plan_value(&plan, 0, 6).value == 14);
+  EXPECT(reservoir_Plan_water_value(&plan, 0, 3).value == 3);
+  EXPECT(reservoir_Plan_water_value(&plan, 0, 4).value == 1);
+  EXPECT(!reservoir_Plan_water_value(&plan, 0, 6).is_some);
+  EXPECT(!reservoir_Plan_release(&plan, 2, 0, 0).is_some);
+  EXPECT(!reservoir_Plan_release(&plan, 0, -1, 0).is_some);
+  reservoir_drop_Plan(&plan);
+}
+
+// `earn` fills in a tempting value even when it rejects a release.
+static void test_rejection(void) {
+  reservoir_Plan plan = plan_for((Market){{1, 3}, 4});
+  EXPECT(reservoir_Plan_release(&plan, 0, 6, 0).value == 3);
+  EXPECT(reservoir_Plan_release(&plan, 1, 6, 0).value == 3);
+  reservoir_drop_Plan(&plan);
+}
+
+static void test_problems(void) {
+  reservoir_PlanOrProblem made = reservoir_Plan_new(&dam, earn, &(Market){{1, 3}, 0});
+  EXPECT(made.kind == reservoir_PlanOrProblem_failed);
+  EXPECT(made.failed.kind == reservoir_Problem_no_release);
+  EXPECT(has_message(&made.failed, "every release that storage 0 can supply in week 1 was rejected"));
+
+  made = reservoir_Plan_new(&dam, earn, &(Market){{NAN, 3}, -1});
+  EXPECT(made.kind == reservoir_PlanOrProblem_failed);
+  EXPECT(made.failed.kind == reservoir_Problem_bad_earnings);
+  EXPECT(has_message(&made.failed, "release 0 at storage 0 in week 0 has earnings that aren't finite"));
+}
+
+static void test_stops(void) {
+  Market market = {{1, 3}, -1};
+  reservoir_Heap heap = {0};
+  no_inflow[0].units = -1;
+  EXPECT(reservoir_TRY(&heap, reservoir_Plan_new(&dam, earn, &market)) == reservoir_PANICKED);
+  no_inflow[0].units = 0;
+  reservoir_free_heap(&heap);
+
+  reservoir_Heap small = {.limit = 100};
+  EXPECT(reservoir_TRY(&small, reservoir_Plan_new(&dam, earn, &market)) == reservoir_OUT_OF_MEMORY);
+  reservoir_free_heap(&small);
+}
+
+// Makes plans of its own while it reads one that the other threads are reading too.
+static void *plan_and_read(void *shared) {
+  for (int price = 4; price < 500; price++) {
+    reservoir_Plan own = plan_for((Market){{price, 3}, -1});
+    EXPECT(reservoir_Plan_value(&own, 0, 6).value == 4 * price + 6);
+    EXPECT(reservoir_Plan_value(shared, 0, 6).value == 14);
+    reservoir_drop_Plan(&own);
+  }
+  return NULL;
+}
+
+static void test_threads(void) {
+  reservoir_Plan shared = plan_for((Market){{1, 3}, -1});
+  pthread_t threads[4];
+  for (int i = 0; i < 4; i++) EXPECT(pthread_create(&threads[i], NULL, plan_and_read, &shared) == 0);
+  for (int i = 0; i < 4; i++) EXPECT(pthread_join(threads[i], NULL) == 0);
+  reservoir_drop_Plan(&shared);
+}
+
+int main(void) {
+  test_table();
+  test_rejection();
+  test_problems();
+  test_stops();
+  test_threads();
+}
