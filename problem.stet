@@ -6,7 +6,7 @@ import ./water { Units }
 // A row of the table.
 pub data State { week: Size, storage: Units }
 
-// Weeks are counted from 0.
+// Weeks and sample years are counted from 0.
 pub type Problem =
   // There isn't exactly one ending value for each storage from 0 to the capacity.
   | wrong_ending_count
@@ -22,6 +22,10 @@ pub type Problem =
   | no_release(State)
   // The expected value is too large for a float.
   | overflow(State)
+  // A replay would begin with more water than the reservoir holds.
+  | start_over_capacity
+  // This sample year doesn't have exactly one inflow for each of the plan's weeks.
+  | wrong_year_length(Size)
 
 Problem is Shown {
   fn text(self) -> Text {
@@ -37,6 +41,8 @@ Problem is Shown {
       :no_release(state) =>
         "every release that storage {state.storage} can supply in week {state.week} was rejected"
       :overflow(state) => "the value of storage {state.storage} in week {state.week} is too large"
+      :start_over_capacity => "the starting storage is more than the reservoir holds"
+      :wrong_year_length(year) => "sample year {year} needs one inflow for each week of the plan"
     }
   }
 }

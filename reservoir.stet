@@ -3,5 +3,7 @@
 must only panic explicitly
 
 import ./plan
+import ./replay
 
 pub type Plan = plan.Plan
+pub type Replay = replay.Replay

@@ -1,0 +1,107 @@
+// Runs sample years under a plan's release table.
+
+import ./plan { Plan }
+import ./problem { Problem }
+import ./water { Units }
+
+// What happened in one week of a sample year.
+pub data Step {
+  starting: Units,
+  inflow: Units,
+  release: Units,
+  // What went down the river without passing through the turbines.
+  spill: Int,
+  ending: Units,
+  // How far release and spill together fell short of the required flow.
+  shortage: Units,
+  // What the caller said that the release earns. The cost of a shortage isn't taken off.
+  earnings: F64,
+}
+
+pub data Replay {
+  // For each sample year, a step for each week.
+  years: List<List<Step>>,
+}
+
+// Replays each sample year, which has an inflow for each of the plan's weeks. Every year begins
+// with `start` in storage.
+export fn replay(plan: Plan, start: Units, years: [List<Units>]) -> Replay fails Problem {
+  claim succeeds == (start <= plan.capacity and years.all(year => year.size == plan.stages.size))
+  claim if succeeds {
+    result.years.size == years.size
+      and every year, steps in result.years { is_true_account(steps, plan, start, years[year]) }
+  }
+
+  if start > plan.capacity { fail :start_over_capacity }
+  if years.find_where(inflows => inflows.size != plan.stages.size) is some(year) {
+    fail :wrong_year_length(year)
+  }
+
+  var replayed = List<List<Step>>()
+  for inflows in years { replayed.push(replay_year(plan, start, inflows)) }
+
+  Replay { years: replayed }
+}
+
+spec fn is_true_account(steps: [Step], plan: Plan, start: Int, inflows: [Units]) -> Bool {
+  steps.size == inflows.size and every week, step in steps {
+    step.inflow == inflows[week]
+      and step.starting == (if week == 0 { start } else { steps[week - 1].ending })
+      and keeps_the_rules(step, plan, week)
+  }
+}
+
+spec fn keeps_the_rules(step: Step, plan: Plan, week: Int) -> Bool {
+  if not 0 <= week < plan.stages.size { return false }
+
+  required = plan.stages[week].required_flow
+  available = step.starting + step.inflow
+  river = step.release + step.spill
+
+  is_balanced =
+    available == river + step.ending and step.spill >= 0 and step.ending <= plan.capacity
+  is_river_first = if available >= required { river >= required } else { step.ending == 0 }
+  is_balanced
+    and is_river_first
+    and step.shortage == max(required - river, 0)
+    and plan.release(week, step.starting, step.inflow) == step.release
+}
+
+fn replay_year(plan: Plan, start: Units, inflows: [Units]) -> List<Step> {
+  require start <= plan.capacity, inflows.size == plan.stages.size
+
+  claim is_true_account(result, plan, start, inflows)
+
+  var steps = List<Step>(), storage = start
+  for week, inflow in inflows {
+    invariant is_true_account(steps, plan, start, inflows[..week])
+    invariant storage <= plan.capacity
+    invariant storage == if week == 0 { start } else { steps[week - 1].ending }
+
+    step = replay_week(plan, week, storage, inflow)
+    steps.push(step)
+    storage = step.ending
+  }
+
+  steps
+}
+
+fn replay_week(plan: Plan, week: Size, starting: Units, inflow: Units) -> Step {
+  require week < plan.stages.size, starting <= plan.capacity
+
+  claim result.starting == starting and result.inflow == inflow
+  claim keeps_the_rules(result, plan, week)
+
+  stage = plan.stages[week]
+  offer = stage.entry(starting, inflow)
+  outflow = water.route(starting + inflow, offer.release, stage.required_flow, plan.capacity)
+  Step {
+    starting,
+    inflow,
+    release: offer.release,
+    spill: outflow.spill,
+    ending: outflow.ending,
+    shortage: outflow.shortage,
+    earnings: offer.earnings,
+  }
+}

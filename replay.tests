@@ -1,0 +1,75 @@
+import ./offers { Proposal }
+import ./samples { Few, SmallDam, at_prices, dam_of, week_of }
+
+// Three weeks whose river needs 2 units, and of which only the last pays well.
+fn three_weeks() -> Plan {
+  week = week_of([0, 3], 2)
+  Plan.new(dam_of(5, [week, week, week]), asked => at_prices(asked, [1.0, 2.0, 9.0]))
+}
+
+fn amounts(step: Step) -> [Int; 6] {
+  [step.starting, step.inflow, step.release, step.spill, step.ending, step.shortage]
+}
+
+test "a year that's drier than every scenario runs out of water" {
+  steps = replay(three_weeks(), 3, [[0, 0, 0]]).years[0]
+  expect steps.map(amounts) == [[3, 0, 2, 0, 1, 0], [1, 0, 1, 0, 0, 1], [0, 0, 0, 0, 0, 2]]
+  expect steps.map(step => step.earnings) == [2.0, 2.0, 0.0]
+}
+
+test "a flood that's wetter than every scenario is spilled" {
+  most = 1 << 56
+  steps = replay(three_weeks(), 5, [[most, 20, 3]]).years[0]
+  expect steps.map(amounts)
+    == [[5, most, 3, most - 3, 5, 0], [5, 20, 4, 16, 5, 0], [5, 3, 4, 0, 4, 0]]
+}
+
+test "the river gets its flow even if the turbines can't run" {
+  plan =
+    Plan.new(dam_of(5, [week_of([1], 3)]), asked => if asked.release == 0 { 0.0 } else { none })
+  expect replay(plan, 4, [[1]]).years[0].map(amounts) == [[4, 1, 0, 3, 2, 0]]
+}
+
+test "a replay that doesn't fit the plan is refused" {
+  expect replay(three_weeks(), 6, []) fails :start_over_capacity
+  expect replay(three_weeks(), 5, [[0, 0, 0], [0, 0]]) fails :wrong_year_length(1)
+  expect replay(three_weeks(), 5, [[0, 0, 0, 0]]) fails :wrong_year_length(0)
+}
+
+test "any year balances, serves the river and uses accepted releases" (
+  small: SmallDam,
+  start: Few,
+  inflows: [Few; 3],
+) {
+  dam = small.dam()
+  plan = Plan.new(dam, proposal => small.earn(proposal))
+  var storage: Int = min(start, dam.capacity)
+  for week, step in replay(plan, storage, [inflows.map(units => Units(units))]).years[0] {
+    available = storage + inflows[week]
+    expect step.release + step.spill + step.ending == available
+    expect step.release + step.spill >= min(dam.weeks[week].required_flow, available)
+    expect small.earn(Proposal { week, storage, release: step.release }) == step.earnings
+    storage = step.ending
+  }
+}
+
+test "replaying every possible year averages to the plan's value" (small: SmallDam, start: Few) {
+  dam = small.dam()
+  plan = Plan.new(dam, proposal => small.earn(proposal))
+  storage = min(start, dam.capacity)
+  var sum = 0.0, weights = 0.0
+  for pick in 0..27 {
+    year = List.filled_by(3, week => dam.weeks[week].inflows[pick / 3.pow(week) % 3])
+    steps = replay(plan, storage, [year.map(inflow => inflow.units)]).years[0]
+    var value = dam.ending_values[steps[2].ending], weight = 1.0
+    for week, step in steps {
+      value += step.earnings - dam.weeks[week].shortage_cost * F64(step.shortage)
+      weight *= year[week].weight
+    }
+
+    sum += weight * value
+    weights += weight
+  }
+
+  expect plan.value(0, storage) is some(value) and value.is_near(sum / weights, 1e-9)
+}
