@@ -18,9 +18,14 @@ pub data Step {
   earnings: F64,
 }
 
+// A week in which the river went short in at least one sample year.
+pub data Threat { week: Size, years_short: Size, worst_shortage: Units }
+
 pub data Replay {
   // For each sample year, a step for each week.
   years: List<List<Step>>,
+  // Earliest week first.
+  threats: List<Threat>,
 }
 
 // Replays each sample year, which has an inflow for each of the plan's weeks. Every year begins
@@ -32,6 +37,11 @@ export fn replay(plan: Plan, start: Units, years: [List<Units>]) -> Replay fails
       and every year, steps in result.years { is_true_account(steps, plan, start, years[year]) }
   }
 
+  // No shortage is hidden, and none is made up.
+  claim if succeeds {
+    reports_every_shortage(result.threats, result.years, plan.stages.size)
+  }
+
   if start > plan.capacity { fail :start_over_capacity }
   if years.find_where(inflows => inflows.size != plan.stages.size) is some(year) {
     fail :wrong_year_length(year)
@@ -40,7 +50,8 @@ export fn replay(plan: Plan, start: Units, years: [List<Units>]) -> Replay fails
   var replayed = List<List<Step>>()
   for inflows in years { replayed.push(replay_year(plan, start, inflows)) }
 
-  Replay { years: replayed }
+  threats = find_threats(replayed, plan.stages.size)
+  Replay { years: replayed, threats }
 }
 
 spec fn is_true_account(steps: [Step], plan: Plan, start: Int, inflows: [Units]) -> Bool {
@@ -104,4 +115,37 @@ fn replay_week(plan: Plan, week: Size, starting: Units, inflow: Units) -> Step {
     shortage: outflow.shortage,
     earnings: offer.earnings,
   }
+}
+
+spec fn reports_every_shortage(threats: [Threat], years: [List<Step>], weeks: Int) -> Bool {
+  every week in 0..weeks {
+    threats.any(threat => threat.week == week) == years.any(steps => is_short(steps, week))
+  }
+}
+
+spec fn is_short(steps: [Step], week: Int) -> Bool {
+  0 <= week < steps.size and steps[week].shortage > 0
+}
+
+fn find_threats(years: [List<Step>], weeks: Size) -> List<Threat> {
+  require years.all(steps => steps.size == weeks)
+
+  claim reports_every_shortage(result, years, weeks)
+
+  var threats = List<Threat>()
+  for week in 0..weeks {
+    invariant reports_every_shortage(threats, years, week)
+    invariant every threat in threats { threat.week < week }
+
+    shortages = years.map(steps => steps[week].shortage)
+    if shortages.max() is some(worst_shortage) and worst_shortage > 0 {
+      threats.push(Threat {
+        week,
+        years_short: shortages.count(units => units > 0),
+        worst_shortage,
+      })
+    }
+  }
+
+  threats
 }

@@ -30,6 +30,22 @@ test "the river gets its flow even if the turbines can't run" {
   expect replay(plan, 4, [[1]]).years[0].map(amounts) == [[4, 1, 0, 3, 2, 0]]
 }
 
+test "each threatened week has how many years went short, and the worst of them" {
+  years: List<List<Units>> = [[0, 0, 0], [3, 3, 3], [0, 1, 1], [0, 0, 3]]
+  expect replay(three_weeks(), 3, years).threats == [
+    Threat { week: 1, years_short: 2, worst_shortage: 1 },
+    Threat { week: 2, years_short: 2, worst_shortage: 2 },
+  ]
+}
+
+test "a river that gets exactly its flow isn't threatened" {
+  expect replay(three_weeks(), 0, [[2, 2, 2]]).threats == []
+}
+
+test "no sample years show no threats" {
+  expect replay(three_weeks(), 0, []) == Replay { years: [], threats: [] }
+}
+
 test "a replay that doesn't fit the plan is refused" {
   expect replay(three_weeks(), 6, []) fails :start_over_capacity
   expect replay(three_weeks(), 5, [[0, 0, 0], [0, 0]]) fails :wrong_year_length(1)

@@ -84,6 +84,29 @@ static void test_problems(void) {
   EXPECT(has_message(&made.failed, "release 0 at storage 0 in week 0 has earnings that aren't finite"));
 }
 
+static void test_replay(void) {
+  reservoir_Plan plan = plan_for((Market){{1, 3}, -1});
+  int64_t dry[] = {0, 0}, wet[] = {9, 0};
+  reservoir_IntList years[] = {{dry, 2, 0}, {wet, 2, 0}};
+  reservoir_ReplayOrProblem run = reservoir_replay(&plan, 1, (reservoir_IntListSlice){years, 2});
+  EXPECT(run.kind == reservoir_ReplayOrProblem_ok);
+
+  reservoir_Step flood = run.ok.years.data[1].data[0];
+  EXPECT(flood.starting == 1 && flood.inflow == 9);
+  EXPECT(flood.release == 0 && flood.spill == 4 && flood.ending == 6);
+
+  EXPECT(run.ok.threats.size == 1);
+  reservoir_Threat threat = run.ok.threats.data[0];
+  EXPECT(threat.week == 1 && threat.years_short == 1 && threat.worst_shortage == 2);
+  reservoir_drop_Replay(&run.ok);
+
+  years[1].size = 1;
+  run = reservoir_replay(&plan, 1, (reservoir_IntListSlice){years, 2});
+  EXPECT(run.kind == reservoir_ReplayOrProblem_failed);
+  EXPECT(has_message(&run.failed, "sample year 1 needs one inflow for each week of the plan"));
+  reservoir_drop_Plan(&plan);
+}
+
 static void test_stops(void) {
   Market market = {{1, 3}, -1};
   reservoir_Heap heap = {0};
@@ -120,6 +143,7 @@ int main(void) {
   test_table();
   test_rejection();
   test_problems();
+  test_replay();
   test_stops();
   test_threads();
 }
