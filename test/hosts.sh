@@ -4,9 +4,12 @@ set -eu
 
 stet build --lib c reservoir.stet -o dist/c
 
-for program in tests; do
+for program in tests planner; do
   cc -O2 -Wall -Wextra -iquote dist/c "hosts/c/$program.c" dist/c/reservoir_rt.c \
     dist/c/libreservoir.a -pthread -lm -o "dist/$program"
 done
 
 dist/tests
+
+dist/planner > dist/planner.txt
+grep -q '^Week 51 is short' dist/planner.txt
