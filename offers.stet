@@ -67,12 +67,35 @@ pub fn best(offers: [Offer], available: Int, required_flow: Units, later: [F64])
     chosen.release <= available and any offer in offers { identical(offer, chosen) }
   }
 
+  // No offer that there's water for is worth more.
+  claim if result is some(chosen) { is_unbeaten(chosen, offers, available, required_flow, later) }
+
   var leader: Offer? = none, most = 0.0
-  for offer in offers {
+  for at, offer in offers {
+    invariant (leader is none) == offers[..at].all(seen => seen.release > available)
+    invariant if leader is some(chosen) {
+      is_unbeaten(chosen, offers[..at], available, required_flow, later)
+        and identical(most, worth(chosen, available, required_flow, later))
+    }
+
     if offer.release > available { continue }
     total = worth(offer, available, required_flow, later)
     if leader is none or total > most { (leader, most) = (offer, total) }
   }
 
   leader
+}
+
+spec fn is_unbeaten(
+  chosen: Offer,
+  offers: [Offer],
+  available: Int,
+  required_flow: Units,
+  later: [F64],
+) -> Bool {
+  chosen.release <= available and not later.is_empty() and every offer in offers {
+    offer.release > available
+      or not (worth(offer, available, required_flow, later)
+        > worth(chosen, available, required_flow, later))
+  }
 }
