@@ -40,6 +40,7 @@ export fn replay(plan: Plan, start: Units, years: [List<Units>]) -> Replay fails
   // No shortage is hidden, and none is made up.
   claim if succeeds {
     reports_every_shortage(result.threats, result.years, plan.stages.size)
+      and every threat in result.threats { is_accurate(threat, result.years) }
   }
 
   if start > plan.capacity { fail :start_over_capacity }
@@ -119,23 +120,31 @@ fn replay_week(plan: Plan, week: Size, starting: Units, inflow: Units) -> Step {
 
 spec fn reports_every_shortage(threats: [Threat], years: [List<Step>], weeks: Int) -> Bool {
   every week in 0..weeks {
-    threats.any(threat => threat.week == week) == years.any(steps => is_short(steps, week))
+    threats.any(threat => threat.week == week) == years.any(steps => shortage_in(steps, week) > 0)
   }
 }
 
-spec fn is_short(steps: [Step], week: Int) -> Bool {
-  0 <= week < steps.size and steps[week].shortage > 0
+spec fn is_accurate(threat: Threat, years: [List<Step>]) -> Bool {
+  threat.years_short > 0
+    and threat.years_short == years.count(steps => shortage_in(steps, threat.week) > 0)
+    and years.all(steps => shortage_in(steps, threat.week) <= threat.worst_shortage)
+    and years.any(steps => shortage_in(steps, threat.week) == threat.worst_shortage)
+}
+
+spec fn shortage_in(steps: [Step], week: Int) -> Int {
+  if 0 <= week < steps.size { steps[week].shortage } else { 0 }
 }
 
 fn find_threats(years: [List<Step>], weeks: Size) -> List<Threat> {
   require years.all(steps => steps.size == weeks)
 
   claim reports_every_shortage(result, years, weeks)
+  claim every threat in result { is_accurate(threat, years) }
 
   var threats = List<Threat>()
   for week in 0..weeks {
     invariant reports_every_shortage(threats, years, week)
-    invariant every threat in threats { threat.week < week }
+    invariant every threat in threats { threat.week < week and is_accurate(threat, years) }
 
     shortages = years.map(steps => steps[week].shortage)
     if shortages.max() is some(worst_shortage) and worst_shortage > 0 {
