@@ -1,18 +1,9 @@
 // Tests what only a caller in C can see: the callback, errors, stops and memory.
 #include <math.h>
 #include <pthread.h>
-#include <stdio.h>
-#include <stdlib.h>
 #include <string.h>
+#include "expect.h"
 #include "reservoir.h"
-
-#define EXPECT(condition) expect(condition, #condition, __LINE__)
-
-static void expect(bool is_true, const char *text, int line) {
-  if (is_true) return;
-  fprintf(stderr, "tests.c:%d: failed: %s\n", line, text);
-  exit(1);
-}
 
 typedef struct {
   double prices[2];
