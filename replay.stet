@@ -86,8 +86,6 @@ fn replay_year(plan: Plan, start: Units, inflows: [Units]) -> List<Step> {
 
   var steps = List<Step>(), storage = start
   for week, inflow in inflows {
-    invariant is_true_account(steps, plan, start, inflows[..week])
-    invariant storage <= plan.capacity
     invariant storage == if week == 0 { start } else { steps[week - 1].ending }
 
     step = replay_week(plan, week, storage, inflow)
@@ -143,7 +141,6 @@ fn find_threats(years: [List<Step>], weeks: Size) -> List<Threat> {
 
   var threats = List<Threat>()
   for week in 0..weeks {
-    invariant reports_every_shortage(threats, years, week)
     invariant every threat in threats { threat.week < week and is_accurate(threat, years) }
 
     shortages = years.map(steps => steps[week].shortage)

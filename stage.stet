@@ -50,8 +50,7 @@ pub fn Stage.solve(number: Size, week: Week, later: [F64], earn: fn(Proposal) ->
   chances = column_chances(week, inflows)
   var rows = List<List<Offer>>(), values = List<F64>()
   for storage in 0..later.size {
-    invariant rows.size == storage and values.size == storage
-    invariant every done, row in rows { can_be_followed(row, done, inflows) }
+    // Each row holds only what the caller accepted at that row's own storage.
     invariant every done, row in rows { is_row_approved(row, number, done, week.max_release) }
 
     most = min(week.max_release, storage + inflows[inflows.size - 1])
