@@ -24,3 +24,14 @@
    that's left at the end of the year.
 6. **No shortage is hidden.** A week is reported exactly when the river goes short in it in some
    sample year.
+
+## Other rules
+- If two releases are worth exactly the same, the smaller one is chosen.
+- Water is only spilled for the river's required flow or because the reservoir is full.
+- Earnings are for the storage at the start of the week. They may be negative, and aren't discounted.
+- Earnings that aren't finite end the planning with an error, and don't count as a rejection. So
+  does an expected value that's too large for a float.
+- `earn` is called on the caller's thread, last week first, and only while the plan is being made.
+  It isn't asked about a release that even the week's wettest inflow couldn't supply.
+- A year may have any number of weeks. Each sample year begins with the same storage.
+- A shortage isn't carried over, so the next week's required flow stays the same.
