@@ -27,6 +27,24 @@ test "water is kept for next year if it's worth more then" {
   expect Plan.new(dam, asked => at_prices(asked, [5.0])).release(0, 3, 0) == 1
 }
 
+test "the one release that pays is found, however large it is" {
+  paying = each(1, 21, 256, 69_999, 70_000)
+  dam = dam_of(1, [Week { ..week_of([70_000]), max_release: 70_000 }])
+  plan = Plan.new(dam, asked => if asked.release == paying { 8.0 } else { 0.0 })
+  expect plan.release(0, 0, 70_000) == paying and plan.value(0, 0) == 8.0
+}
+
+test "water is carried through a whole year to the one week that pays more" {
+  plan = Plan.new(dam_of(4, List.filled(52, week_of([0]))), asked => {
+    F64(asked.release) * if asked.week == 51 { 3.0 } else { 2.0 }
+  })
+
+  for week in 0..52 {
+    expect plan.release(week, 4, 0) == if week == 51 { 4 } else { 0 }
+    expect plan.value(week, 4) == 12.0 and plan.water_value(week, 3) == 3.0
+  }
+}
+
 test "there are no answers outside the table" {
   plan = Plan.new(dam_of(2, [week_of([1])]), asked => at_prices(asked, [1.0]))
   (week, storage) =

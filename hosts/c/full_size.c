@@ -5,6 +5,7 @@
 #include "reservoir.h"
 
 enum { WEEKS = 52, CAPACITY = 2000, MAX_RELEASE = 150, INFLOWS = 20, REQUIRED = 60, YEARS = 2000 };
+enum { SHORTAGE_COST = 900 };
 
 // Rejects a band of releases that includes the required flow, and moves with the week and the level.
 static reservoir_F64OrNone earn(void *context, const reservoir_Proposal *proposal) {
@@ -20,14 +21,17 @@ static bool is_accepted(int64_t week, int64_t storage, int64_t release) {
   return earn(NULL, &(reservoir_Proposal){.week = week, .storage = storage, .release = release}).is_some;
 }
 
+static reservoir_Inflow scenario(int i) { return (reservoir_Inflow){.units = 10 * i + 5, .weight = INFLOWS - i}; }
+
 static reservoir_Plan make_plan(void) {
   static reservoir_Inflow inflows[INFLOWS];
   static reservoir_Week weeks[WEEKS];
   static double ending_values[CAPACITY + 1];
-  for (int i = 0; i < INFLOWS; i++) inflows[i] = (reservoir_Inflow){.units = 10 * i + 5, .weight = INFLOWS - i};
+  for (int i = 0; i < INFLOWS; i++) inflows[i] = scenario(i);
   for (int week = 0; week < WEEKS; week++) {
     weeks[week] = (reservoir_Week){
-      .inflows = {inflows, INFLOWS, 0}, .required_flow = REQUIRED, .max_release = MAX_RELEASE, .shortage_cost = 900,
+      .inflows = {inflows, INFLOWS, 0}, .required_flow = REQUIRED, .max_release = MAX_RELEASE,
+      .shortage_cost = SHORTAGE_COST,
     };
   }
   reservoir_Dam dam = {
@@ -46,6 +50,59 @@ static void check_table(const reservoir_Plan *plan) {
         EXPECT(release.is_some && is_accepted(week, storage, release.value));
         EXPECT(release.value <= storage + inflow && release.value <= MAX_RELEASE);
       }
+    }
+  }
+}
+
+// What a release earns, less the cost of a shortage, plus the worth of the water that it leaves.
+static double worth(double earnings, int available, int release, const double *later) {
+  int left = available - (release > REQUIRED ? release : REQUIRED);
+  if (left < 0) return earnings + SHORTAGE_COST * left + later[0];
+  return earnings + later[left > CAPACITY ? CAPACITY : left];
+}
+
+// Values reach a few million, so this is far above their rounding and far below a unit's worth.
+static bool is_near(double a, double b) { return fabs(a - b) <= 1e-6; }
+
+// Tries every release for each inflow, expects the table's to be as good as the best, and returns
+// the expected value.
+static double check_row(const reservoir_Plan *plan, int week, int storage, const double *later) {
+  reservoir_F64OrNone answers[MAX_RELEASE + 1];
+  for (int release = 0; release <= MAX_RELEASE; release++) {
+    answers[release] = earn(NULL, &(reservoir_Proposal){.week = week, .storage = storage, .release = release});
+  }
+
+  double sum = 0, weights = 0;
+  for (int i = 0; i < INFLOWS; i++) {
+    reservoir_Inflow inflow = scenario(i);
+    int available = storage + (int)inflow.units;
+    double best = -INFINITY;
+    for (int release = 0; release <= MAX_RELEASE && release <= available; release++) {
+      if (!answers[release].is_some) continue;
+      double total = worth(answers[release].value, available, release, later);
+      if (total > best) best = total;
+    }
+    int chosen = (int)reservoir_Plan_release(plan, week, storage, inflow.units).value;
+    EXPECT(is_near(worth(answers[chosen].value, available, chosen, later), best));
+    sum += inflow.weight * best;
+    weights += inflow.weight;
+  }
+  return sum / weights;
+}
+
+// Solves the year again, plainly and from its own values, and compares each answer with the plan's.
+static void check_values(const reservoir_Plan *plan) {
+  static double values[WEEKS + 1][CAPACITY + 1];
+  for (int week = WEEKS - 1; week >= 0; week--) {
+    double *now = values[week];
+    for (int storage = 0; storage <= CAPACITY; storage++) {
+      now[storage] = check_row(plan, week, storage, values[week + 1]);
+      reservoir_F64OrNone value = reservoir_Plan_value(plan, week, storage);
+      EXPECT(value.is_some && is_near(value.value, now[storage]));
+    }
+    for (int storage = 0; storage < CAPACITY; storage++) {
+      reservoir_F64OrNone extra = reservoir_Plan_water_value(plan, week, storage);
+      EXPECT(extra.is_some && is_near(extra.value, now[storage + 1] - now[storage]));
     }
   }
 }
@@ -86,6 +143,7 @@ static void check_replay(const reservoir_Plan *plan) {
 int main(void) {
   reservoir_Plan plan = make_plan();
   check_table(&plan);
+  check_values(&plan);
   check_replay(&plan);
   reservoir_drop_Plan(&plan);
 }
