@@ -22,12 +22,13 @@ export fn Plan.new(dam: Dam, earn: fn(Proposal) -> F64?) -> Plan fails Problem {
     }
   }
 
-  // The plan is for this dam, and for its river.
+  // The plan is for this dam, its river and its inflows.
   claim if succeeds {
     result.capacity == dam.capacity
       and result.stages.size == dam.weeks.size
       and every number, solved in result.stages {
         solved.required_flow == dam.weeks[number].required_flow
+          and stage.are_columns_of(solved.inflows, dam.weeks[number])
       }
   }
 
@@ -56,8 +57,9 @@ export fn Plan.new(dam: Dam, earn: fn(Proposal) -> F64?) -> Plan fails Problem {
 export fn Plan.release(self, week: Int, storage: Int, inflow: Units) -> Units? {
   claim (result is not none) == @has(week, storage)
   claim if result is some(release) {
-    release <= storage + inflow
-      and any offer in @stages[week].rows[storage] { offer.release == release }
+    release <= storage + inflow and any column, offer in @stages[week].rows[storage] {
+      stage.is_column_for(@stages[week].inflows, column, inflow) and offer.release == release
+    }
   }
 
   if not @has(week, storage) { return none }
@@ -68,6 +70,9 @@ export fn Plan.release(self, week: Int, storage: Int, inflow: Units) -> Units? {
 // is earnings less the cost of shortages, plus the ending value. It's none if the plan has no such
 // week or storage.
 export fn Plan.value(self, week: Int, storage: Int) -> F64? {
+  claim (result is not none) == @has(week, storage)
+  claim if result is some(value) { identical(value, @stages[week].values[storage]) }
+
   if not @has(week, storage) { return none }
   @stages[week].values[storage]
 }
@@ -75,10 +80,17 @@ export fn Plan.value(self, week: Int, storage: Int) -> F64? {
 // Returns what one more unit in storage would add to `value`, or none if the plan has no such week
 // or storage, or the reservoir is already full.
 export fn Plan.water_value(self, week: Int, storage: Int) -> F64? {
+  claim (result is not none) == (@has(week, storage) and storage < @capacity)
+  claim if result is some(extra) {
+    identical(extra, @stages[week].values[storage + 1] - @stages[week].values[storage])
+  }
+
   without = try @value(week, storage)
   (try @value(week, storage + 1)) - without
 }
 
 fn Plan.has(self, week: Int, storage: Int) -> Bool {
+  claim result == (@stages.get(week) is some(solved) and solved.rows.get(storage) is not none)
+
   0 <= week < @stages.size and 0 <= storage <= @capacity
 }

@@ -16,9 +16,30 @@ pub type Stage {
 }
   // There's a column for any inflow, however dry.
   claim not @inflows.is_empty() and @inflows[0] == 0
+  claim is_rising(@inflows)
   claim @values.size == @rows.size
   // The table never asks for water that isn't there.
   claim every storage, row in @rows { can_be_followed(row, storage, @inflows) }
+
+spec fn is_rising(inflows: [Units]) -> Bool {
+  every wetter in 0..inflows.size {
+    every drier in 0..wetter { inflows[drier] < inflows[wetter] }
+  }
+}
+
+// Whether there's a column for each of the week's inflows, and none for any other but 0.
+pub spec fn are_columns_of(inflows: [Units], week: Week) -> Bool {
+  (every inflow in week.inflows { inflows.has(inflow.units) }) and every units in inflows {
+    units == 0 or week.inflows.any(inflow => inflow.units == units)
+  }
+}
+
+// Whether the column is for this very inflow, or else for the next drier one.
+pub spec fn is_column_for(inflows: [Units], column: Int, inflow: Int) -> Bool {
+  0 <= column < inflows.size
+    and inflows[column] <= inflow
+    and every units in inflows { units <= inflows[column] or units > inflow }
+}
 
 spec fn can_be_followed(row: [Offer], storage: Int, inflows: [Units]) -> Bool {
   row.size == inflows.size
@@ -45,6 +66,8 @@ pub fn Stage.solve(number: Size, week: Week, later: [F64], earn: fn(Proposal) ->
   claim if succeeds {
     result.rows.size == later.size and result.required_flow == week.required_flow
   }
+
+  claim if succeeds { are_columns_of(result.inflows, week) }
 
   inflows = column_inflows(week)
   chances = column_chances(week, inflows)
@@ -102,6 +125,7 @@ fn choose_row(
 // The week's distinct inflows, and also 0, since a real week may be drier than every scenario.
 fn column_inflows(week: Week) -> List<Units> {
   claim not result.is_empty() and result[0] == 0
+  claim is_rising(result) and are_columns_of(result, week)
 
   var inflows = week.inflows.map(inflow => inflow.units)
   inflows.push(0)
@@ -127,6 +151,9 @@ fn column_for(inflows: [Units], inflow: Units) -> Size {
   require not inflows.is_empty(), inflows[0] == 0
 
   claim result < inflows.size and inflows[result] <= inflow
+  claim if is_rising(inflows) {
+    every column in 0..inflows.size { is_column_for(inflows, column, inflow) == (column == result) }
+  }
 
   inflows.partition_point(units => units <= inflow) - 1
 }
@@ -136,7 +163,9 @@ pub fn Stage.entry(self, storage: Units, inflow: Units) -> Offer {
   require storage < @rows.size
 
   claim result.release <= storage + inflow
-  claim any offer in @rows[storage] { identical(offer, result) }
+  claim any column, offer in @rows[storage] {
+    is_column_for(@inflows, column, inflow) and identical(offer, result)
+  }
 
   @rows[storage][column_for(@inflows, inflow)]
 }
