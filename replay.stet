@@ -2,6 +2,7 @@
 
 import ./plan { Plan }
 import ./problem { Problem }
+import ./stage { Stage }
 import ./water { Units }
 
 // What happened in one week of a sample year.
@@ -43,6 +44,8 @@ export fn replay(plan: Plan, start: Units, years: [List<Units>]) -> Replay fails
       and every threat in result.threats { is_accurate(threat, result.years) }
   }
 
+  claim if succeeds { are_in_order(result.threats) }
+
   if start > plan.capacity { fail :start_over_capacity }
   if years.find_where(inflows => inflows.size != plan.stages.size) is some(year) {
     fail :wrong_year_length(year)
@@ -73,10 +76,22 @@ spec fn keeps_the_rules(step: Step, plan: Plan, week: Int) -> Bool {
   is_balanced =
     available == river + step.ending and step.spill >= 0 and step.ending <= plan.capacity
   is_river_first = if available >= required { river >= required } else { step.ending == 0 }
+  is_spill_needed = step.spill == 0 or river <= required or step.ending == plan.capacity
   is_balanced
     and is_river_first
+    and is_spill_needed
     and step.shortage == max(required - river, 0)
     and plan.release(week, step.starting, step.inflow) == step.release
+    and earns_its_entry(step, plan.stages[week])
+}
+
+// `Plan.new` claims that an entry's earnings are what the caller gave for its release.
+spec fn earns_its_entry(step: Step, solved: Stage) -> Bool {
+  step.starting < solved.rows.size and any column, offer in solved.rows[step.starting] {
+    stage.is_column_for(solved.inflows, column, step.inflow)
+      and offer.release == step.release
+      and identical(offer.earnings, step.earnings)
+  }
 }
 
 fn replay_year(plan: Plan, start: Units, inflows: [Units]) -> List<Step> {
@@ -102,9 +117,9 @@ fn replay_week(plan: Plan, week: Size, starting: Units, inflow: Units) -> Step {
   claim result.starting == starting and result.inflow == inflow
   claim keeps_the_rules(result, plan, week)
 
-  stage = plan.stages[week]
-  offer = stage.entry(starting, inflow)
-  outflow = water.route(starting + inflow, offer.release, stage.required_flow, plan.capacity)
+  solved = plan.stages[week]
+  offer = solved.entry(starting, inflow)
+  outflow = water.route(starting + inflow, offer.release, solved.required_flow, plan.capacity)
   Step {
     starting,
     inflow,
@@ -129,6 +144,11 @@ spec fn is_accurate(threat: Threat, years: [List<Step>]) -> Bool {
     and years.any(steps => shortage_in(steps, threat.week) == threat.worst_shortage)
 }
 
+// Earliest first, and no week twice.
+spec fn are_in_order(threats: [Threat]) -> Bool {
+  every at in 1..threats.size { threats[at - 1].week < threats[at].week }
+}
+
 spec fn shortage_in(steps: [Step], week: Int) -> Int {
   if 0 <= week < steps.size { steps[week].shortage } else { 0 }
 }
@@ -138,6 +158,7 @@ fn find_threats(years: [List<Step>], weeks: Size) -> List<Threat> {
 
   claim reports_every_shortage(result, years, weeks)
   claim every threat in result { is_accurate(threat, years) }
+  claim are_in_order(result)
 
   var threats = List<Threat>()
   for week in 0..weeks {

@@ -64,6 +64,10 @@ test "any year balances, serves the river and uses accepted releases" (
     available = storage + inflows[week]
     expect step.release + step.spill + step.ending == available
     expect step.release + step.spill >= min(dam.weeks[week].required_flow, available)
+    if step.ending < dam.capacity {
+      expect step.spill == max(min(dam.weeks[week].required_flow, available) - step.release, 0)
+    }
+
     expect small.earn(Proposal { week, storage, release: step.release }) == step.earnings
     storage = step.ending
   }
