@@ -30,7 +30,8 @@
 - Water is only spilled for the river's required flow or because the reservoir is full.
 - Earnings are for the storage at the start of the week. They may be negative, and aren't discounted.
 - Earnings that aren't finite end the planning with an error, and don't count as a rejection. So
-  does an expected value that's too large for a float.
+  does an expected value that's too large for a float. An inflow with a weight of 0 adds nothing to
+  that value, however much its shortage would cost.
 - `earn` is called on the caller's thread, last week first, and only while the plan is being made.
   It isn't asked about a release that even the week's wettest inflow couldn't supply.
 - A year may have any number of weeks. Each sample year begins with the same storage.

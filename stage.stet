@@ -81,14 +81,7 @@ pub fn Stage.solve(number: Size, week: Week, later: [F64], earn: fn(Proposal) ->
     row = choose_row(accepted, storage, inflows, week.required_flow, later)
       else fail :no_release(problem.State { week: number, storage })
 
-    var value = 0.0
-    for column, offer in row {
-      available = storage + inflows[column]
-      penalty = week.shortage_cost * F64(max(week.required_flow - available, 0))
-      value += chances[column]
-        * (offers.worth(offer, available, week.required_flow, later) - penalty)
-    }
-
+    value = row_value(row, storage, inflows, chances, week, later)
     if not value.is_finite() { fail :overflow(problem.State { week: number, storage }) }
     rows.push(row)
     values.push(value)
@@ -120,6 +113,33 @@ fn choose_row(
   }
 
   row
+}
+
+// What the rest of the year is expected to be worth, if the week begins with `storage` and follows
+// `row`.
+fn row_value(
+  row: [Offer],
+  storage: Units,
+  inflows: [Units],
+  chances: [F64],
+  week: Week,
+  later: [F64],
+) -> F64 {
+  require chances.size == inflows.size, not later.is_empty()
+  proved require can_be_followed(row, storage, inflows)
+
+  var value = 0.0
+  for column, offer in row {
+    // An inflow that can't happen is left out, since its penalty may overflow, and 0 × ∞ is NaN.
+    if chances[column] > 0.0 {
+      available = storage + inflows[column]
+      penalty = week.shortage_cost * F64(max(week.required_flow - available, 0))
+      value += chances[column]
+        * (offers.worth(offer, available, week.required_flow, later) - penalty)
+    }
+  }
+
+  value
 }
 
 // The week's distinct inflows, and also 0, since a real week may be drier than every scenario.

@@ -47,6 +47,12 @@ test "a value that's too large for a float is an error" {
   )
 }
 
+test "a shortage that has no chance of happening costs nothing, however dear it would be" {
+  // Only the column for no inflow is short, and it isn't one of the week's inflows.
+  stage = Stage.solve(0, wet_or_dry(2, F64.max_value()), [0.0, 1.0], ten_a_unit)
+  expect stage.values == [0.25 * 20.0 + 0.75 * 41.0, 0.25 * 30.0 + 0.75 * 41.0]
+}
+
 test "the caller is asked once about each release that there could be water for" {
   var asked = List<(Int, Int)>()
   _ = Stage.solve(0, Week { ..wet_or_dry(), max_release: 1 << 56 }, [0.0, 1.0], proposal => {
