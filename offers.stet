@@ -17,6 +17,8 @@ pub data Offer { release: Units, earnings: F64 }
 
 // Every question goes through here, since a claim can name this function's calls but not `earn`'s.
 fn ask(week: Size, storage: Units, release: Units, earn: fn(Proposal) -> F64?) -> F64? {
+  claim identical(result, earn(Proposal { week, storage, release }))
+
   earn(Proposal { week, storage, release })
 }
 
@@ -31,15 +33,44 @@ pub spec fn was_accepted(week: Int, storage: Int, offer: Offer) -> Bool {
   }
 }
 
+spec fn was_rejected(week: Int, storage: Int, release: Int) -> Bool {
+  any ask(asked_week, asked_storage, asked_release, _) returned answer {
+    asked_week == week and asked_storage == storage and asked_release == release and answer is none
+  }
+}
+
+// Whether the caller was asked about each release up to `most`, and these are the ones it accepted.
+pub spec fn are_the_accepted(offers: [Offer], week: Int, storage: Int, most: Int) -> Bool {
+  (every offer in offers { offer.release <= most and was_accepted(week, storage, offer) })
+    and every release in 0..most + 1 {
+      offers.any(offer => offer.release == release) or was_rejected(week, storage, release)
+    }
+}
+
+pub spec fn are_smallest_first(offers: [Offer]) -> Bool {
+  every second in 0..offers.size {
+    every first in 0..second { offers[first].release < offers[second].release }
+  }
+}
+
 // Asks about each release from 0 to `most`, and returns the accepted ones, smallest first.
 pub fn collect(week: Size, storage: Units, most: Units, earn: fn(Proposal) -> F64?) -> List<Offer>
     fails Problem {
+  claim if succeeds { are_the_accepted(result, week, storage, most) }
   claim if succeeds {
-    every offer in result { offer.release <= most and was_accepted(week, storage, offer) }
+    are_smallest_first(result) and every offer in result { offer.earnings.is_finite() }
+  }
+
+  claim every ask(asked_week, asked_storage, _, _) returned _ {
+    asked_week == week and asked_storage == storage
   }
 
   var offers = List<Offer>()
   for release in 0..most + 1 {
+    invariant every ask(asked_week, asked_storage, asked_release, _) returned _ {
+      asked_week == week and asked_storage == storage and asked_release < release
+    }
+
     earnings = ask(week, storage, release, earn) else continue
     if not earnings.is_finite() { fail :bad_earnings(Proposal { week, storage, release }) }
     offers.push(Offer { release, earnings })

@@ -32,9 +32,17 @@ export fn Plan.new(dam: Dam, earn: fn(Proposal) -> F64?) -> Plan fails Problem {
       }
   }
 
+  // No proposal is asked about twice, so none can be both accepted and rejected.
+  claim before offers.ask(week, storage, release, _) {
+    every offers.ask(past_week, past_storage, past_release, _) returned _ {
+      past_week != week or past_storage != storage or past_release != release
+    }
+  }
+
   dam.check()
   var stages = List<Stage>()
   for number, week in reverse dam.weeks {
+    invariant every offers.ask(asked_week, _, _, _) returned _ { asked_week >= number }
     invariant stages.size == dam.weeks.size - number
     invariant every back, solved in stages {
       solved.is_approved(

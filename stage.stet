@@ -68,11 +68,16 @@ pub fn Stage.solve(number: Size, week: Week, later: [F64], earn: fn(Proposal) ->
   }
 
   claim if succeeds { are_columns_of(result.inflows, week) }
+  claim every offers.ask(asked_week, _, _, _) returned _ { asked_week == number }
 
   inflows = column_inflows(week)
   chances = column_chances(week, inflows)
   var rows = List<List<Offer>>(), values = List<F64>()
   for storage in 0..later.size {
+    invariant every offers.ask(asked_week, asked_storage, _, _) returned _ {
+      asked_week == number and asked_storage < storage
+    }
+
     // Each row holds only what the caller accepted at that row's own storage.
     invariant every done, row in rows { is_row_approved(row, number, done, week.max_release) }
 
