@@ -1,5 +1,6 @@
 // Asks the caller what releases earn, and picks the best of those that it accepts.
 
+import ./optimal { beats_smaller, is_unbeaten, worth_of }
 import ./problem { Problem }
 import ./water { Units }
 
@@ -84,6 +85,8 @@ pub fn collect(week: Size, storage: Units, most: Units, earn: fn(Proposal) -> F6
 pub fn worth(offer: Offer, available: Int, required_flow: Units, later: [F64]) -> F64 {
   require offer.release <= available, not later.is_empty()
 
+  claim identical(result, worth_of(offer, available, required_flow, later))
+
   offer.earnings
     + later[water.route(available, offer.release, required_flow, later.size - 1).ending]
 }
@@ -98,15 +101,22 @@ pub fn best(offers: [Offer], available: Int, required_flow: Units, later: [F64])
     chosen.release <= available and any offer in offers { identical(offer, chosen) }
   }
 
-  // No offer that there's water for is worth more.
+  // No offer that there's water for is worth more, and no smaller one is worth as much.
   claim if result is some(chosen) { is_unbeaten(chosen, offers, available, required_flow, later) }
+  claim if result is some(chosen) and are_smallest_first(offers) {
+    beats_smaller(chosen, offers, available, required_flow, later)
+  }
 
   var leader: Offer? = none, most = 0.0
   for at, offer in offers {
     invariant (leader is none) == offers[..at].all(seen => seen.release > available)
     invariant if leader is some(chosen) {
       is_unbeaten(chosen, offers[..at], available, required_flow, later)
-        and identical(most, worth(chosen, available, required_flow, later))
+        and identical(most, worth_of(chosen, available, required_flow, later))
+    }
+
+    invariant if leader is some(chosen) and are_smallest_first(offers) {
+      beats_smaller(chosen, offers, available, required_flow, later)
     }
 
     if offer.release > available { continue }
@@ -115,18 +125,4 @@ pub fn best(offers: [Offer], available: Int, required_flow: Units, later: [F64])
   }
 
   leader
-}
-
-spec fn is_unbeaten(
-  chosen: Offer,
-  offers: [Offer],
-  available: Int,
-  required_flow: Units,
-  later: [F64],
-) -> Bool {
-  chosen.release <= available and not later.is_empty() and every offer in offers {
-    offer.release > available
-      or not (worth(offer, available, required_flow, later)
-        > worth(chosen, available, required_flow, later))
-  }
 }

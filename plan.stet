@@ -10,6 +10,17 @@ import ./water { Units }
 pub type Plan { pub readonly capacity: Units, pub readonly stages: List<Stage> }
   claim every week in @stages { week.rows.size == @capacity + 1 }
 
+// Whether each week is solved by what water is worth in the next, or else at the end of the year.
+pub spec fn Plan.solves(self, dam: Dam) -> Bool {
+  @stages.size == dam.weeks.size and every number, solved in @stages {
+    solved.is_best(dam.weeks[number], values_at(@stages, number + 1, dam))
+  }
+}
+
+pub spec fn values_at(stages: [Stage], at: Int, dam: Dam) -> [F64] {
+  if 0 <= at < stages.size { stages[at].values } else { dam.ending_values }
+}
+
 // Works backward from the last week, and chooses the releases with the highest expected value.
 //
 // `earn` returns what a release earns, or none to reject it. It's asked about each proposal at most
@@ -21,6 +32,15 @@ export fn Plan.new(dam: Dam, earn: fn(Proposal) -> F64?) -> Plan fails Problem {
       solved.is_approved(number, dam.weeks[number].max_release)
     }
   }
+
+  // Every release that the caller accepts is considered, and none is worth more than the table's.
+  claim if succeeds {
+    result.stages.size == dam.weeks.size and every number, solved in result.stages {
+      solved.overlooks_nothing(number, dam.weeks[number].max_release)
+    }
+  }
+
+  claim if succeeds { result.solves(dam) }
 
   // The plan is for this dam, its river and its inflows.
   claim if succeeds {
@@ -49,6 +69,17 @@ export fn Plan.new(dam: Dam, earn: fn(Proposal) -> F64?) -> Plan fails Problem {
         dam.weeks.size - 1 - back,
         dam.weeks[dam.weeks.size - 1 - back].max_release,
       )
+    }
+
+    invariant every back, solved in stages {
+      solved.overlooks_nothing(
+        dam.weeks.size - 1 - back,
+        dam.weeks[dam.weeks.size - 1 - back].max_release,
+      )
+    }
+
+    invariant every back, solved in stages {
+      solved.is_best(dam.weeks[dam.weeks.size - 1 - back], values_at(stages, back - 1, dam))
     }
 
     later = if stages.last() is some(next) { next.values[..] } else { dam.ending_values[..] }

@@ -2,6 +2,7 @@
 
 import ./dam { Week }
 import ./offers { Offer, Proposal }
+import ./optimal { is_best_row }
 import ./problem { Problem }
 import ./water { Units }
 
@@ -13,6 +14,8 @@ pub type Stage {
   pub readonly rows: List<List<Offer>>,
   // For each storage, what the rest of the year is expected to be worth as this week begins.
   pub readonly values: List<F64>,
+  // For each storage, the offers that its row was chosen from.
+  pub readonly offered: ProofOnly<List<List<Offer>>>,
 }
   // There's a column for any inflow, however dry.
   claim not @inflows.is_empty() and @inflows[0] == 0
@@ -57,12 +60,35 @@ spec fn is_row_approved(row: [Offer], number: Int, storage: Int, max_release: In
   }
 }
 
+// Whether each row was chosen from all that the caller accepts, up to the week's limit or to what
+// its wettest inflow could supply.
+pub spec fn Stage.overlooks_nothing(self, number: Int, max_release: Int) -> Bool {
+  @offered.size == @rows.size and every storage, accepted in @offered {
+    offers.are_the_accepted(
+      accepted,
+      number,
+      storage,
+      min(max_release, storage + @inflows[@inflows.size - 1]),
+    )
+  }
+}
+
+// Whether each release is the best of those offered, if `later` is what water is worth a week
+// later.
+pub spec fn Stage.is_best(self, week: Week, later: [F64]) -> Bool {
+  @offered.size == @rows.size and every storage, row in @rows {
+    is_best_row(row, @offered[storage], storage, @inflows, week.required_flow, later)
+  }
+}
+
 // `later` has the worth of ending the week with each storage, from 0 to the capacity.
 pub fn Stage.solve(number: Size, week: Week, later: [F64], earn: fn(Proposal) -> F64?) -> Stage
     fails Problem {
   require not later.is_empty()
 
   claim if succeeds { result.is_approved(number, week.max_release) }
+  claim if succeeds { result.overlooks_nothing(number, week.max_release) }
+  claim if succeeds { result.is_best(week, later) }
   claim if succeeds {
     result.rows.size == later.size and result.required_flow == week.required_flow
   }
@@ -73,7 +99,22 @@ pub fn Stage.solve(number: Size, week: Week, later: [F64], earn: fn(Proposal) ->
   inflows = column_inflows(week)
   chances = column_chances(week, inflows)
   var rows = List<List<Offer>>(), values = List<F64>()
+  spec var offered = List<List<Offer>>()
   for storage in 0..later.size {
+    invariant offered.size == storage and rows.size == storage
+    invariant every done, accepted in offered {
+      offers.are_the_accepted(
+        accepted,
+        number,
+        done,
+        min(week.max_release, done + inflows[inflows.size - 1]),
+      )
+    }
+
+    invariant every done, row in rows {
+      is_best_row(row, offered[done], done, inflows, week.required_flow, later)
+    }
+
     invariant every offers.ask(asked_week, asked_storage, _, _) returned _ {
       asked_week == number and asked_storage < storage
     }
@@ -90,9 +131,10 @@ pub fn Stage.solve(number: Size, week: Week, later: [F64], earn: fn(Proposal) ->
     if not value.is_finite() { fail :overflow(problem.State { week: number, storage }) }
     rows.push(row)
     values.push(value)
+    spec offered = offered + [accepted]
   }
 
-  Stage { required_flow: week.required_flow, inflows, rows, values }
+  Stage { required_flow: week.required_flow, inflows, rows, values, offered: proof_only(offered) }
 }
 
 // Returns the best offer for each inflow, or none if one of them leaves too little water for any.
@@ -110,6 +152,10 @@ fn choose_row(
     every chosen in row {
       any offer in accepted { identical(offer, chosen) }
     }
+  }
+
+  claim if result is some(row) and offers.are_smallest_first(accepted) {
+    is_best_row(row, accepted, storage, inflows, required_flow, later)
   }
 
   var row = List<Offer>()
