@@ -2,6 +2,7 @@
 //
 // It calls none of the code that it judges, so that one slip can't change both.
 
+import ./dam { Inflow, Week }
 import ./offers { Offer }
 import ./water { Units }
 
@@ -60,4 +61,35 @@ pub spec fn is_best_row(
       and is_unbeaten(chosen, accepted, storage + inflows[column], required_flow, later)
       and beats_smaller(chosen, accepted, storage + inflows[column], required_flow, later)
   }
+}
+
+// How likely the week is to bring exactly these units.
+pub spec fn chance_of(units: Int, week: Week) -> F64 {
+  share_of(units, week.inflows, week.inflows.sum(inflow => inflow.weight))
+}
+
+pub spec fn share_of(units: Int, inflows: [Inflow], total: F64) -> F64 {
+  last = inflows.last() else return 0.0
+  earlier = share_of(units, inflows[..inflows.size - 1], total)
+  if last.units == units { earlier + last.weight / total } else { earlier }
+}
+
+// The worth of a release for each inflow, less the cost of any shortage, weighted by its chance.
+pub spec fn expected_value(
+  row: [Offer],
+  storage: Int,
+  inflows: [Units],
+  week: Week,
+  later: [F64],
+) -> F64 {
+  inflow = inflows.last() else return 0.0
+  offer = row.get(inflows.size - 1) else return 0.0
+  drier = expected_value(row, storage, inflows[..inflows.size - 1], week, later)
+  chance = chance_of(inflow, week)
+  worth = worth_of(offer, storage + inflow, week.required_flow, later)
+  if chance > 0.0 { drier + chance * (worth - penalty(week, storage + inflow)) } else { drier }
+}
+
+pub spec fn penalty(week: Week, available: Int) -> F64 {
+  week.shortage_cost * F64((week.required_flow - available).clamp(0, week.required_flow))
 }

@@ -33,13 +33,15 @@ export fn Plan.new(dam: Dam, earn: fn(Proposal) -> F64?) -> Plan fails Problem {
     }
   }
 
-  // Every release that the caller accepts is considered, and none is worth more than the table's.
+  // Every release that the caller accepts is considered.
   claim if succeeds {
     result.stages.size == dam.weeks.size and every number, solved in result.stages {
       solved.overlooks_nothing(number, dam.weeks[number].max_release)
     }
   }
 
+  // None of those is worth more than the table's, and each value is what the table is expected to
+  // earn from there on.
   claim if succeeds { result.solves(dam) }
 
   // The plan is for this dam, its river and its inflows.

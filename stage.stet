@@ -2,7 +2,7 @@
 
 import ./dam { Week }
 import ./offers { Offer, Proposal }
-import ./optimal { is_best_row }
+import ./optimal { chance_of, expected_value, is_best_row, share_of }
 import ./problem { Problem }
 import ./water { Units }
 
@@ -21,6 +21,7 @@ pub type Stage {
   claim not @inflows.is_empty() and @inflows[0] == 0
   claim is_rising(@inflows)
   claim @values.size == @rows.size
+  claim every value in @values { value.is_finite() }
   // The table never asks for water that isn't there.
   claim every storage, row in @rows { can_be_followed(row, storage, @inflows) }
 
@@ -73,11 +74,12 @@ pub spec fn Stage.overlooks_nothing(self, number: Int, max_release: Int) -> Bool
   }
 }
 
-// Whether each release is the best of those offered, if `later` is what water is worth a week
-// later.
+// Whether each release is the best of those offered, and each value is what its row is expected to
+// be worth, if `later` is what water is worth a week later.
 pub spec fn Stage.is_best(self, week: Week, later: [F64]) -> Bool {
   @offered.size == @rows.size and every storage, row in @rows {
     is_best_row(row, @offered[storage], storage, @inflows, week.required_flow, later)
+      and identical(@values[storage], expected_value(row, storage, @inflows, week, later))
   }
 }
 
@@ -113,6 +115,10 @@ pub fn Stage.solve(number: Size, week: Week, later: [F64], earn: fn(Proposal) ->
 
     invariant every done, row in rows {
       is_best_row(row, offered[done], done, inflows, week.required_flow, later)
+    }
+
+    invariant values.size == storage and every done, row in rows {
+      identical(values[done], expected_value(row, done, inflows, week, later))
     }
 
     invariant every offers.ask(asked_week, asked_storage, _, _) returned _ {
@@ -177,10 +183,14 @@ fn row_value(
   later: [F64],
 ) -> F64 {
   require chances.size == inflows.size, not later.is_empty()
-  proved require can_be_followed(row, storage, inflows)
+  proved require can_be_followed(row, storage, inflows), are_chances_of(chances, inflows, week)
+
+  claim identical(result, expected_value(row, storage, inflows, week, later))
 
   var value = 0.0
   for column, offer in row {
+    invariant identical(value, expected_value(row, storage, inflows[..column], week, later))
+
     // An inflow that can't happen is left out, since its penalty may overflow, and 0 × ∞ is NaN.
     if chances[column] > 0.0 {
       available = storage + inflows[column]
@@ -205,12 +215,27 @@ fn column_inflows(week: Week) -> List<Units> {
   inflows
 }
 
+spec fn are_chances_of(chances: [F64], inflows: [Units], week: Week) -> Bool {
+  chances.size == inflows.size
+    and every column, chance in chances { identical(chance, chance_of(inflows[column], week)) }
+}
+
 fn column_chances(week: Week, inflows: [Units]) -> List<F64> {
   require not inflows.is_empty(), inflows[0] == 0
 
+  claim if is_rising(inflows) and are_columns_of(inflows, week) {
+    are_chances_of(result, inflows, week)
+  }
+
   total = week.total_weight()
   var chances = List.filled(inflows.size, 0.0)
-  for inflow in week.inflows {
+  for at, inflow in week.inflows {
+    invariant if is_rising(inflows) and are_columns_of(inflows, week) {
+      every column, chance in chances {
+        identical(chance, share_of(inflows[column], week.inflows[..at], total))
+      }
+    }
+
     chances[column_for(inflows, inflow.units)] += inflow.weight / total
   }
 
