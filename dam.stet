@@ -30,8 +30,35 @@ pub data Dam {
   ending_values: List<F64>,
 }
 
+pub spec fn Dam.is_valid(self) -> Bool {
+  @ending_values.size == @capacity + 1
+    and @ending_values.all(value => value.is_finite())
+    and @weeks.all(week => week.gives_chances() and is_a_cost(week.shortage_cost))
+}
+
+// Whether the dam really has this problem, in the place that it names.
+pub spec fn Dam.has(self, fault: Problem) -> Bool {
+  match fault {
+    :wrong_ending_count => @ending_values.size != @capacity + 1
+    :bad_ending_value(storage) =>
+      @ending_values.get(storage) is some(value) and not value.is_finite()
+    :bad_weights(number) => @weeks.get(number) is some(week) and not week.gives_chances()
+    :bad_shortage_cost(number) =>
+      @weeks.get(number) is some(week) and not is_a_cost(week.shortage_cost)
+    else => false
+  }
+}
+
+spec fn Week.gives_chances(self) -> Bool {
+  total = @inflows.sum(inflow => inflow.weight)
+  total.is_finite() and total > 0.0 and every inflow in @inflows { inflow.weight >= 0.0 }
+}
+
+spec fn is_a_cost(cost: F64) -> Bool { cost.is_finite() and cost >= 0.0 }
+
 pub fn Dam.check(self) fails Problem {
-  claim if succeeds { @ending_values.size == @capacity + 1 }
+  claim succeeds == @is_valid()
+  claim if fails fault { @has(fault) }
 
   if @ending_values.size != @capacity + 1 { fail :wrong_ending_count }
   if @ending_values.find_where(value => not value.is_finite()) is some(storage) {

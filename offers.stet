@@ -40,6 +40,26 @@ spec fn was_rejected(week: Int, storage: Int, release: Int) -> Bool {
   }
 }
 
+// Whether the caller's answers in this week really have this problem, in the place that it names.
+pub spec fn answers_have(fault: Problem, week: Int, max_release: Int) -> Bool {
+  match fault {
+    :bad_earnings(proposal) => proposal.week == week and had_bad_earnings(proposal)
+    :no_release(state) => state.week == week
+      and every release in 0..min(state.storage, max_release) + 1 {
+        was_rejected(week, state.storage, release)
+      }
+    else => false
+  }
+}
+
+spec fn had_bad_earnings(proposal: Proposal) -> Bool {
+  any ask(week, storage, release, _) returned answer {
+    proposal == Proposal { week, storage, release }
+      and answer is some(earnings)
+      and not earnings.is_finite()
+  }
+}
+
 // Whether the caller was asked about each release up to `most`, and these are the ones it accepted.
 pub spec fn are_the_accepted(offers: [Offer], week: Int, storage: Int, most: Int) -> Bool {
   (every offer in offers { offer.release <= most and was_accepted(week, storage, offer) })
@@ -60,6 +80,10 @@ pub fn collect(week: Size, storage: Units, most: Units, earn: fn(Proposal) -> F6
   claim if succeeds { are_the_accepted(result, week, storage, most) }
   claim if succeeds {
     are_smallest_first(result) and every offer in result { offer.earnings.is_finite() }
+  }
+
+  claim if fails fault {
+    fault is :bad_earnings(proposal) and proposal.week == week and had_bad_earnings(proposal)
   }
 
   claim every ask(asked_week, asked_storage, _, _) returned _ {

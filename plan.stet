@@ -54,6 +54,15 @@ export fn Plan.new(dam: Dam, earn: fn(Proposal) -> F64?) -> Plan fails Problem {
       }
   }
 
+  // A bad dam is refused, and any reason that's given for a refusal is true.
+  // - When a value is too large is only tested.
+  claim if succeeds { dam.is_valid() }
+  claim if fails fault {
+    dam.has(fault)
+      or fault is :overflow(_)
+      or any number, week in dam.weeks { offers.answers_have(fault, number, week.max_release) }
+  }
+
   // No proposal is asked about twice, so none can be both accepted and rejected.
   claim before offers.ask(week, storage, release, _) {
     every offers.ask(past_week, past_storage, past_release, _) returned _ {

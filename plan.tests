@@ -61,6 +61,20 @@ test "a bad dam is refused before the caller is asked anything" {
   expect Plan.new(dam_of(2, [week_of([]), week_of([1])]), _ => panic("asked")) fails :bad_weights(0)
 }
 
+test "a value is refused only once it's too large, and the problem says where" {
+  most = F64.max_value()
+  dam = Dam {
+    ..dam_of(3, [week_of([0]), week_of([0]), week_of([0])]),
+    ending_values: [0.0, 0.0, most, 0.0],
+  }
+
+  expect Plan.new(dam, _ => 0.0).value(0, 2) == most
+
+  expect Plan.new(dam, asked => if asked.week == 1 { most } else { 0.0 }) fails :overflow(
+    problem.State { week: 1, storage: 2 }
+  )
+}
+
 // The plain model, written from the spec. It tries every release in every future, with no table.
 fn best_value(small: SmallDam, dam: Dam, number: Size, storage: Size) -> F64 {
   if number == dam.weeks.size { return dam.ending_values[storage] }

@@ -96,6 +96,10 @@ pub fn Stage.solve(number: Size, week: Week, later: [F64], earn: fn(Proposal) ->
   }
 
   claim if succeeds { are_columns_of(result.inflows, week) }
+  claim if fails fault {
+    fault is :overflow(_) or offers.answers_have(fault, number, week.max_release)
+  }
+
   claim every offers.ask(asked_week, _, _, _) returned _ { asked_week == number }
 
   inflows = column_inflows(week)
@@ -153,6 +157,7 @@ fn choose_row(
 ) -> List<Offer>? {
   require not later.is_empty()
 
+  claim if result is none { accepted.all(offer => offer.release > storage) }
   claim if result is some(row) { can_be_followed(row, storage, inflows) }
   claim if result is some(row) {
     every chosen in row {
