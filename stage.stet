@@ -22,6 +22,9 @@ pub type Stage {
   claim is_rising(@inflows)
   claim @values.size == @rows.size
   claim every value in @values { value.is_finite() }
+  claim every accepted in @offered {
+    every offer in accepted { offer.earnings.is_finite() }
+  }
   // The table never asks for water that isn't there.
   claim every storage, row in @rows { can_be_followed(row, storage, @inflows) }
 

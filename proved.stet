@@ -1,0 +1,159 @@
+// Choosing the best release a week at a time gives the best table for the whole year.
+
+import ./dam { Dam, Week }
+import ./offers { Offer }
+import ./optimal { chance_of, expected_value, is_best_row, is_possible, penalty, worth_of }
+import ./plan { Plan, values_at }
+import ./water { Units }
+
+// No other table is expected to earn more than the plan's, from any week and storage. `Plan.new`
+// claims the first two conditions. The rival has a release for each week, storage and column.
+pub proof fn no_table_earns_more(plan: Plan, dam: Dam, rival: [List<List<Offer>>], number: Int) {
+  require dam.is_valid(), plan.solves(dam), is_allowed(rival, plan), 0 <= number <= dam.weeks.size
+  decreases dam.weeks.size - number
+
+  claim is_nowhere_above(
+    values_under(rival, plan, dam, number),
+    values_at(plan.stages, number, dam),
+  )
+
+  if number < dam.weeks.size {
+    no_table_earns_more(plan, dam, rival, number + 1)
+    solved = plan.stages[number]
+    week = dam.weeks[number]
+    theirs = values_under(rival, plan, dam, number + 1)
+    ours = values_at(plan.stages, number + 1, dam)
+    prove every storage, row in rival[number] {
+      not expected_value(row, storage, solved.inflows, week, theirs) > solved.values[storage]
+    } by {
+      no_row_earns_more(
+        row,
+        solved.rows[storage],
+        solved.offered[storage],
+        storage,
+        solved.inflows,
+        week,
+        theirs,
+        ours,
+        solved.inflows.size,
+      )
+    }
+  }
+}
+
+// The plan's own table is one of those rivals, and it earns exactly the plan's values.
+pub proof fn own_table_earns_its_values(plan: Plan, dam: Dam, number: Int) {
+  spec own = plan.stages.map(solved => solved.rows)
+
+  require plan.solves(dam), 0 <= number <= dam.weeks.size
+  decreases dam.weeks.size - number
+
+  claim is_allowed(own, plan)
+  claim identical(values_under(own, plan, dam, number), values_at(plan.stages, number, dam))
+
+  if number < dam.weeks.size { own_table_earns_its_values(plan, dam, number + 1) }
+}
+
+// Whether each of the table's releases was accepted and within the limit, and has the water it
+// needs.
+pub spec fn is_allowed(rival: [List<List<Offer>>], plan: Plan) -> Bool {
+  rival.size == plan.stages.size and every number, solved in plan.stages {
+    rival[number].size == solved.offered.size and every storage, row in rival[number] {
+      is_row_allowed(row, solved.offered[storage], storage, solved.inflows)
+    }
+  }
+}
+
+spec fn is_row_allowed(row: [Offer], accepted: [Offer], storage: Int, inflows: [Units]) -> Bool {
+  row.size == inflows.size
+    and every column, offer in row { is_possible(offer, accepted, storage + inflows[column]) }
+}
+
+// For each storage, what following the table from this week on is expected to earn. The plan only
+// says which inflow each column is for.
+pub spec fn values_under(rival: [List<List<Offer>>], plan: Plan, dam: Dam, number: Int) -> [F64] {
+  decreases max(dam.weeks.size - number, 0)
+
+  week = dam.weeks.get(number) else return dam.ending_values
+  rows = rival.get(number) else return []
+  solved = plan.stages.get(number) else return []
+  later = values_under(rival, plan, dam, number + 1)
+  range_list(0, rows.size)
+    .map(storage => expected_value(rows[storage], storage, solved.inflows, week, later))
+}
+
+pub spec fn is_nowhere_above(theirs: [F64], ours: [F64]) -> Bool {
+  theirs.size == ours.size
+    and every storage, value in ours { value.is_finite() and not theirs[storage] > value }
+}
+
+// This is about the first `columns` of the row, since the proof adds one at a time.
+proof fn no_row_earns_more(
+  rival: [Offer],
+  best: [Offer],
+  accepted: [Offer],
+  storage: Int,
+  inflows: [Units],
+  week: Week,
+  theirs: [F64],
+  ours: [F64],
+  columns: Int,
+) {
+  spec their_value = expected_value(rival, storage, inflows[..columns], week, theirs)
+  spec our_value = expected_value(best, storage, inflows[..columns], week, ours)
+
+  require 0 <= columns <= inflows.size, is_nowhere_above(theirs, ours)
+  require is_row_allowed(rival, accepted, storage, inflows)
+  require is_best_row(best, accepted, storage, inflows, week.required_flow, ours)
+  require every offer in accepted { offer.earnings.is_finite() }
+  decreases columns
+
+  claim if our_value.is_finite() { not their_value > our_value }
+
+  if columns > 0 {
+    last = columns - 1
+    no_row_earns_more(rival, best, accepted, storage, inflows, week, theirs, ours, last)
+    available = storage + inflows[last]
+    their_worth = worth_of(rival[last], available, week.required_flow, theirs)
+    our_worth = worth_of(best[last], available, week.required_flow, ours)
+
+    // The rival's release would be worth at least as much with our future, and ours beats that.
+    between = worth_of(rival[last], available, week.required_flow, ours)
+    prove not between.is_nan() and not their_worth > between
+    prove not between > our_worth
+    prove not their_worth > our_worth
+    rounding_keeps_order(
+      expected_value(rival, storage, inflows[..last], week, theirs),
+      expected_value(best, storage, inflows[..last], week, ours),
+      their_worth,
+      our_worth,
+      chance_of(inflows[last], week),
+      penalty(week, available),
+    )
+  }
+}
+
+proof fn rounding_keeps_order(
+  their_sum: F64,
+  our_sum: F64,
+  their_worth: F64,
+  our_worth: F64,
+  chance: F64,
+  cost: F64,
+) {
+  spec theirs = chance * (their_worth - cost)
+  spec ours = chance * (our_worth - cost)
+
+  require not their_worth > our_worth
+
+  claim if (our_sum + ours).is_finite() { our_sum.is_finite() }
+  claim if chance > 0.0 and (our_sum + ours).is_finite() and not their_sum > our_sum {
+    not their_sum + theirs > our_sum + ours
+  } by {
+    prove our_sum.is_finite() and ours.is_finite()
+    prove not their_worth - cost > our_worth - cost
+    prove not theirs > ours
+    prove not their_sum + theirs > their_sum + ours
+    prove not their_sum + ours > our_sum + ours
+  }
+}
