@@ -11,6 +11,9 @@
    weeks' aren't. So the table goes by week, storage and inflow.
 4. **Do dry weeks come in runs?** The plan treats each week's inflow as independent of the others,
    which understates a long drought. Only the replay of real years shows that risk.
+5. **May the dam spill by choice?** We take it that it may not, so a policy chooses only releases.
+   If your model makes a high level cost money, as for flood risk, spilling early could earn more
+   than the plan does.
 
 ## Rules that must always hold
 1. **No water appears or vanishes.** Starting storage plus inflow equals release, spill and ending
@@ -32,6 +35,7 @@
 - Earnings that aren't finite end the planning with an error, and don't count as a rejection. So
   does an expected value that's too large for a float. An inflow with a weight of 0 adds nothing to
   that value, however much its shortage would cost.
+- A water value is infinite if its two values are further apart than a float can hold.
 - `earn` is called on the caller's thread, last week first, and only while the plan is being made.
   It isn't asked about a release that even the week's wettest inflow couldn't supply.
 - A year may have any number of weeks. Each sample year begins with the same storage.

@@ -75,6 +75,22 @@ test "a value is refused only once it's too large, and the problem says where" {
   )
 }
 
+test "a water value is infinite if two values are further apart than a float holds" {
+  most = F64.max_value()
+  dam = Dam { ..dam_of(1, [week_of([0])]), ending_values: [-most, most] }
+  expect Plan.new(dam, _ => 0.0).water_value(0, 0) == F64.infinity()
+}
+
+// The claims only see the questions that go through `offers.ask`, and this sees them all.
+test "the caller is asked about the last week first, and about nothing twice" (small: SmallDam) {
+  var asked = List<Proposal>()
+  _ = Plan.new(small.dam(), proposal => {
+    expect asked.all(earlier => earlier.week >= proposal.week and earlier != proposal)
+    asked.push(proposal)
+    small.earn(proposal)
+  })
+}
+
 // The plain model, written from the spec. It tries every release in every future, with no table.
 fn best_value(small: SmallDam, dam: Dam, number: Size, storage: Size) -> F64 {
   if number == dam.weeks.size { return dam.ending_values[storage] }

@@ -1,3 +1,4 @@
+import ./dam { Dam }
 import ./offers { Proposal }
 import ./samples { Few, SmallDam, at_prices, dam_of, week_of }
 
@@ -28,6 +29,13 @@ test "the river gets its flow even if the turbines can't run" {
   plan =
     Plan.new(dam_of(5, [week_of([1], 3)]), asked => if asked.release == 0 { 0.0 } else { none })
   expect replay(plan, 4, [[1]]).years[0].map(amounts) == [[4, 1, 0, 3, 2, 0]]
+}
+
+test "water isn't spilled just because it costs money to keep" {
+  dam = Dam { ..dam_of(2, [week_of([0])]), ending_values: [0.0, -10.0, -20.0] }
+  plan = Plan.new(dam, asked => if asked.release == 0 { 0.0 } else { none })
+  expect replay(plan, 2, [[0]]).years[0].map(amounts) == [[2, 0, 0, 0, 2, 0]]
+  expect plan.value(0, 2) == -20.0
 }
 
 test "each threatened week has how many years went short, and the worst of them" {
