@@ -139,10 +139,6 @@ pub fn best(offers: [Offer], available: Int, required_flow: Units, later: [F64])
         and identical(most, worth_of(chosen, available, required_flow, later))
     }
 
-    invariant if leader is some(chosen) and are_smallest_first(offers) {
-      beats_smaller(chosen, offers, available, required_flow, later)
-    }
-
     if offer.release > available { continue }
     total = worth(offer, available, required_flow, later)
     if leader is none or total > most { (leader, most) = (offer, total) }

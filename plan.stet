@@ -89,6 +89,7 @@ export fn Plan.new(dam: Dam, earn: fn(Proposal) -> F64?) -> Plan fails Problem {
       )
     }
 
+    // The stages are last week first here, so each is solved by the values of the one before it.
     invariant every back, solved in stages {
       solved.is_best(dam.weeks[dam.weeks.size - 1 - back], values_at(stages, back - 1, dam))
     }

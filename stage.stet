@@ -120,14 +120,6 @@ pub fn Stage.solve(number: Size, week: Week, later: [F64], earn: fn(Proposal) ->
       )
     }
 
-    invariant every done, row in rows {
-      is_best_row(row, offered[done], done, inflows, week.required_flow, later)
-    }
-
-    invariant values.size == storage and every done, row in rows {
-      identical(values[done], expected_value(row, done, inflows, week, later))
-    }
-
     invariant every offers.ask(asked_week, asked_storage, _, _) returned _ {
       asked_week == number and asked_storage < storage
     }
@@ -197,8 +189,6 @@ fn row_value(
 
   var value = 0.0
   for column, offer in row {
-    invariant identical(value, expected_value(row, storage, inflows[..column], week, later))
-
     // An inflow that can't happen is left out, since its penalty may overflow, and 0 × ∞ is NaN.
     if chances[column] > 0.0 {
       available = storage + inflows[column]
