@@ -89,20 +89,46 @@ out/reservoir.h describes each field. Weeks are counted from 0.
 For any plan that's made, and any replay of it:
 - Starting storage plus inflow equals release, spill and ending storage exactly. Each week starts
   with what the last one left, and the reservoir never holds more than its capacity.
-- The river gets its required flow whenever there's enough water. Otherwise nothing is saved.
+- The river gets its required flow whenever there's enough water. Otherwise nothing is saved. Water
+  is spilled only for that flow, or because the reservoir is full.
 - Your model accepted every release in the table, for that week and storage. None is over the week's
-  limit, or needs water that isn't there. A replay uses the table's releases.
+  limit, or needs water that isn't there.
+- Your model is asked about every release that's within the limit and that one of the week's inflows
+  could supply. Of those that it accepts and that there's water for, none is worth more than the
+  table's, and no smaller one is worth as much.
+- No other table of such releases is expected to earn more, from any week and storage to the end of
+  the year, after the cost of shortages and counting the water that's left.
+- A value is what the plan's own table is expected to earn in that sense. A water value is the
+  value with one more unit, less the value without it.
+- A release that you look up is the entry for that inflow, or else for the next drier of the week's
+  inflows and 0. A replay uses that release, and shows what your model said that it earns.
 - A week is reported exactly when the river goes short in it in some sample year, with the right
-  count of years and the right worst shortage.
-- A replay is refused only if it starts over the capacity, or a year has the wrong number of weeks.
+  count of years and the right worst shortage. Each is reported once, earliest first.
 - No index is out of range, and no amount of water overflows.
 
+And about refusals:
+- A dam with bad ending values, weights or shortage costs gets no plan. When planning fails for any
+  reason but `overflow`, that reason is true of your dam or your model's answers, at the place that
+  it names.
+- A replay is refused exactly when it starts over the capacity, or a year has the wrong number of
+  weeks.
+
+optimal.stet defines "worth" and "expected", and proved.stet compares whole tables. Those proofs stop
+here:
+- **Expected values are as doubles add them up,** rounding included. Nothing bounds how far that is
+  from exact arithmetic, so an enormous shortage cost can hide small differences in earnings.
+- **The other tables are of the plan's kind.** They go by week, storage and one of the week's
+  inflows, and never spill by choice. Weeks' inflows are taken to be independent. Nothing says that
+  a release is the best for an inflow that you didn't list.
+
 ## What's only tested
-- That the plan has the highest expected value, and that its values and water values are right.
-  It's proved that each choice is the best of the offers that it's given, by the values that it's
-  given. The whole is compared with a search of every future, on small dams.
-- Which dams and answers are refused, and that each proposal reaches `earn` intact and at most once.
-- The earnings that a replay shows, and the order of its threats.
+- That those definitions match the spec. Plans are compared with a search of every future on small
+  dams, and with a plain solver in C on one of 52 weeks and 2,000 units.
+- That planning fails with `overflow` only when a value is too large, and the place that it names.
+- Which problem a refused replay reports, and the words of all nine messages.
+- That each proposal reaches your `earn` intact and at most once, last week first. The proofs are
+  about `offers.ask`, the one line that calls it, which is proved never to get a proposal twice.
 - The interface to C, by the programs in hosts/c.
 
-The ranges of the numbers that C passes in are checked on every call.
+The ranges of the numbers that C passes in are checked on every call. So is whether each of your
+model's earnings, and each value, is finite.
