@@ -33,8 +33,8 @@
 - Water is only spilled for the river's required flow or because the reservoir is full.
 - Earnings are for the storage at the start of the week. They may be negative, and aren't discounted.
 - Earnings that aren't finite end the planning with an error, and don't count as a rejection. So
-  does an expected value that's too large for a float. An inflow with a weight of 0 adds nothing to
-  that value, however much its shortage would cost.
+  does an expected value that's too large for a float, or that averages an outcome which is. An
+  inflow with a weight of 0 is left out of that average, however much its shortage would cost.
 - A water value is infinite if its two values are further apart than a float can hold.
 - `earn` is called on the caller's thread, last week first, and only while the plan is being made.
   It isn't asked about a release that even the week's wettest inflow couldn't supply.

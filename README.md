@@ -124,7 +124,7 @@ here:
 ## What's only tested
 - That those definitions match the spec. Plans are compared with a search of every future on small
   dams, and with a plain solver in C on one of 52 weeks and 2,000 units.
-- That planning fails with `overflow` only when a value is too large, and the place that it names.
+- That planning fails with `overflow` only when an amount is too large, and the place it names.
 - Which problem a refused replay reports, and the words of all nine messages.
 - That each proposal reaches your `earn` intact and at most once, last week first. The proofs are
   about `offers.ask`, the one line that calls it, which is proved never to get a proposal twice.

@@ -53,6 +53,12 @@ test "a shortage that has no chance of happening costs nothing, however dear it 
   expect stage.values == [0.25 * 20.0 + 0.75 * 41.0, 0.25 * 30.0 + 0.75 * 41.0]
 }
 
+test "a shortage that could happen, and whose cost is too large for a float, is an error" {
+  week = wet_or_dry(4, F64.max_value())
+  state = problem.State { week: 7, storage: 0 }
+  expect Stage.solve(7, week, [0.0, 1.0], ten_a_unit) fails :overflow(state)
+}
+
 test "the caller is asked once about each release that there could be water for" {
   var asked = List<(Int, Int)>()
   _ = Stage.solve(0, Week { ..wet_or_dry(), max_release: 1 << 56 }, [0.0, 1.0], proposal => {
