@@ -22,6 +22,19 @@ test "water is kept for the river if a shortage is expected to cost more than th
   expect first_release(21.0) == 2
 }
 
+// The last week is short whatever is done. Until then, the river takes 2 units and then a flood
+// overflows, so running the turbines costs no water.
+test "water that leaves anyway is sold, however dear a later shortage is" {
+  dam = dam_of(3, [week_of([0], 2), week_of([9]), week_of([0], 4, each(1e3, 1e18, 1e30, 1e300))])
+  plan = Plan.new(dam, asked => at_prices(asked, [10.0, 10.0, 10.0]))
+  expect plan.release(0, 2, 0) == 2 and plan.release(1, 0, 9) == 4
+}
+
+test "water that leaves anyway is sold, however dear it is to end the year low" {
+  dam = Dam { ..dam_of(3, [week_of([0], 2)]), ending_values: [-1e30, -1e30, 0.0, 0.0] }
+  expect Plan.new(dam, asked => at_prices(asked, [10.0])).release(0, 2, 0) == 2
+}
+
 test "water is kept for next year if it's worth more then" {
   dam = Dam { ..dam_of(3, [week_of([0])]), ending_values: [0.0, 9.0, 15.0, 16.0] }
   expect Plan.new(dam, asked => at_prices(asked, [5.0])).release(0, 3, 0) == 1
