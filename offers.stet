@@ -1,6 +1,6 @@
 // Asks the caller what releases earn, and picks the best of those that it accepts.
 
-import ./optimal { beats_smaller, is_unbeaten, worth_of }
+import ./optimal { beats_smaller, is_unbeaten, wastes_nothing, worth_of }
 import ./problem { Problem }
 import ./water { Units }
 
@@ -129,6 +129,11 @@ pub fn best(offers: [Offer], available: Int, required_flow: Units, later: [F64])
   claim if result is some(chosen) { is_unbeaten(chosen, offers, available, required_flow, later) }
   claim if result is some(chosen) and are_smallest_first(offers) {
     beats_smaller(chosen, offers, available, required_flow, later)
+  }
+
+  // Water that leaves anyway earns all that it can.
+  claim if result is some(chosen) {
+    wastes_nothing(chosen, offers, available, required_flow, later.size - 1)
   }
 
   var leader: Offer? = none, most = 0.0

@@ -6,10 +6,14 @@ import ./dam { Inflow, Week }
 import ./offers { Offer }
 import ./water { Units }
 
-// What an offer earns now, plus the worth of what the turbines, the river and the spillway leave.
+// What the turbines, the river and the spillway leave in the reservoir.
+pub spec fn left_by(offer: Offer, available: Int, required_flow: Int, capacity: Int) -> Int {
+  min(max(available - max(offer.release, required_flow), 0), capacity)
+}
+
+// What an offer earns now, plus the worth of the water that it leaves.
 pub spec fn worth_of(offer: Offer, available: Int, required_flow: Int, later: [F64]) -> F64 {
-  left = max(available - max(offer.release, required_flow), 0)
-  offer.earnings + (later.get(min(left, later.size - 1)) else 0.0)
+  offer.earnings + (later.get(left_by(offer, available, required_flow, later.size - 1)) else 0.0)
 }
 
 // Whether `chosen` is one of the offers, and there's water for it.
@@ -30,6 +34,33 @@ pub spec fn is_unbeaten(
       or not (worth_of(offer, available, required_flow, later)
         > worth_of(chosen, available, required_flow, later))
   }
+}
+
+// No offer that there's water for leaves the same water as `chosen`, and earns more. This adds no
+// floats, so it holds however large the values are.
+pub spec fn wastes_nothing(
+  chosen: Offer,
+  accepted: [Offer],
+  available: Int,
+  required_flow: Int,
+  capacity: Int,
+) -> Bool {
+  every offer in accepted {
+    offer.release > available
+      or not earns_more_for_the_water(offer, chosen, available, required_flow, capacity)
+  }
+}
+
+spec fn earns_more_for_the_water(
+  offer: Offer,
+  other: Offer,
+  available: Int,
+  required_flow: Int,
+  capacity: Int,
+) -> Bool {
+  offer.earnings > other.earnings
+    and left_by(offer, available, required_flow, capacity)
+      == left_by(other, available, required_flow, capacity)
 }
 
 // No smaller release is worth as much as `chosen`.
@@ -59,6 +90,7 @@ pub spec fn is_best_row(
   row.size == inflows.size and every column, chosen in row {
     is_possible(chosen, accepted, storage + inflows[column])
       and is_unbeaten(chosen, accepted, storage + inflows[column], required_flow, later)
+      and wastes_nothing(chosen, accepted, storage + inflows[column], required_flow, later.size - 1)
       and beats_smaller(chosen, accepted, storage + inflows[column], required_flow, later)
   }
 }
