@@ -29,7 +29,8 @@
    sample year.
 
 ## Other rules
-- If two releases are worth exactly the same, the smaller one is chosen.
+- Of two releases that leave the same water, the one that earns more is chosen, however large the
+  values are. Otherwise, if two are worth the same once rounded, the smaller one is chosen.
 - Water is only spilled for the river's required flow or because the reservoir is full.
 - Earnings are for the storage at the start of the week. They may be negative, and aren't discounted.
 - Earnings that aren't finite end the planning with an error, and don't count as a rejection. So

@@ -95,7 +95,8 @@ For any plan that's made, and any replay of it:
   limit, or needs water that isn't there.
 - Your model is asked about every release that's within the limit and that one of the week's inflows
   could supply. Of those that it accepts and that there's water for, none is worth more than the
-  table's, and no smaller one is worth as much.
+  table's, and none leaves the same water and earns more. If that leaves a tie, the smallest is
+  chosen.
 - No other table of such releases is expected to earn more, from any week and storage to the end of
   the year, after the cost of shortages and counting the water that's left.
 - A value is what the plan's own table is expected to earn in that sense. A water value is the

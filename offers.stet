@@ -1,6 +1,6 @@
 // Asks the caller what releases earn, and picks the best of those that it accepts.
 
-import ./optimal { beats_smaller, is_unbeaten, wastes_nothing, worth_of }
+import ./optimal { beats_smaller, is_unbeaten, left_by, wastes_nothing, worth_of }
 import ./problem { Problem }
 import ./water { Units }
 
@@ -14,7 +14,7 @@ pub data Proposal {
 }
 
 // A release that the caller accepted, and what it said that the release earns.
-pub data Offer { release: Units, earnings: F64 }
+pub data Offer { release: Units, earnings: F64 } where earnings.is_finite()
 
 // Every question goes through here, since a claim can name this function's calls but not `earn`'s.
 fn ask(week: Size, storage: Units, release: Units, earn: fn(Proposal) -> F64?) -> F64? {
@@ -125,7 +125,7 @@ pub fn best(offers: [Offer], available: Int, required_flow: Units, later: [F64])
     chosen.release <= available and any offer in offers { identical(offer, chosen) }
   }
 
-  // No offer that there's water for is worth more, and no smaller one is worth as much.
+  // No offer that there's water for is worth more, and no smaller one is as good.
   claim if result is some(chosen) { is_unbeaten(chosen, offers, available, required_flow, later) }
   claim if result is some(chosen) and are_smallest_first(offers) {
     beats_smaller(chosen, offers, available, required_flow, later)
@@ -136,18 +136,49 @@ pub fn best(offers: [Offer], available: Int, required_flow: Units, later: [F64])
     wastes_nothing(chosen, offers, available, required_flow, later.size - 1)
   }
 
-  var leader: Offer? = none, most = 0.0
+  var leader: Offer? = none, most = 0.0, kept = 0
   for at, offer in offers {
     invariant (leader is none) == offers[..at].all(seen => seen.release > available)
     invariant if leader is some(chosen) {
       is_unbeaten(chosen, offers[..at], available, required_flow, later)
+        and wastes_nothing(chosen, offers[..at], available, required_flow, later.size - 1)
         and identical(most, worth_of(chosen, available, required_flow, later))
+        and kept == left_by(chosen, available, required_flow, later.size - 1)
+    }
+
+    invariant if leader is some(chosen) and are_smallest_first(offers) {
+      beats_smaller(chosen, offers[..at], available, required_flow, later)
     }
 
     if offer.release > available { continue }
+    ending = water.route(available, offer.release, required_flow, later.size - 1).ending
     total = worth(offer, available, required_flow, later)
-    if leader is none or total > most { (leader, most) = (offer, total) }
+    prove every seen in offers[..at] {
+      if left_by(seen, available, required_flow, later.size - 1) == ending {
+        theirs = worth_of(seen, available, required_flow, later)
+        theirs.is_nan() == total.is_nan()
+          and if offer.earnings > seen.earnings { not theirs > total } else { not total > theirs }
+      }
+    } by {
+      adding_keeps_order(offer.earnings, seen.earnings, later[ending])
+    }
+
+    is_better = match leader {
+      none => true
+      // A huge later value can round away the earnings, so for the same water they decide alone.
+      some(rival) if ending == kept => offer.earnings > rival.earnings
+      else => total > most
+    }
+
+    if is_better { (leader, most, kept) = (offer, total, ending) }
   }
 
   leader
+}
+
+proof fn adding_keeps_order(a: F64, b: F64, added: F64) {
+  require a.is_finite(), b.is_finite()
+
+  claim (a + added).is_nan() == (b + added).is_nan()
+  claim if a > b { not b + added > a + added } else { not a + added > b + added }
 }

@@ -63,7 +63,7 @@ spec fn earns_more_for_the_water(
       == left_by(other, available, required_flow, capacity)
 }
 
-// No smaller release is worth as much as `chosen`.
+// Each smaller release is worth less than `chosen`, or leaves the same water and earns less.
 pub spec fn beats_smaller(
   chosen: Offer,
   accepted: [Offer],
@@ -73,6 +73,7 @@ pub spec fn beats_smaller(
 ) -> Bool {
   every offer in accepted {
     offer.release >= chosen.release
+      or earns_more_for_the_water(chosen, offer, available, required_flow, later.size - 1)
       or not (worth_of(offer, available, required_flow, later)
         >= worth_of(chosen, available, required_flow, later))
   }
