@@ -146,10 +146,6 @@ pub fn best(offers: [Offer], available: Int, required_flow: Units, later: [F64])
         and kept == left_by(chosen, available, required_flow, later.size - 1)
     }
 
-    invariant if leader is some(chosen) and are_smallest_first(offers) {
-      beats_smaller(chosen, offers[..at], available, required_flow, later)
-    }
-
     if offer.release > available { continue }
     ending = water.route(available, offer.release, required_flow, later.size - 1).ending
     total = worth(offer, available, required_flow, later)

@@ -117,11 +117,12 @@ proof fn no_row_earns_more(
     their_worth = worth_of(rival[last], available, week.required_flow, theirs)
     our_worth = worth_of(best[last], available, week.required_flow, ours)
 
-    // The rival's release would be worth at least as much with our future, and ours beats that.
+    // The rival's release would be worth at least as much with our future.
     between = worth_of(rival[last], available, week.required_flow, ours)
     prove not between.is_nan() and not their_worth > between
-    prove not between > our_worth
-    prove not their_worth > our_worth
+
+    // Ours beats that, and so it beats the rival's with their future.
+    prove not between > our_worth and not their_worth > our_worth
     rounding_keeps_order(
       expected_value(rival, storage, inflows[..last], week, theirs),
       expected_value(best, storage, inflows[..last], week, ours),
