@@ -93,6 +93,8 @@ For any plan that's made, and any replay of it:
   is spilled only for that flow, or because the reservoir is full.
 - Your model accepted every release in the table, for that week and storage. None is over the week's
   limit, or needs water that isn't there.
+- Your model is never asked about a week that the year doesn't have, a storage over the capacity or
+  a release over the week's limit.
 - Your model is asked about every release that's within the limit and that one of the week's inflows
   could supply. Of those that it accepts and that there's water for, none is worth more than the
   table's, and none leaves the same water and earns more. If that leaves a tie, the smallest is

@@ -70,6 +70,11 @@ export fn Plan.new(dam: Dam, earn: fn(Proposal) -> F64?) -> Plan fails Problem {
     }
   }
 
+  // No proposal is outside the dam's limits, so the caller can index its own tables by one.
+  claim before offers.ask(week, storage, release, _) {
+    week < dam.weeks.size and storage <= dam.capacity and release <= dam.weeks[week].max_release
+  }
+
   dam.check()
   var stages = List<Stage>()
   for number, week in reverse dam.weeks {
