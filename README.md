@@ -74,6 +74,10 @@ it in the same way.
 out/reservoir.h describes each field. Weeks are counted from 0.
 - **The river** gets release plus spill. Whatever part of its required flow the turbines don't carry
   is spilled. Set `shortage_cost`, or the plan saves nothing for a later dry week.
+- **Don't write 1e30 for "at any cost",** as a shortage cost or in an ending value. A double has 16
+  digits, so where such a penalty can't be avoided, the plan can't see what water earns. It then
+  holds back water that it should sell, and its water values are wrong, with no error. Keep a whole
+  year's penalties within about 1e12 times the smallest difference in earnings that you care about.
 - **`earn`** has to accept, at each storage, some release that needs no inflow, which is usually 0.
   Otherwise planning fails, and says where.
 - **An inflow that isn't one of the week's** gets the release for the next drier one, or for no
@@ -119,7 +123,8 @@ And about refusals:
 optimal.stet defines "worth" and "expected", and proved.stet compares whole tables. Those proofs stop
 here:
 - **Expected values are as doubles add them up,** rounding included. Nothing bounds how far that is
-  from exact arithmetic, so an enormous shortage cost can hide small differences in earnings.
+  from exact arithmetic, so an enormous penalty can hide the earnings from a choice of how much
+  water to keep.
 - **The other tables are of the plan's kind.** They go by week, storage and one of the week's
   inflows, and never spill by choice. Weeks' inflows are taken to be independent. Nothing says that
   a release is the best for an inflow that you didn't list.

@@ -18,7 +18,8 @@ pub data Week {
   // The most that the turbines can take. The caller is asked about each release up to this.
   max_release: Units,
   // What each unit that the river goes short costs, in the same money as earnings. If it's 0, no
-  // water is saved for the river's sake.
+  // water is saved for the river's sake. Don't write 1e30 for "at any cost", since a double only
+  // has 16 digits, and the plan would lose sight of earnings.
   shortage_cost: F64,
 }
 

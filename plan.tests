@@ -35,6 +35,13 @@ test "water that leaves anyway is sold, however dear it is to end the year low" 
   expect Plan.new(dam, asked => at_prices(asked, [10.0])).release(0, 2, 0) == 2
 }
 
+// The flood refills the reservoir, so the first week's water can't ease the last week's shortage.
+test "a shortage that costs 1e12 doesn't hide a difference of 1 in earnings" {
+  dam = dam_of(3, [week_of([0]), week_of([9]), week_of([0], 4, 1e12)])
+  plan = Plan.new(dam, asked => at_prices(asked, [1.0, 1.0, 1.0]))
+  expect plan.release(0, 3, 0) == 3 and plan.water_value(0, 2) == 1.0
+}
+
 test "water is kept for next year if it's worth more then" {
   dam = Dam { ..dam_of(3, [week_of([0])]), ending_values: [0.0, 9.0, 15.0, 16.0] }
   expect Plan.new(dam, asked => at_prices(asked, [5.0])).release(0, 3, 0) == 1
