@@ -1,5 +1,5 @@
 import ./dam { Week }
-import ./samples { SmallDam, at_prices, dam_of, week_of }
+import ./samples { SmallDam, at_prices, dam_of, flooded_dam, one_a_unit, week_of }
 
 test "water is saved for the week that pays more" {
   plan = Plan.new(dam_of(6, [week_of([0]), week_of([0])]), asked => at_prices(asked, [1.0, 3.0]))
@@ -40,6 +40,16 @@ test "a shortage that costs 1e12 doesn't hide a difference of 1 in earnings" {
   dam = dam_of(3, [week_of([0]), week_of([9]), week_of([0], 4, 1e12)])
   plan = Plan.new(dam, asked => at_prices(asked, [1.0, 1.0, 1.0]))
   expect plan.release(0, 3, 0) == 3 and plan.water_value(0, 2) == 1.0
+}
+
+test "a shortage that takes a value beyond the limit is refused" {
+  dam = flooded_dam(4, each(1e30, 1e18, 250_000_000_000_001.0))
+  expect Plan.new(dam, one_a_unit) fails :overflow(problem.State { week: 2, storage: 0 })
+}
+
+test "an ending value beyond the limit is refused" {
+  dam = Dam { ..flooded_dam(), ending_values: [0.0, 0.0, -1e30, 0.0] }
+  expect Plan.new(dam, one_a_unit) fails :bad_ending_value(2)
 }
 
 test "water is kept for next year if it's worth more then" {

@@ -20,6 +20,14 @@ pub fn dam_of(capacity: Units, weeks: [Week]) -> Dam {
   Dam { capacity, weeks, ending_values: List.filled(capacity + 1, 0.0) }
 }
 
+// A dry week, a flood that fills the reservoir whatever is done, and a dry week whose river may
+// need more than the reservoir holds.
+pub fn flooded_dam(last_required_flow: Units = 0, shortage_cost: F64 = 0.0) -> Dam {
+  dam_of(3, [week_of([0]), week_of([9]), week_of([0], last_required_flow, shortage_cost)])
+}
+
+pub fn one_a_unit(proposal: Proposal) -> F64? { F64(proposal.release) }
+
 pub fn at_prices(proposal: Proposal, prices: [F64]) -> F64? {
   prices[proposal.week] * F64(proposal.release)
 }
