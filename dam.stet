@@ -1,5 +1,6 @@
 // What the caller says about the dam and its year, and the checks on it.
 
+import ./optimal { is_within_limit }
 import ./problem { Problem }
 import ./water { Units }
 
@@ -33,7 +34,7 @@ pub data Dam {
 
 pub spec fn Dam.is_valid(self) -> Bool {
   @ending_values.size == @capacity + 1
-    and @ending_values.all(value => value.is_finite())
+    and @ending_values.all(value => is_within_limit(value))
     and @weeks.all(week => week.gives_chances() and is_a_cost(week.shortage_cost))
 }
 
@@ -42,7 +43,7 @@ pub spec fn Dam.has(self, fault: Problem) -> Bool {
   match fault {
     :wrong_ending_count => @ending_values.size != @capacity + 1
     :bad_ending_value(storage) =>
-      @ending_values.get(storage) is some(value) and not value.is_finite()
+      @ending_values.get(storage) is some(value) and not is_within_limit(value)
     :bad_weights(number) => @weeks.get(number) is some(week) and not week.gives_chances()
     :bad_shortage_cost(number) =>
       @weeks.get(number) is some(week) and not is_a_cost(week.shortage_cost)

@@ -6,6 +6,9 @@ import ./dam { Inflow, Week }
 import ./offers { Offer }
 import ./water { Units }
 
+// Whether an amount of money is small enough that adding earnings to it doesn't round them away.
+pub spec fn is_within_limit(value: F64) -> Bool { -1e15 <= value <= 1e15 }
+
 // What the turbines, the river and the spillway leave in the reservoir.
 pub spec fn left_by(offer: Offer, available: Int, required_flow: Int, capacity: Int) -> Int {
   min(max(available - max(offer.release, required_flow), 0), capacity)

@@ -2,6 +2,7 @@
 
 import ./dam { Dam }
 import ./offers { Proposal }
+import ./optimal
 import ./problem { Problem }
 import ./stage { Stage }
 import ./water { Units }
@@ -128,6 +129,7 @@ export fn Plan.release(self, week: Int, storage: Int, inflow: Units) -> Units? {
 export fn Plan.value(self, week: Int, storage: Int) -> F64? {
   claim (result is not none) == @has(week, storage)
   claim if result is some(value) { identical(value, @stages[week].values[storage]) }
+  claim if result is some(value) { optimal.is_within_limit(value) }
 
   if not @has(week, storage) { return none }
   @stages[week].values[storage]

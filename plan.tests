@@ -174,3 +174,29 @@ test "no policy is expected to earn more than the table" (small: SmallDam, start
     expect (sum / weights).is_near(best, 1e-9)
   }
 }
+
+type Exponent = Int where 0 <= it <= 30
+
+// A sum that's paid whatever is done can't change what water is worth. Near the limit, each of the
+// three weeks may round each of a water value's two values by about a third.
+test "a penalty of any size is refused, or leaves the water values as they were" (
+  small: SmallDam,
+  exponent: Exponent,
+) {
+  dam = small.dam()
+  penalty = 10.0.powi(exponent) * each(1.0, -1.0)
+  penalized = Dam { ..dam, ending_values: dam.ending_values.map(value => value - penalty) }
+  plan = Plan.new(penalized, proposal => small.earn(proposal)) catch _ {
+    expect exponent >= 15
+    return
+  }
+
+  plain = Plan.new(dam, proposal => small.earn(proposal))
+  for week in 0..dam.weeks.size {
+    for storage in 0..dam.capacity {
+      expect plan.water_value(week, storage) is some(extra)
+        and plain.water_value(week, storage) is some(right)
+        and (extra - right).abs() <= 2.0
+    }
+  }
+}

@@ -2,7 +2,7 @@
 
 import ./dam { Week }
 import ./offers { Offer, Proposal }
-import ./optimal { chance_of, expected_value, is_best_row, share_of }
+import ./optimal { chance_of, expected_value, is_best_row, is_within_limit, share_of }
 import ./problem { Problem }
 import ./water { Units }
 
@@ -21,7 +21,7 @@ pub type Stage {
   claim not @inflows.is_empty() and @inflows[0] == 0
   claim is_rising(@inflows)
   claim @values.size == @rows.size
-  claim every value in @values { value.is_finite() }
+  claim every value in @values { is_within_limit(value) }
   claim every accepted in @offered {
     every offer in accepted { offer.earnings.is_finite() }
   }
