@@ -1,10 +1,6 @@
 # Notes
 
 ## Open questions about the spec
-6. **Should a penalty so large that it hides earnings be refused?** Any finite cost or ending value
-   is accepted. Where a penalty such as 1e30 can't be avoided, rounding hides what water earns, so
-   the plan keeps water that it should sell, and water values are wrong, with no error. That cost 3%
-   of earnings on a small dam. Refusing would need a limit, which the spec doesn't give.
 8. **Can an inflow be negative?** We take it that it can't, so one aborts the process unless the
    call is inside `reservoir_TRY`. A record that's net of evaporation, or that marks a gap with
    -9999, would do that. It could be an ordinary error, or be taken out of storage.
@@ -18,9 +14,10 @@
 4. **The table can be followed.** It never asks for water that isn't there or for more than the
    week's limit, and the reservoir never holds more than its capacity.
 5. **No other policy is expected to earn more,** after the cost of shortages and counting the water
-   that's left at the end of the year. This is up to rounding (question 6).
+   that's left at the end of the year. This is up to rounding, which rule 7 keeps small.
 6. **No shortage is hidden.** A week is reported exactly when the river goes short in it in some
    sample year.
+7. **In any plan that's made, every value and ending value is between -1e15 and 1e15,** inclusive.
 
 ## Other rules
 - Water can bypass the turbines at any level. Whatever part of the required flow they don't carry is
@@ -38,10 +35,13 @@
 - Of two releases that leave the same water, the one that earns more is chosen, however large the
   values are. Otherwise, if two are worth the same once rounded, the smaller one is chosen.
 - Earnings are for the storage at the start of the week. They may be negative, and aren't discounted.
-- Earnings that aren't finite end the planning with an error, and don't count as a rejection. So
-  does an expected value that's too large for a float, or that averages an outcome which is. An
-  inflow with a weight of 0 is left out of that average, however much its shortage would cost.
-- A water value is infinite if its two values are further apart than a float can hold.
+- Earnings that aren't finite end the planning with an error, and don't count as a rejection.
+- Shortage costs and earnings have no limit of their own. An inflow with a weight of 0 is left out of
+  an expected value, however much its shortage would cost. Any other outcome that's too large for a
+  float makes that value too large, however unlikely it is.
+- The limit applies to a value as doubles add it up. So an average of outcomes that are all exactly
+  at the limit can round to just beyond it, and be refused.
+- A water value has no limit of its own, and so can reach 2e15.
 - `earn` is called on the caller's thread, last week first, and only while the plan is being made.
   It isn't asked about a release that even the week's wettest inflow couldn't supply.
 - A year may have any number of weeks. Each sample year begins with the same storage.

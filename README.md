@@ -74,10 +74,15 @@ it in the same way.
 out/reservoir.h describes each field. Weeks are counted from 0.
 - **The river** gets release plus spill. Whatever part of its required flow the turbines don't carry
   is spilled. Set `shortage_cost`, or the plan saves nothing for a later dry week.
-- **Don't write 1e30 for "at any cost",** as a shortage cost or in an ending value. A double has 16
-  digits, so where such a penalty can't be avoided, the plan can't see what water earns. It then
-  holds back water that it should sell, and its water values are wrong, with no error. Keep a whole
-  year's penalties within about 1e12 times the smallest difference in earnings that you care about.
+- **Every value has to be from -1e15 to 1e15,** since a double has 16 digits, and beyond that the plan
+  would lose sight of what water earns. An ending value outside that range is refused with
+  `bad_ending_value`. If an expected value is outside it, planning fails with `overflow`, which names
+  the latest such week and its lowest such storage.
+- **If you meet that limit,** lower the shortage costs from that week on, or bring the ending values
+  nearer to 0. For "the river comes first", don't write 1e30, but a cost such as 1,000 times the most
+  that a unit can earn. Adding the same amount to every ending value changes no choice, apart from
+  rounding. If the earnings themselves are that large, count all money in a larger unit. Near the
+  limit, values go in steps of 0.125, so stay well inside it if smaller differences matter to you.
 - **`earn`** has to accept, at each storage, some release that needs no inflow, which is usually 0.
   Otherwise planning fails, and says where.
 - **An inflow that isn't one of the week's** gets the release for the next drier one, or for no
@@ -107,6 +112,7 @@ For any plan that's made, and any replay of it:
   the year, after the cost of shortages and counting the water that's left.
 - A value is what the plan's own table is expected to earn in that sense. A water value is the
   value with one more unit, less the value without it.
+- Every value and ending value is from -1e15 to 1e15.
 - A release that you look up is the entry for that inflow, or else for the next drier of the week's
   inflows and 0. A replay uses that release, and shows what your model said that it earns.
 - A week is reported exactly when the river goes short in it in some sample year, with the right
@@ -122,9 +128,9 @@ And about refusals:
 
 optimal.stet defines "worth" and "expected", and proved.stet compares whole tables. Those proofs stop
 here:
-- **Expected values are as doubles add them up,** rounding included. Nothing bounds how far that is
-  from exact arithmetic, so an enormous penalty can hide the earnings from a choice of how much
-  water to keep.
+- **Expected values are as doubles add them up,** rounding included. No proof bounds how far that is
+  from exact arithmetic. The limit is on values alone, so huge earnings and a huge cost that cancel
+  out in the same week can still hide smaller amounts.
 - **The other tables are of the plan's kind.** They go by week, storage and one of the week's
   inflows, and never spill by choice. Weeks' inflows are taken to be independent. Nothing says that
   a release is the best for an inflow that you didn't list.
@@ -132,11 +138,12 @@ here:
 ## What's only tested
 - That those definitions match the spec. Plans are compared with a search of every future on small
   dams, and with a plain solver in C on one of 52 weeks and 2,000 units.
-- That planning fails with `overflow` only when an amount is too large, and the place it names.
+- That planning fails with `overflow` only when a value is beyond the limit, and the place it names.
+- That a penalty which is within the limit moves water values only by a little rounding.
 - Which problem a refused replay reports, and the words of all nine messages.
 - That each proposal reaches your `earn` intact and at most once, last week first. The proofs are
   about `offers.ask`, the one line that calls it, which is proved never to get a proposal twice.
 - The interface to C, by the programs in hosts/c.
 
 The ranges of the numbers that C passes in are checked on every call. So is whether each of your
-model's earnings, and each value, is finite.
+model's earnings is finite, and whether each value is within the limit.

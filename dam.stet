@@ -4,6 +4,10 @@ import ./optimal { is_within_limit }
 import ./problem { Problem }
 import ./water { Units }
 
+// How far from 0 a value or an ending value may be. A double has 16 digits, so much beyond this,
+// adding a release's earnings to a value would round them away.
+pub const value_limit = 1e15
+
 // One inflow that a week might bring.
 pub data Inflow {
   units: Units,
@@ -19,8 +23,8 @@ pub data Week {
   // The most that the turbines can take. The caller is asked about each release up to this.
   max_release: Units,
   // What each unit that the river goes short costs, in the same money as earnings. If it's 0, no
-  // water is saved for the river's sake. Don't write 1e30 for "at any cost", since a double only
-  // has 16 digits, and the plan would lose sight of earnings.
+  // water is saved for the river's sake. Planning fails if shortages take an expected value below
+  // -1e15, so don't write 1e30 for "at any cost".
   shortage_cost: F64,
 }
 
@@ -28,7 +32,7 @@ pub data Dam {
   capacity: Units,
   weeks: List<Week>,
   // What it's worth to end the year with each storage from 0 to the capacity. If these are all the
-  // same, no water is saved for next year.
+  // same, no water is saved for next year. Each must be from -1e15 to 1e15.
   ending_values: List<F64>,
 }
 
@@ -63,7 +67,7 @@ pub fn Dam.check(self) fails Problem {
   claim if fails fault { @has(fault) }
 
   if @ending_values.size != @capacity + 1 { fail :wrong_ending_count }
-  if @ending_values.find_where(value => not value.is_finite()) is some(storage) {
+  if @ending_values.find_where(value => not value.abs() <= value_limit) is some(storage) {
     fail :bad_ending_value(storage)
   }
 

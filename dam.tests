@@ -27,11 +27,12 @@ test "a shortage can't be rewarded, or cost without limit" {
   expect dam_with([1.0], each(-0.5, F64.nan(), F64.infinity())).check() fails :bad_shortage_cost(1)
 }
 
-test "each storage needs one finite ending value" {
+test "each storage needs one ending value, from -1e15 to 1e15" {
   dam_with([1.0], ending_values: [-5.0, -9.0]).check()
+  dam_with([1.0], ending_values: [-1e15, 1e15]).check()
   expect dam_with([1.0], ending_values: [0.0]).check() fails :wrong_ending_count
   expect dam_with([1.0], ending_values: [0.0, 1.0, 2.0]).check() fails :wrong_ending_count
 
-  bad = each(F64.nan(), -F64.infinity())
+  bad = each(F64.nan(), -F64.infinity(), 1e15 + 0.125, -1e15 - 0.125)
   expect dam_with([1.0], ending_values: [0.0, bad]).check() fails :bad_ending_value(1)
 }

@@ -1,3 +1,4 @@
+import arrays
 import ./dam { Week }
 import ./samples { SmallDam, at_prices, dam_of, flooded_dam, one_a_unit, week_of }
 
@@ -23,16 +24,18 @@ test "water is kept for the river if a shortage is expected to cost more than th
 }
 
 // The last week is short whatever is done. Until then, the river takes 2 units and then a flood
-// overflows, so running the turbines costs no water.
+// overflows, so running the turbines costs no water. Near the limit, the lower price rounds away.
 test "water that leaves anyway is sold, however dear a later shortage is" {
-  dam = dam_of(3, [week_of([0], 2), week_of([9]), week_of([0], 4, each(1e3, 1e18, 1e30, 1e300))])
-  plan = Plan.new(dam, asked => at_prices(asked, [10.0, 10.0, 10.0]))
+  dam = dam_of(3, [week_of([0], 2), week_of([9]), week_of([0], 4, each(1e3, 1e12, 1e14, 2.5e14))])
+  price = each(10.0, 0.001)
+  plan = Plan.new(dam, asked => at_prices(asked, [price, price, price]))
   expect plan.release(0, 2, 0) == 2 and plan.release(1, 0, 9) == 4
 }
 
 test "water that leaves anyway is sold, however dear it is to end the year low" {
-  dam = Dam { ..dam_of(3, [week_of([0], 2)]), ending_values: [-1e30, -1e30, 0.0, 0.0] }
-  expect Plan.new(dam, asked => at_prices(asked, [10.0])).release(0, 2, 0) == 2
+  dam = Dam { ..dam_of(3, [week_of([0], 2)]), ending_values: [-1e15, -1e15, 0.0, 0.0] }
+  price = each(10.0, 0.001)
+  expect Plan.new(dam, asked => at_prices(asked, [price])).release(0, 2, 0) == 2
 }
 
 // The flood refills the reservoir, so the first week's water can't ease the last week's shortage.
@@ -42,9 +45,36 @@ test "a shortage that costs 1e12 doesn't hide a difference of 1 in earnings" {
   expect plan.release(0, 3, 0) == 3 and plan.water_value(0, 2) == 1.0
 }
 
+test "a shortage that takes a value just to the limit doesn't hide a difference of 1" {
+  plan = Plan.new(flooded_dam(4, 250_000_000_000_000.0), one_a_unit)
+  expect plan.value(2, 0) == -1e15
+  expect plan.release(0, 3, 0) == 3 and plan.water_value(0, 2) == 1.0
+}
+
 test "a shortage that takes a value beyond the limit is refused" {
   dam = flooded_dam(4, each(1e30, 1e18, 250_000_000_000_001.0))
   expect Plan.new(dam, one_a_unit) fails :overflow(problem.State { week: 2, storage: 0 })
+}
+
+test "a huge cost is accepted if that shortage can't happen" {
+  var dam = flooded_dam()
+  dam.weeks[1] = week_of([9, 0], 4, 1e30)
+  dam.weeks[1].inflows[1].weight = 0.0
+  expect Plan.new(dam, one_a_unit).value(0, 3) == 10.0
+}
+
+test "huge earnings are accepted if no value is beyond the limit" {
+  plan =
+    Plan.new(flooded_dam(), asked => if asked.release == 3 { -1e30 } else { one_a_unit(asked) })
+  expect plan.value(0, 3) == 8.0
+}
+
+test "ending values may be at the limit, so long as earnings don't take a value beyond it" {
+  low = Dam { ..flooded_dam(), ending_values: List.filled(4, -1e15) }
+  expect Plan.new(low, one_a_unit).value(0, 3) == -999_999_999_999_990.0
+
+  high = Dam { ..flooded_dam(), ending_values: List.filled(4, 1e15) }
+  expect Plan.new(high, one_a_unit) fails :overflow(problem.State { week: 2, storage: 1 })
 }
 
 test "an ending value beyond the limit is refused" {
@@ -92,7 +122,7 @@ test "a bad dam is refused before the caller is asked anything" {
 }
 
 test "a value is refused only once it's too large, and the problem says where" {
-  most = F64.max_value()
+  most = 1e15
   dam = Dam {
     ..dam_of(3, [week_of([0]), week_of([0]), week_of([0])]),
     ending_values: [0.0, 0.0, most, 0.0],
@@ -100,15 +130,15 @@ test "a value is refused only once it's too large, and the problem says where" {
 
   expect Plan.new(dam, _ => 0.0).value(0, 2) == most
 
-  expect Plan.new(dam, asked => if asked.week == 1 { most } else { 0.0 }) fails :overflow(
+  // This is the smallest step that a value of that size can take.
+  expect Plan.new(dam, asked => if asked.week == 1 { 0.125 } else { 0.0 }) fails :overflow(
     problem.State { week: 1, storage: 2 }
   )
 }
 
-test "a water value is infinite if two values are further apart than a float holds" {
-  most = F64.max_value()
-  dam = Dam { ..dam_of(1, [week_of([0])]), ending_values: [-most, most] }
-  expect Plan.new(dam, _ => 0.0).water_value(0, 0) == F64.infinity()
+test "a water value may be beyond the limit, if its two values are far enough apart" {
+  dam = Dam { ..dam_of(1, [week_of([0])]), ending_values: [-1e15, 1e15] }
+  expect Plan.new(dam, _ => 0.0).water_value(0, 0) == 2e15
 }
 
 // The claims only see the questions that go through `offers.ask`, and this sees them all.
@@ -199,4 +229,39 @@ test "a penalty of any size is refused, or leaves the water values as they were"
         and (extra - right).abs() <= 2.0
     }
   }
+}
+
+// The latest week in which the plain model has a value beyond the limit once it's multiplied by
+// `scale`, and that week's lowest such storage.
+fn too_large_at(small: SmallDam, scale: F64) -> problem.State? {
+  dam = small.dam()
+  for week in reverse 0..dam.weeks.size {
+    for storage in 0..=dam.capacity {
+      if (scale * best_value(small, dam, week, storage)).abs() > 1e15 {
+        return problem.State { week, storage }
+      }
+    }
+  }
+
+  none
+}
+
+// Multiplying all the money by a power of 2 multiplies each value by just that. These keep the
+// ending values within the limit.
+test "planning fails exactly when a value is beyond the limit, at the latest week's lowest storage" (
+  drawn: SmallDam,
+) {
+  small = SmallDam { ..drawn, ending_values: arrays.map(drawn.ending_values, value => value / 16) }
+  scale = 2.0.powi(each(43..=46))
+  var dam = small.dam()
+  for edit value in dam.ending_values { value *= scale }
+  for edit week in dam.weeks { week.shortage_cost *= scale }
+
+  expected = too_large_at(small, scale)
+  _ = Plan.new(dam, proposal => scale * (try small.earn(proposal))) catch fault {
+    expect expected is some(state) and fault == :overflow(state)
+    return
+  }
+
+  expect expected is none
 }

@@ -10,7 +10,7 @@ pub data State { week: Size, storage: Units }
 pub type Problem =
   // There isn't exactly one ending value for each storage from 0 to the capacity.
   | wrong_ending_count
-  // The ending value for this storage isn't finite.
+  // The ending value for this storage isn't a number from -1e15 to 1e15.
   | bad_ending_value(Units)
   // This week has a negative weight, or its weights don't have a positive, finite total.
   | bad_weights(Size)
@@ -20,7 +20,8 @@ pub type Problem =
   | bad_earnings(Proposal)
   // The caller rejected every release that this storage could supply with no inflow, even 0.
   | no_release(State)
-  // The expected value is too large for a float.
+  // The expected value is above 1e15 or below -1e15. This is the latest week that has such a value,
+  // and that week's lowest such storage.
   | overflow(State)
   // A replay would begin with more water than the reservoir holds.
   | start_over_capacity
@@ -32,7 +33,8 @@ Problem is Shown {
     match self {
       :wrong_ending_count =>
         "there must be one ending value for each storage from 0 to the capacity"
-      :bad_ending_value(storage) => "the ending value for storage {storage} isn't finite"
+      :bad_ending_value(storage) =>
+        "the ending value for storage {storage} must be from -1e15 to 1e15"
       :bad_weights(week) => "week {week} needs weights of at least 0, with a positive, finite total"
       :bad_shortage_cost(week) => "week {week} needs a finite shortage cost of at least 0"
       :bad_earnings(asked) =>
@@ -40,7 +42,8 @@ Problem is Shown {
           + "has earnings that aren't finite"
       :no_release(state) =>
         "every release that storage {state.storage} can supply in week {state.week} was rejected"
-      :overflow(state) => "the value of storage {state.storage} in week {state.week} is too large"
+      :overflow(state) => "the value of storage {state.storage} in week {state.week} is too large: "
+        + "it must be from -1e15 to 1e15"
       :start_over_capacity => "the starting storage is more than the reservoir holds"
       :wrong_year_length(year) => "sample year {year} needs one inflow for each week of the plan"
     }

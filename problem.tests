@@ -3,7 +3,7 @@ test "each problem's message says what's wrong, and where" {
   state = State { week: 7, storage: 40 }
   cases: List<(Problem, Text)> = [
     (:wrong_ending_count, "there must be one ending value for each storage from 0 to the capacity"),
-    (:bad_ending_value(40), "the ending value for storage 40 isn't finite"),
+    (:bad_ending_value(40), "the ending value for storage 40 must be from -1e15 to 1e15"),
     (:bad_weights(7), "week 7 needs weights of at least 0, with a positive, finite total"),
     (:bad_shortage_cost(7), "week 7 needs a finite shortage cost of at least 0"),
     (
@@ -11,7 +11,10 @@ test "each problem's message says what's wrong, and where" {
       "release 3 at storage 40 in week 7 has earnings that aren't finite",
     ),
     (:no_release(state), "every release that storage 40 can supply in week 7 was rejected"),
-    (:overflow(state), "the value of storage 40 in week 7 is too large"),
+    (
+      :overflow(state),
+      "the value of storage 40 in week 7 is too large: it must be from -1e15 to 1e15",
+    ),
     (:start_over_capacity, "the starting storage is more than the reservoir holds"),
     (:wrong_year_length(12), "sample year 12 needs one inflow for each week of the plan"),
   ]

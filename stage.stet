@@ -1,6 +1,6 @@
 // One week of the release table, worked out from what water is worth a week later.
 
-import ./dam { Week }
+import ./dam { Week, value_limit }
 import ./offers { Offer, Proposal }
 import ./optimal { chance_of, expected_value, is_best_row, is_within_limit, share_of }
 import ./problem { Problem }
@@ -133,7 +133,7 @@ pub fn Stage.solve(number: Size, week: Week, later: [F64], earn: fn(Proposal) ->
       else fail :no_release(problem.State { week: number, storage })
 
     value = row_value(row, storage, inflows, chances, week, later)
-    if not value.is_finite() { fail :overflow(problem.State { week: number, storage }) }
+    if not value.abs() <= value_limit { fail :overflow(problem.State { week: number, storage }) }
     rows.push(row)
     values.push(value)
     spec offered = offered + [accepted]
