@@ -98,6 +98,112 @@ static void test_replay(void) {
   reservoir_drop_Plan(&plan);
 }
 
+static const int64_t MOST_WATER = INT64_C(1) << 56;
+
+// Three weeks that bring 0, 9 and 0 units. The second has room for another scenario.
+typedef struct {
+  reservoir_Inflow inflows[3][2];
+  reservoir_Week weeks[3];
+  double ending_values[4];
+  reservoir_Dam dam;
+  int questions;
+} Flooded;
+
+static void fill_flooded(Flooded *flooded) {
+  *flooded = (Flooded){.inflows = {{{0, 1}}, {{9, 1}}, {{0, 1}}}};
+  for (int week = 0; week < 3; week++) {
+    flooded->weeks[week] = (reservoir_Week){.inflows = {flooded->inflows[week], 1, 0}, .max_release = 4};
+  }
+  flooded->dam = (reservoir_Dam){
+    .capacity = 3, .weeks = {flooded->weeks, 3, 0}, .ending_values = {flooded->ending_values, 4, 0},
+  };
+}
+
+static reservoir_F64OrNone one_a_unit(void *questions, const reservoir_Proposal *proposal) {
+  ++*(int *)questions;
+  return (reservoir_F64OrNone){.is_some = true, .value = (double)proposal->release};
+}
+
+static reservoir_Plan accepted(Flooded *flooded) {
+  reservoir_PlanOrProblem made = reservoir_Plan_new(&flooded->dam, one_a_unit, &flooded->questions);
+  EXPECT(made.kind == reservoir_PlanOrProblem_ok);
+  return made.ok;
+}
+
+static reservoir_Problem refused_unasked(Flooded *flooded) {
+  reservoir_PlanOrProblem made = reservoir_Plan_new(&flooded->dam, one_a_unit, &flooded->questions);
+  EXPECT(made.kind == reservoir_PlanOrProblem_failed && flooded->questions == 0);
+  return made.failed;
+}
+
+static void test_bad_water_in_a_dam(void) {
+  Flooded flooded;
+  fill_flooded(&flooded);
+  flooded.inflows[1][1] = (reservoir_Inflow){.units = -2, .weight = 0};
+  flooded.weeks[1].inflows.size = 2;
+  reservoir_Problem problem = refused_unasked(&flooded);
+  EXPECT(has_message(&problem, "the inflow of scenario 1 in week 1 must be from 0 to 2^56"));
+
+  fill_flooded(&flooded);
+  flooded.weeks[0].required_flow = -1;
+  problem = refused_unasked(&flooded);
+  EXPECT(has_message(&problem, "the required flow in week 0 must be from 0 to 2^56"));
+
+  fill_flooded(&flooded);
+  flooded.weeks[2].max_release = INT64_MAX;
+  problem = refused_unasked(&flooded);
+  EXPECT(has_message(&problem, "the release limit in week 2 must be from 0 to 2^56"));
+
+  fill_flooded(&flooded);
+  flooded.dam.capacity = -1;
+  flooded.dam.ending_values = (reservoir_F64List){NULL, 0, 0};
+  problem = refused_unasked(&flooded);
+  EXPECT(has_message(&problem, "the capacity must be from 0 to 2^56"));
+}
+
+static void test_largest_release_limit(void) {
+  Flooded flooded;
+  fill_flooded(&flooded);
+  for (int week = 0; week < 3; week++) flooded.weeks[week].max_release = MOST_WATER;
+  reservoir_Plan plan = accepted(&flooded);
+  EXPECT(reservoir_Plan_value(&plan, 0, 3).value == 12);
+  reservoir_drop_Plan(&plan);
+}
+
+static void test_bad_water_in_a_replay(void) {
+  Flooded flooded;
+  fill_flooded(&flooded);
+  reservoir_Plan plan = accepted(&flooded);
+  int64_t whole[] = {0, 9, 0}, with_a_gap[] = {0, 9, -9999};
+  reservoir_IntList years[] = {{whole, 3, 0}, {with_a_gap, 3, 0}};
+  reservoir_ReplayOrProblem run = reservoir_replay(&plan, 3, (reservoir_IntListSlice){years, 2});
+  EXPECT(run.kind == reservoir_ReplayOrProblem_failed);
+  EXPECT(has_message(&run.failed, "the inflow in week 2 of sample year 1 must be from 0 to 2^56"));
+
+  run = reservoir_replay(&plan, -1, (reservoir_IntListSlice){years, 1});
+  EXPECT(run.kind == reservoir_ReplayOrProblem_failed);
+  EXPECT(has_message(&run.failed, "the starting storage must be from 0 to 2^56"));
+
+  run = reservoir_replay(&plan, 3, (reservoir_IntListSlice){years, 1});
+  EXPECT(run.kind == reservoir_ReplayOrProblem_ok);
+  const reservoir_Step *steps = run.ok.years.data[0].data;
+  EXPECT(steps[0].release == 3 && steps[1].release == 4 && steps[2].release == 3);
+  EXPECT(steps[0].spill == 0 && steps[1].spill == 2 && steps[2].spill == 0);
+  reservoir_drop_Replay(&run.ok);
+  reservoir_drop_Plan(&plan);
+}
+
+static void test_bad_water_in_a_lookup(void) {
+  Flooded flooded;
+  fill_flooded(&flooded);
+  reservoir_Plan plan = accepted(&flooded);
+  EXPECT(!reservoir_Plan_release(&plan, 1, 0, -1).is_some);
+  EXPECT(!reservoir_Plan_release(&plan, 1, 0, MOST_WATER + 1).is_some);
+  reservoir_IntOrNone release = reservoir_Plan_release(&plan, 1, 0, MOST_WATER);
+  EXPECT(release.is_some && release.value == 4);
+  reservoir_drop_Plan(&plan);
+}
+
 static void test_stops(void) {
   Market market = {{1, 3}, -1};
   reservoir_Heap heap = {0};
@@ -135,6 +241,10 @@ int main(void) {
   test_rejection();
   test_problems();
   test_replay();
+  test_bad_water_in_a_dam();
+  test_largest_release_limit();
+  test_bad_water_in_a_replay();
+  test_bad_water_in_a_lookup();
   test_stops();
   test_threads();
 }
