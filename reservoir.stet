@@ -1,6 +1,6 @@
 // Chooses a reservoir's weekly releases, by stochastic dynamic programming over whole units.
 
-must only panic explicitly
+must not panic
 
 import ./plan
 import ./replay

@@ -4,6 +4,15 @@ set -eu
 
 stet build --lib c reservoir.stet -o dist/c
 
+# `must not panic` doesn't cover the tests of what C passes in, which a ranged type in an export's
+# arguments brings, and which abort. The header lists the exports that have them. The only one here
+# is of a Problem, which the library made.
+grep -o '^// .* may stop: [^.]*' dist/c/reservoir.h > dist/stops.txt
+diff - dist/stops.txt << 'END'
+// Plan.new may stop: calls its host
+// Problem.message may stop: tests `self` in its entry point
+END
+
 for program in tests full_size planner; do
   cc -O2 -Wall -Wextra -iquote dist/c "hosts/c/$program.c" dist/c/reservoir_rt.c \
     dist/c/libreservoir.a -pthread -lm -o "dist/$program"
