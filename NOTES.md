@@ -1,9 +1,7 @@
 # Notes
 
 ## Open questions about the spec
-8. **Can an inflow be negative?** We take it that it can't, so one aborts the process unless the
-   call is inside `reservoir_TRY`. A record that's net of evaporation, or that marks a gap with
-   -9999, would do that. It could be an ordinary error, or be taken out of storage.
+None.
 
 ## Rules that must always hold
 1. **No water appears or vanishes.** Starting storage plus inflow equals release, spill and ending
@@ -18,6 +16,9 @@
 6. **No shortage is hidden.** A week is reported exactly when the river goes short in it in some
    sample year.
 7. **In any plan that's made, every value and ending value is between -1e15 and 1e15,** inclusive.
+8. **No amount of water that I pass is a reason to abort,** short of running out of memory. One that
+   isn't from 0 to 2^56 is refused, and what the refusal says is true. It's never clamped, skipped
+   or taken out of storage.
 
 ## Other rules
 - Water can bypass the turbines at any level. Whatever part of the required flow they don't carry is
@@ -46,3 +47,5 @@
   It isn't asked about a release that even the week's wettest inflow couldn't supply.
 - A year may have any number of weeks. Each sample year begins with the same storage.
 - A shortage isn't carried over, so the next week's required flow stays the same.
+- If several inputs are bad, any one of them may be named.
+- A replay's start that's over 2^56 is `bad_start`, though it's over the capacity too.

@@ -71,7 +71,7 @@ it in the same way.
 | `reservoir_Plan_water_value` | What one more stored unit adds to that |
 | `reservoir_replay` | Each week of each sample year, and the weeks in which any of them went short |
 
-out/reservoir.h describes each field. Weeks are counted from 0.
+out/reservoir.h describes each field. Weeks, scenarios and sample years are counted from 0.
 - **The river** gets release plus spill. Whatever part of its required flow the turbines don't carry
   is spilled. Set `shortage_cost`, or the plan saves nothing for a later dry week.
 - **Every value has to be from -1e15 to 1e15,** since a double has 16 digits, and beyond that the plan
@@ -88,8 +88,12 @@ out/reservoir.h describes each field. Weeks are counted from 0.
 - **An inflow that isn't one of the week's** gets the release for the next drier one, or for no
   inflow. That's always possible, but may not be the best. To give an inflow its own entry in the
   table, list it with a weight of 0.
-- **An amount of water that's negative or over 2^56 aborts the process,** as running out of memory
-  does, unless you make the call inside `reservoir_TRY`. Lookups outside the table give none.
+- **An amount of water runs from 0 to 2^56.** Planning refuses any other capacity, required flow,
+  release limit or scenario inflow, even at a weight of 0, before it asks your model anything. A
+  replay refuses any other starting storage or sample inflow, and the plan can still be used. The
+  problem says which number to correct, so mend a record's gaps and negative inflows first. A lookup
+  for such an inflow gives none, as one outside the table does.
+- **Running out of memory aborts the process,** unless you make the call inside `reservoir_TRY`.
 - **Time** grows with weeks × storages × distinct inflows × releases. With 52 weeks, a capacity of
   2,000, 20 inflows and releases up to 150, a plan takes under a second and 50 MB. With 6,000, 40 and
   400, it takes about 10 seconds and 200 MB.
@@ -120,11 +124,14 @@ For any plan that's made, and any replay of it:
 - No index is out of range, and no amount of water overflows.
 
 And about refusals:
-- A dam with bad ending values, weights or shortage costs gets no plan. When planning fails for any
-  reason but `overflow`, that reason is true of your dam or your model's answers, at the place that
-  it names.
-- A replay is refused exactly when it starts over the capacity, or a year has the wrong number of
-  weeks.
+- A dam with bad amounts of water, ending values, weights or shortage costs gets no plan, and your
+  model isn't asked anything. When planning fails for any reason but `overflow`, that reason is true
+  of your dam or your model's answers, at the place that it names.
+- A replay is refused exactly when it starts below 0 or over the capacity, or a year has the wrong
+  number of weeks or an inflow that's out of range. The reason is true, at the place that it names.
+- Looking up a release gives none exactly when the week or the storage is outside the table, or the
+  inflow is out of range.
+- Nothing inside the library panics, whatever numbers you pass. It can still run out of memory.
 
 optimal.stet defines "worth" and "expected", and proved.stet compares whole tables. Those proofs stop
 here:
@@ -140,10 +147,11 @@ here:
   dams, and with a plain solver in C on one of 52 weeks and 2,000 units.
 - That planning fails with `overflow` only when a value is beyond the limit, and the place it names.
 - That a penalty which is within the limit moves water values only by a little rounding.
-- Which problem a refused replay reports, and the words of all nine messages.
+- The words of each message.
 - That each proposal reaches your `earn` intact and at most once, last week first. The proofs are
   about `offers.ask`, the one line that calls it, which is proved never to get a proposal twice.
-- The interface to C, by the programs in hosts/c.
+- The interface to C, by the programs in hosts/c. test/hosts.sh also checks, from the header, that no
+  amount of water can abort a call on its way in.
 
-The ranges of the numbers that C passes in are checked on every call. So is whether each of your
-model's earnings is finite, and whether each value is within the limit.
+Whether each of your model's earnings is finite, and whether each value is within the limit, are
+checked on every call.

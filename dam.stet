@@ -1,8 +1,8 @@
 // What the caller says about the dam and its year, and the checks on it.
 
-import ./optimal { is_within_limit }
+import ./optimal { is_amount, is_within_limit }
 import ./problem { Problem }
-import ./water { Units }
+import ./water
 
 // How far from 0 a value or an ending value may be. A double has 16 digits, so much beyond this,
 // adding a release's earnings to a value would round them away.
@@ -10,7 +10,7 @@ pub const value_limit = 1e15
 
 // One inflow that a week might bring.
 pub data Inflow {
-  units: Units,
+  units: Int,
   // How likely it is beside the week's other inflows. Weights needn't add up to 1.
   weight: F64,
 }
@@ -19,17 +19,18 @@ pub data Week {
   // In any order, and repeats are allowed, so a column of a historical record will do.
   inflows: List<Inflow>,
   // What the river must get, from release and spill together.
-  required_flow: Units,
+  required_flow: Int,
   // The most that the turbines can take. The caller is asked about each release up to this.
-  max_release: Units,
+  max_release: Int,
   // What each unit that the river goes short costs, in the same money as earnings. If it's 0, no
   // water is saved for the river's sake. Planning fails if shortages take an expected value below
   // -1e15, so don't write 1e30 for "at any cost".
   shortage_cost: F64,
 }
 
+// Planning refuses a capacity, required flow, release limit or inflow that isn't from 0 to 2^56.
 pub data Dam {
-  capacity: Units,
+  capacity: Int,
   weeks: List<Week>,
   // What it's worth to end the year with each storage from 0 to the capacity. If these are all the
   // same, no water is saved for next year. Each must be from -1e15 to 1e15.
@@ -37,7 +38,9 @@ pub data Dam {
 }
 
 pub spec fn Dam.is_valid(self) -> Bool {
-  @ending_values.size == @capacity + 1
+  is_amount(@capacity)
+    and @weeks.all(week => week.has_good_amounts())
+    and @ending_values.size == @capacity + 1
     and @ending_values.all(value => is_within_limit(value))
     and @weeks.all(week => week.gives_chances() and is_a_cost(week.shortage_cost))
 }
@@ -51,8 +54,21 @@ pub spec fn Dam.has(self, fault: Problem) -> Bool {
     :bad_weights(number) => @weeks.get(number) is some(week) and not week.gives_chances()
     :bad_shortage_cost(number) =>
       @weeks.get(number) is some(week) and not is_a_cost(week.shortage_cost)
+    :bad_capacity => not is_amount(@capacity)
+    :bad_required_flow(number) =>
+      @weeks.get(number) is some(week) and not is_amount(week.required_flow)
+    :bad_max_release(number) => @weeks.get(number) is some(week) and not is_amount(week.max_release)
+    :bad_scenario_inflow(scenario) => @weeks.get(scenario.week) is some(week)
+      and week.inflows.get(scenario.index) is some(inflow)
+      and not is_amount(inflow.units)
     else => false
   }
+}
+
+pub spec fn Week.has_good_amounts(self) -> Bool {
+  is_amount(@required_flow)
+    and is_amount(@max_release)
+    and every inflow in @inflows { is_amount(inflow.units) }
 }
 
 spec fn Week.gives_chances(self) -> Bool {
@@ -66,12 +82,19 @@ pub fn Dam.check(self) fails Problem {
   claim succeeds == @is_valid()
   claim if fails fault { @has(fault) }
 
+  if not water.is_in_range(@capacity) { fail :bad_capacity }
   if @ending_values.size != @capacity + 1 { fail :wrong_ending_count }
   if @ending_values.find_where(value => not value.abs() <= value_limit) is some(storage) {
     fail :bad_ending_value(storage)
   }
 
   for number, week in @weeks {
+    if not water.is_in_range(week.required_flow) { fail :bad_required_flow(number) }
+    if not water.is_in_range(week.max_release) { fail :bad_max_release(number) }
+    if week.inflows.find_where(inflow => not water.is_in_range(inflow.units)) is some(index) {
+      fail :bad_scenario_inflow(problem.Scenario { week: number, index })
+    }
+
     if not week.has_usable_weights() { fail :bad_weights(number) }
     if not 0.0 <= week.shortage_cost < F64.infinity() { fail :bad_shortage_cost(number) }
   }

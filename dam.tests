@@ -1,3 +1,5 @@
+import ./samples { bad_amounts }
+
 // A dam whose second week has these weights and this cost.
 fn dam_with(weights: [F64], shortage_cost: F64 = 0.0, ending_values: [F64] = [0.0, 1.0]) -> Dam {
   first = Week {
@@ -35,4 +37,23 @@ test "each storage needs one ending value, from -1e15 to 1e15" {
 
   bad = each(F64.nan(), -F64.infinity(), 1e15 + 0.125, -1e15 - 0.125)
   expect dam_with([1.0], ending_values: [0.0, bad]).check() fails :bad_ending_value(1)
+}
+
+test "a capacity that's out of range is refused, whatever the ending values are" {
+  dam = dam_with([1.0], ending_values: List.filled(each(0, 2), 0.0))
+  expect Dam { ..dam, capacity: each(bad_amounts) }.check() fails :bad_capacity
+  expect Dam { ..dam, capacity: 1 << 56 }.check() fails :wrong_ending_count
+}
+
+test "a week's amount of water that's out of range is refused, and named" {
+  bad = each(bad_amounts)
+  var flow = dam_with([1.0])
+  var limit = dam_with([1.0])
+  var scenario = dam_with([1.0, 1.0, each(0.0, 1.0)])
+  flow.weeks[1].required_flow = bad
+  limit.weeks[1].max_release = bad
+  scenario.weeks[1].inflows[2].units = bad
+  expect flow.check() fails :bad_required_flow(1)
+  expect limit.check() fails :bad_max_release(1)
+  expect scenario.check() fails :bad_scenario_inflow(problem.Scenario { week: 1, index: 2 })
 }

@@ -9,6 +9,9 @@ import ./water { Units }
 // Whether an amount of money is small enough that adding earnings to it doesn't round them away.
 pub spec fn is_within_limit(value: F64) -> Bool { -1e15 <= value <= 1e15 }
 
+// Whether a number that the caller gave is an amount of water.
+pub spec fn is_amount(number: Int) -> Bool { 0 <= number <= 1 << 56 }
+
 // What the turbines, the river and the spillway leave in the reservoir.
 pub spec fn left_by(offer: Offer, available: Int, required_flow: Int, capacity: Int) -> Int {
   min(max(available - max(offer.release, required_flow), 0), capacity)
@@ -127,5 +130,5 @@ pub spec fn expected_value(
 }
 
 pub spec fn penalty(week: Week, available: Int) -> F64 {
-  week.shortage_cost * F64((week.required_flow - available).clamp(0, week.required_flow))
+  week.shortage_cost * F64((week.required_flow - available).clamp(0, max(week.required_flow, 0)))
 }

@@ -64,6 +64,9 @@ export fn Plan.new(dam: Dam, earn: fn(Proposal) -> F64?) -> Plan fails Problem {
       or any number, week in dam.weeks { offers.answers_have(fault, number, week.max_release) }
   }
 
+  // A bad dam is refused before the caller is asked anything.
+  claim before offers.ask(_, _, _, _) { dam.is_valid() }
+
   // No proposal is asked about twice, so none can be both accepted and rejected.
   claim before offers.ask(week, storage, release, _) {
     every offers.ask(past_week, past_storage, past_release, _) returned _ {
@@ -109,10 +112,10 @@ export fn Plan.new(dam: Dam, earn: fn(Proposal) -> F64?) -> Plan fails Problem {
 }
 
 // Returns what to release in a week that begins with `storage` and brings `inflow`, or none if the
-// plan has no such week or storage. An inflow that isn't one of the week's gets the release for the
-// next drier one, or for no inflow at all.
-export fn Plan.release(self, week: Int, storage: Int, inflow: Units) -> Units? {
-  claim (result is not none) == @has(week, storage)
+// plan has no such week or storage, or the inflow isn't from 0 to 2^56. An inflow that isn't one of
+// the week's gets the release for the next drier one, or for no inflow at all.
+export fn Plan.release(self, week: Int, storage: Int, inflow: Int) -> Units? {
+  claim (result is not none) == (@has(week, storage) and optimal.is_amount(inflow))
   claim if result is some(release) {
     release <= storage + inflow and any column, offer in @stages[week].rows[storage] {
       stage.is_column_for(@stages[week].inflows, column, inflow) and offer.release == release
@@ -120,7 +123,7 @@ export fn Plan.release(self, week: Int, storage: Int, inflow: Units) -> Units? {
   }
 
   if not @has(week, storage) { return none }
-  @stages[week].entry(storage, inflow).release
+  @stages[week].entry(storage, try Units.of(inflow)).release
 }
 
 // Returns what the rest of the year is expected to be worth as a week begins with `storage`, which

@@ -1,6 +1,6 @@
 import arrays
 import ./dam { Week }
-import ./samples { SmallDam, at_prices, dam_of, flooded_dam, one_a_unit, week_of }
+import ./samples { SmallDam, at_prices, bad_amounts, dam_of, flooded_dam, one_a_unit, week_of }
 
 test "water is saved for the week that pays more" {
   plan = Plan.new(dam_of(6, [week_of([0]), week_of([0])]), asked => at_prices(asked, [1.0, 3.0]))
@@ -111,6 +111,16 @@ test "there are no answers outside the table" {
     each((-1, 0), (1, 0), (0, -1), (0, 3), (0, Int.max_value()), (Int.min_value(), 0))
   expect plan.release(week, storage, 0) is none
   expect plan.value(week, storage) is none and plan.water_value(week, storage) is none
+}
+
+test "there's no release for an inflow that's out of range" {
+  expect Plan.new(flooded_dam(), one_a_unit).release(1, 0, each(bad_amounts)) is none
+}
+
+test "the largest inflow and required flow get a plan" {
+  most = 1 << 56
+  plan = Plan.new(dam_of(1, [week_of([0, most], most, 0.0078125)]), one_a_unit)
+  expect plan.release(0, 1, most) == 4 and plan.value(0, 0) == 2.0 - F64(most / 256)
 }
 
 test "a year with no weeks has an empty table" {

@@ -6,7 +6,13 @@ import ./water { Units }
 // A row of the table.
 pub data State { week: Size, storage: Units }
 
-// Weeks and sample years are counted from 0.
+// One of a week's inflows, by its place in that week's list.
+pub data Scenario { week: Size, index: Size }
+
+// One week of a sample year.
+pub data SampleWeek { year: Size, week: Size }
+
+// Weeks, scenarios and sample years are counted from 0.
 pub type Problem =
   // There isn't exactly one ending value for each storage from 0 to the capacity.
   | wrong_ending_count
@@ -27,6 +33,18 @@ pub type Problem =
   | start_over_capacity
   // This sample year doesn't have exactly one inflow for each of the plan's weeks.
   | wrong_year_length(Size)
+  // The capacity isn't from 0 to 2^56.
+  | bad_capacity
+  // This week's required flow isn't from 0 to 2^56.
+  | bad_required_flow(Size)
+  // This week's release limit isn't from 0 to 2^56.
+  | bad_max_release(Size)
+  // This scenario's inflow isn't from 0 to 2^56.
+  | bad_scenario_inflow(Scenario)
+  // A replay's starting storage isn't from 0 to 2^56.
+  | bad_start
+  // The inflow in this week of a sample year isn't from 0 to 2^56.
+  | bad_sample_inflow(SampleWeek)
 
 Problem is Shown {
   fn text(self) -> Text {
@@ -46,6 +64,14 @@ Problem is Shown {
         + "it must be from -1e15 to 1e15"
       :start_over_capacity => "the starting storage is more than the reservoir holds"
       :wrong_year_length(year) => "sample year {year} needs one inflow for each week of the plan"
+      :bad_capacity => "the capacity must be from 0 to 2^56"
+      :bad_required_flow(week) => "the required flow in week {week} must be from 0 to 2^56"
+      :bad_max_release(week) => "the release limit in week {week} must be from 0 to 2^56"
+      :bad_scenario_inflow(at) =>
+        "the inflow of scenario {at.index} in week {at.week} must be from 0 to 2^56"
+      :bad_start => "the starting storage must be from 0 to 2^56"
+      :bad_sample_inflow(at) =>
+        "the inflow in week {at.week} of sample year {at.year} must be from 0 to 2^56"
     }
   }
 }

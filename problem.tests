@@ -17,6 +17,18 @@ test "each problem's message says what's wrong, and where" {
     ),
     (:start_over_capacity, "the starting storage is more than the reservoir holds"),
     (:wrong_year_length(12), "sample year 12 needs one inflow for each week of the plan"),
+    (:bad_capacity, "the capacity must be from 0 to 2^56"),
+    (:bad_required_flow(7), "the required flow in week 7 must be from 0 to 2^56"),
+    (:bad_max_release(7), "the release limit in week 7 must be from 0 to 2^56"),
+    (
+      :bad_scenario_inflow(Scenario { week: 7, index: 5 }),
+      "the inflow of scenario 5 in week 7 must be from 0 to 2^56",
+    ),
+    (:bad_start, "the starting storage must be from 0 to 2^56"),
+    (
+      :bad_sample_inflow(SampleWeek { year: 12, week: 7 }),
+      "the inflow in week 7 of sample year 12 must be from 0 to 2^56",
+    ),
   ]
 
   for (problem, message) in cases { expect problem.message() == message }

@@ -1,5 +1,6 @@
 // Runs sample years under a plan's release table.
 
+import ./optimal { is_amount }
 import ./plan { Plan }
 import ./problem { Problem }
 import ./stage { Stage }
@@ -30,9 +31,10 @@ pub data Replay {
 }
 
 // Replays each sample year, which has an inflow for each of the plan's weeks. Every year begins
-// with `start` in storage.
-export fn replay(plan: Plan, start: Units, years: [List<Units>]) -> Replay fails Problem {
-  claim succeeds == (start <= plan.capacity and years.all(year => year.size == plan.stages.size))
+// with `start` in storage. A start or an inflow that isn't from 0 to 2^56 is refused.
+export fn replay(plan: Plan, start: Int, years: [List<Int>]) -> Replay fails Problem {
+  claim succeeds == (0 <= start <= plan.capacity and years.all(year => is_a_year_for(plan, year)))
+  claim if fails fault { is_true_refusal(fault, plan, start, years) }
   claim if succeeds {
     result.years.size == years.size
       and every year, steps in result.years { is_true_account(steps, plan, start, years[year]) }
@@ -46,9 +48,16 @@ export fn replay(plan: Plan, start: Units, years: [List<Units>]) -> Replay fails
 
   claim if succeeds { are_in_order(result.threats) }
 
+  if not water.is_in_range(start) { fail :bad_start }
   if start > plan.capacity { fail :start_over_capacity }
   if years.find_where(inflows => inflows.size != plan.stages.size) is some(year) {
     fail :wrong_year_length(year)
+  }
+
+  for year, inflows in years {
+    if inflows.find_where(inflow => not water.is_in_range(inflow)) is some(week) {
+      fail :bad_sample_inflow(problem.SampleWeek { year, week })
+    }
   }
 
   var replayed = List<List<Step>>()
@@ -58,7 +67,25 @@ export fn replay(plan: Plan, start: Units, years: [List<Units>]) -> Replay fails
   Replay { years: replayed, threats }
 }
 
-spec fn is_true_account(steps: [Step], plan: Plan, start: Int, inflows: [Units]) -> Bool {
+spec fn is_a_year_for(plan: Plan, inflows: [Int]) -> Bool {
+  inflows.size == plan.stages.size and every inflow in inflows { is_amount(inflow) }
+}
+
+// Whether the replay really has this problem, in the place that it names.
+spec fn is_true_refusal(fault: Problem, plan: Plan, start: Int, years: [List<Int>]) -> Bool {
+  match fault {
+    :bad_start => not is_amount(start)
+    :start_over_capacity => start > plan.capacity
+    :wrong_year_length(year) =>
+      years.get(year) is some(inflows) and inflows.size != plan.stages.size
+    :bad_sample_inflow(at) => years.get(at.year) is some(inflows)
+      and inflows.get(at.week) is some(inflow)
+      and not is_amount(inflow)
+    else => false
+  }
+}
+
+spec fn is_true_account(steps: [Step], plan: Plan, start: Int, inflows: [Int]) -> Bool {
   steps.size == inflows.size and every week, step in steps {
     step.inflow == inflows[week]
       and step.starting == (if week == 0 { start } else { steps[week - 1].ending })
@@ -94,8 +121,9 @@ spec fn earns_its_entry(step: Step, solved: Stage) -> Bool {
   }
 }
 
-fn replay_year(plan: Plan, start: Units, inflows: [Units]) -> List<Step> {
+fn replay_year(plan: Plan, start: Units, inflows: [Int]) -> List<Step> {
   require start <= plan.capacity, inflows.size == plan.stages.size
+  proved require every inflow in inflows { is_amount(inflow) }
 
   claim is_true_account(result, plan, start, inflows)
 

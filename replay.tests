@@ -1,6 +1,6 @@
 import ./dam { Dam }
 import ./offers { Proposal }
-import ./samples { Few, SmallDam, at_prices, dam_of, week_of }
+import ./samples { Few, SmallDam, at_prices, bad_amounts, dam_of, week_of }
 
 // Three weeks whose river needs 2 units, and of which only the last pays well.
 fn three_weeks() -> Plan {
@@ -39,7 +39,7 @@ test "water isn't spilled just because it costs money to keep" {
 }
 
 test "each threatened week has how many years went short, and the worst of them" {
-  years: List<List<Units>> = [[0, 0, 0], [3, 3, 3], [0, 1, 1], [0, 0, 3]]
+  years: List<List<Int>> = [[0, 0, 0], [3, 3, 3], [0, 1, 1], [0, 0, 3]]
   expect replay(three_weeks(), 3, years).threats == [
     Threat { week: 1, years_short: 2, worst_shortage: 1 },
     Threat { week: 2, years_short: 2, worst_shortage: 2 },
@@ -55,9 +55,19 @@ test "no sample years show no threats" {
 }
 
 test "a replay that doesn't fit the plan is refused" {
-  expect replay(three_weeks(), 6, []) fails :start_over_capacity
+  expect replay(three_weeks(), each(6, 1 << 56), []) fails :start_over_capacity
   expect replay(three_weeks(), 5, [[0, 0, 0], [0, 0]]) fails :wrong_year_length(1)
   expect replay(three_weeks(), 5, [[0, 0, 0, 0]]) fails :wrong_year_length(0)
+}
+
+test "a replay names the amount of water that's out of range" {
+  bad = each(bad_amounts)
+  expect replay(three_weeks(), bad, []) fails :bad_start
+
+  (year, week) = (each(0..2), each(0..3))
+  var years: List<List<Int>> = [[0, 1, 2], [3, 4, 5]]
+  years[year][week] = bad
+  expect replay(three_weeks(), 5, years) fails :bad_sample_inflow(problem.SampleWeek { year, week })
 }
 
 test "any year balances, serves the river and uses accepted releases" (
@@ -68,7 +78,7 @@ test "any year balances, serves the river and uses accepted releases" (
   dam = small.dam()
   plan = Plan.new(dam, proposal => small.earn(proposal))
   var storage: Int = min(start, dam.capacity)
-  for week, step in replay(plan, storage, [inflows.map(units => Units(units))]).years[0] {
+  for week, step in replay(plan, storage, [inflows.map(units => Int(units))]).years[0] {
     available = storage + inflows[week]
     expect step.release + step.spill + step.ending == available
     expect step.release + step.spill >= min(dam.weeks[week].required_flow, available)

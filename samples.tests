@@ -5,6 +5,9 @@ import ./dam { Dam, Inflow, Week }
 import ./offers { Proposal }
 import ./water { Units }
 
+// Numbers that aren't amounts of water.
+pub const bad_amounts: List<Int> = [Int.min_value(), -9999, -1, (1 << 56) + 1, Int.max_value()]
+
 // A week whose inflows are equally likely.
 pub fn week_of(inflows: [Units], required_flow: Units = 0, shortage_cost: F64 = 0.0) -> Week {
   Week {

@@ -90,6 +90,7 @@ pub spec fn Stage.is_best(self, week: Week, later: [F64]) -> Bool {
 pub fn Stage.solve(number: Size, week: Week, later: [F64], earn: fn(Proposal) -> F64?) -> Stage
     fails Problem {
   require not later.is_empty()
+  proved require week.has_good_amounts()
 
   claim if succeeds { result.is_approved(number, week.max_release) }
   claim if succeeds { result.overlooks_nothing(number, week.max_release) }
@@ -183,6 +184,7 @@ fn row_value(
   later: [F64],
 ) -> F64 {
   require chances.size == inflows.size, not later.is_empty()
+  proved require week.has_good_amounts()
   proved require can_be_followed(row, storage, inflows), are_chances_of(chances, inflows, week)
 
   claim identical(result, expected_value(row, storage, inflows, week, later))
@@ -203,10 +205,12 @@ fn row_value(
 
 // The week's distinct inflows, and also 0, since a real week may be drier than every scenario.
 fn column_inflows(week: Week) -> List<Units> {
+  proved require week.has_good_amounts()
+
   claim not result.is_empty() and result[0] == 0
   claim is_rising(result) and are_columns_of(result, week)
 
-  var inflows = week.inflows.map(inflow => inflow.units)
+  var inflows = week.inflows.map(inflow => Units(inflow.units))
   inflows.push(0)
   inflows.sort()
   inflows.dedup()
@@ -220,6 +224,7 @@ spec fn are_chances_of(chances: [F64], inflows: [Units], week: Week) -> Bool {
 
 fn column_chances(week: Week, inflows: [Units]) -> List<F64> {
   require not inflows.is_empty(), inflows[0] == 0
+  proved require week.has_good_amounts()
 
   claim if is_rising(inflows) and are_columns_of(inflows, week) {
     are_chances_of(result, inflows, week)

@@ -1,7 +1,12 @@
 // Where one week's water goes. Planning and replaying both move water only through `route`.
 
 // An amount of water, in whole storage units of the caller's choosing. A flow is in units per week.
+//
+// An export takes each amount as an Int and checks it, since a Units that's out of range would
+// abort a caller in C.
 pub type Units = Size
+
+pub fn is_in_range(amount: Int) -> Bool { Units.of(amount) is not none }
 
 // What became of the water that a week had.
 pub data Outflow {

@@ -11,6 +11,7 @@ grep -o '^// .* may stop: [^.]*' dist/c/reservoir.h > dist/stops.txt
 diff - dist/stops.txt << 'END'
 // Plan.new may stop: calls its host
 // Problem.message may stop: tests `self` in its entry point
+// replay may stop: uses the heap (List<List<Step>>)
 END
 
 for program in tests full_size planner; do

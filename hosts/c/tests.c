@@ -142,22 +142,27 @@ static void test_bad_water_in_a_dam(void) {
   flooded.inflows[1][1] = (reservoir_Inflow){.units = -2, .weight = 0};
   flooded.weeks[1].inflows.size = 2;
   reservoir_Problem problem = refused_unasked(&flooded);
+  EXPECT(problem.kind == reservoir_Problem_bad_scenario_inflow);
+  EXPECT(problem.bad_scenario_inflow.week == 1 && problem.bad_scenario_inflow.index == 1);
   EXPECT(has_message(&problem, "the inflow of scenario 1 in week 1 must be from 0 to 2^56"));
 
   fill_flooded(&flooded);
   flooded.weeks[0].required_flow = -1;
   problem = refused_unasked(&flooded);
+  EXPECT(problem.kind == reservoir_Problem_bad_required_flow && problem.bad_required_flow == 0);
   EXPECT(has_message(&problem, "the required flow in week 0 must be from 0 to 2^56"));
 
   fill_flooded(&flooded);
   flooded.weeks[2].max_release = INT64_MAX;
   problem = refused_unasked(&flooded);
+  EXPECT(problem.kind == reservoir_Problem_bad_max_release && problem.bad_max_release == 2);
   EXPECT(has_message(&problem, "the release limit in week 2 must be from 0 to 2^56"));
 
   fill_flooded(&flooded);
   flooded.dam.capacity = -1;
   flooded.dam.ending_values = (reservoir_F64List){NULL, 0, 0};
   problem = refused_unasked(&flooded);
+  EXPECT(problem.kind == reservoir_Problem_bad_capacity);
   EXPECT(has_message(&problem, "the capacity must be from 0 to 2^56"));
 }
 
@@ -178,10 +183,13 @@ static void test_bad_water_in_a_replay(void) {
   reservoir_IntList years[] = {{whole, 3, 0}, {with_a_gap, 3, 0}};
   reservoir_ReplayOrProblem run = reservoir_replay(&plan, 3, (reservoir_IntListSlice){years, 2});
   EXPECT(run.kind == reservoir_ReplayOrProblem_failed);
+  EXPECT(run.failed.kind == reservoir_Problem_bad_sample_inflow);
+  EXPECT(run.failed.bad_sample_inflow.year == 1 && run.failed.bad_sample_inflow.week == 2);
   EXPECT(has_message(&run.failed, "the inflow in week 2 of sample year 1 must be from 0 to 2^56"));
 
   run = reservoir_replay(&plan, -1, (reservoir_IntListSlice){years, 1});
   EXPECT(run.kind == reservoir_ReplayOrProblem_failed);
+  EXPECT(run.failed.kind == reservoir_Problem_bad_start);
   EXPECT(has_message(&run.failed, "the starting storage must be from 0 to 2^56"));
 
   run = reservoir_replay(&plan, 3, (reservoir_IntListSlice){years, 1});
@@ -207,8 +215,10 @@ static void test_bad_water_in_a_lookup(void) {
 static void test_stops(void) {
   Market market = {{1, 3}, -1};
   reservoir_Heap heap = {0};
+  reservoir_PlanOrProblem made;
   no_inflow[0].units = -1;
-  EXPECT(reservoir_TRY(&heap, reservoir_Plan_new(&dam, earn, &market)) == reservoir_PANICKED);
+  EXPECT(reservoir_TRY(&heap, made = reservoir_Plan_new(&dam, earn, &market)) == reservoir_RETURNED);
+  EXPECT(made.kind == reservoir_PlanOrProblem_failed && made.failed.kind == reservoir_Problem_bad_scenario_inflow);
   no_inflow[0].units = 0;
   reservoir_free_heap(&heap);
 
