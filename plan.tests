@@ -1,4 +1,3 @@
-import arrays
 import ./dam { Week }
 import ./samples { SmallDam, at_prices, bad_amounts, dam_of, flooded_dam, one_a_unit, week_of }
 
@@ -258,10 +257,10 @@ fn too_large_at(small: SmallDam, scale: F64) -> problem.State? {
 
 // Multiplying all the money by a power of 2 multiplies each value by just that. These keep the
 // ending values within the limit.
-test "planning fails exactly when a value is beyond the limit, at the latest week's lowest storage" (
-  drawn: SmallDam,
-) {
-  small = SmallDam { ..drawn, ending_values: arrays.map(drawn.ending_values, value => value / 16) }
+test "planning fails exactly when a value is beyond the limit, and says where" (drawn: SmallDam) {
+  var small = drawn
+  for edit value in small.ending_values { value /= 16 }
+
   scale = 2.0.powi(each(43..=46))
   var dam = small.dam()
   for edit value in dam.ending_values { value *= scale }
