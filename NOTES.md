@@ -1,7 +1,11 @@
 # Notes
 
 ## Open questions about the spec
-None.
+1. **Is it right that the limit of 1e15 judges a value as doubles add it up?** We take it that it
+   is, since otherwise a value would have to be clamped, or worked out in a way that changes other
+   answers. It refuses two kinds of dam whose exact values are within the limit. In one, an average
+   rounds to just beyond it, as with ending values of -1e15, no earnings and 12 equally likely
+   inflows. In the other, a shortage costs over 1e308 and has a chance such as 1e-300.
 
 ## Rules that must always hold
 1. **No water appears or vanishes.** Starting storage plus inflow equals release, spill and ending
@@ -37,11 +41,9 @@ None.
   values are. Otherwise, if two are worth the same once rounded, the smaller one is chosen.
 - Earnings are for the storage at the start of the week. They may be negative, and aren't discounted.
 - Earnings that aren't finite end the planning with an error, and don't count as a rejection.
-- Shortage costs and earnings have no limit of their own. An inflow with a weight of 0 is left out of
-  an expected value, however much its shortage would cost. Any other outcome that's too large for a
-  float makes that value too large, however unlikely it is.
-- The limit applies to a value as doubles add it up. So an average of outcomes that are all exactly
-  at the limit can round to just beyond it, and be refused.
+- Shortage costs and earnings have no limit of their own. An inflow with a weight of 0 is left out
+  of an expected value, however much its shortage would cost. Any other outcome that's too large for
+  a float makes that value too large, however unlikely it is.
 - A water value has no limit of its own, and so can reach 2e15.
 - `earn` is called on the caller's thread, last week first, and only while the plan is being made.
   It isn't asked about a release that even the week's wettest inflow couldn't supply.

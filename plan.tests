@@ -76,6 +76,17 @@ test "ending values may be at the limit, so long as earnings don't take a value 
   expect Plan.new(high, one_a_unit) fails :overflow(problem.State { week: 2, storage: 1 })
 }
 
+test "an average that rounds to just beyond the limit is refused" {
+  dam = Dam { ..dam_of(0, [week_of(List.filled_by(12, units => units))]), ending_values: [-1e15] }
+  expect Plan.new(dam, _ => 0.0) fails :overflow(problem.State { week: 0, storage: 0 })
+}
+
+test "a shortage whose cost is too large for a float is refused, however unlikely it is" {
+  var dam = dam_of(0, [week_of([9, 0], 4, F64.max_value())])
+  dam.weeks[0].inflows[1].weight = 1e-300
+  expect Plan.new(dam, one_a_unit) fails :overflow(problem.State { week: 0, storage: 0 })
+}
+
 test "an ending value beyond the limit is refused" {
   dam = Dam { ..flooded_dam(), ending_values: [0.0, 0.0, -1e30, 0.0] }
   expect Plan.new(dam, one_a_unit) fails :bad_ending_value(2)
