@@ -1,42 +1,51 @@
 # Notes
 
 ## Open questions about the spec
-1. **Is it right that the limit of 1e15 judges a value as doubles add it up?** We take it that it
-   is, since otherwise a value would have to be clamped, or worked out in a way that changes other
-   answers. It refuses two kinds of dam whose exact values are within the limit. In one, an average
-   rounds to just beyond it, as with ending values of -1e15, no earnings and 12 equally likely
-   inflows. In the other, a shortage costs over 1e308 and has a chance such as 1e-300.
+None.
 
 ## Rules that must always hold
+Each rule holds in every condition, even one that can't be reached.
+
 1. **No water appears or vanishes.** Starting storage plus inflow equals release, spill and ending
-   storage exactly, and each week of a replay starts with what the week before left.
+   storage exactly, and each week of a replay starts with what the week before left. End to end, so
+   does each year.
 2. **The river comes first.** Its required flow is met whenever there's enough water. When there
    isn't, it gets all that there is, and nothing is saved.
 3. **A release that my model rejects never enters the table.**
 4. **The table can be followed.** It never asks for water that isn't there or for more than the
    week's limit, and the reservoir never holds more than its capacity.
-5. **No other policy is expected to earn more,** after the cost of shortages and counting the water
-   that's left at the end of the year. This is up to rounding, which rule 7 keeps small.
+5. **The plan never peeks.** A release depends only on its week, storage, condition and inflow. No
+   other policy that knows just those is expected to earn more, after the cost of shortages and
+   counting the water that's left at the end of the year. This is up to rounding, which rule 7 keeps
+   small.
 6. **No shortage is hidden.** A week is reported exactly when the river goes short in it in some
    sample year.
 7. **In any plan that's made, every value and ending value is between -1e15 and 1e15,** inclusive.
 8. **No amount of water that I pass is a reason to abort,** short of running out of memory. One that
    isn't from 0 to 2^56 is refused, and what the refusal says is true. It's never clamped, skipped
    or taken out of storage.
+9. **With one condition, every release, value and replay is the same as without conditions.**
+10. **A condition is never guessed.** If a plan has several, a lookup that gives no condition gets
+    none, and such a replay is refused.
 
 ## Other rules
 - Water can bypass the turbines at any level. Whatever part of the required flow they don't carry is
   spilled, and earns nothing.
 - Water is saved for a later week's required flow only as far as that week's shortage cost makes it
   worthwhile. At a cost of 0, nothing is saved for it.
-- A week's inflow is known when its release is chosen, and later weeks' aren't.
-- Each week's inflow is taken as independent of the others, for now. So a plan understates a long
-  drought, and only a replay of real years shows that risk.
+- A week's condition and inflow are known when its release is chosen, and later weeks' aren't.
+- The next condition goes by this condition's next weights alone, whatever the inflow. The last
+  week's weights choose among the ending values.
+- One week's inflow bears on another's only through the conditions. So a plan without them
+  understates a long drought, and only a replay of real years shows that risk.
+- A plan without conditions has just condition 0, and its problems don't name it.
 - The dam never spills by choice, even if a high level costs money. Water is only spilled for the
   river's required flow or because the reservoir is full.
-- An inflow that isn't one of the week's gets the entry for the next drier one, or for no inflow.
+- An inflow that isn't listed for the week's own condition gets the entry for the next drier one
+  that is, or for no inflow.
 - Every storage must have a release for a week with no inflow, so that any year can be replayed.
-  Otherwise planning fails with `no_release`, even if all the week's scenarios bring enough.
+  Otherwise planning fails with `no_release`, even if all the week's scenarios bring enough. That
+  problem names no condition, since it's true of them all.
 - Of two releases that leave the same water, the one that earns more is chosen, however large the
   values are. Otherwise, if two are worth the same once rounded, the smaller one is chosen.
 - Earnings are for the storage at the start of the week. They may be negative, and aren't discounted.
@@ -44,10 +53,17 @@
 - Shortage costs and earnings have no limit of their own. An inflow with a weight of 0 is left out
   of an expected value, however much its shortage would cost. Any other outcome that's too large for
   a float makes that value too large, however unlikely it is.
+- The limit of 1e15 judges a value as it's added up, rounding included. So a dam can be refused
+  though its exact values are within it, as when ending values of -1e15 average to just beyond that.
+- Of the values that are too large, the one that's named has the latest week, then the lowest
+  storage, then the lowest condition.
 - A water value has no limit of its own, and so can reach 2e15.
 - `earn` is called on the caller's thread, last week first, and only while the plan is being made.
-  It isn't asked about a release that even the week's wettest inflow couldn't supply.
-- A year may have any number of weeks. Each sample year begins with the same storage.
+  It's asked about a proposal at most once, however many conditions there are, and only if some
+  condition's wettest inflow that week could supply the release.
+- A year may have any number of weeks. Each sample year begins with the same storage, unless the
+  years are run end to end.
+- A replay takes each week's condition as it's given, even after a change that had a weight of 0.
 - A shortage isn't carried over, so the next week's required flow stays the same.
 - If several inputs are bad, any one of them may be named.
 - A replay's start that's over 2^56 is `bad_start`, though it's over the capacity too.
