@@ -70,6 +70,7 @@ it in the same way.
 | `reservoir_Plan_value` | What the rest of the year is expected to be worth, for a week and a storage |
 | `reservoir_Plan_water_value` | What one more stored unit adds to that |
 | `reservoir_replay` | Each week of each sample year, and the weeks in which any of them went short |
+| `reservoir_replay_end_to_end` | The same, but each year after the first begins with what the one before left |
 
 out/reservoir.h describes each field. Weeks, scenarios and sample years are counted from 0.
 - **The river** gets release plus spill. Whatever part of its required flow the turbines don't carry

@@ -33,20 +33,31 @@ pub data Replay {
 // Replays each sample year, which has an inflow for each of the plan's weeks. Every year begins
 // with `start` in storage. A start or an inflow that isn't from 0 to 2^56 is refused.
 export fn replay(plan: Plan, start: Int, years: [List<Int>]) -> Replay fails Problem {
-  claim succeeds == (0 <= start <= plan.capacity and years.all(year => is_a_year_for(plan, year)))
+  claim succeeds == can_be_replayed(plan, start, years)
   claim if fails fault { is_true_refusal(fault, plan, start, years) }
-  claim if succeeds {
-    result.years.size == years.size
-      and every year, steps in result.years { is_true_account(steps, plan, start, years[year]) }
-  }
+  claim if succeeds { is_true_replay(result, plan, start, years, :apart) }
 
-  // No shortage is hidden, and none is made up.
-  claim if succeeds {
-    reports_every_shortage(result.threats, result.years, plan.stages.size)
-      and every threat in result.threats { is_accurate(threat, result.years) }
-  }
+  replay_years(plan, start, years, :apart)
+}
 
-  claim if succeeds { are_in_order(result.threats) }
+// Like `replay`, but only the first year begins with `start`. Each later one begins with what the
+// year before left.
+export fn replay_end_to_end(plan: Plan, start: Int, years: [List<Int>]) -> Replay fails Problem {
+  claim succeeds == can_be_replayed(plan, start, years)
+  claim if fails fault { is_true_refusal(fault, plan, start, years) }
+  claim if succeeds { is_true_replay(result, plan, start, years, :end_to_end) }
+
+  replay_years(plan, start, years, :end_to_end)
+}
+
+// How the sample years follow each other. No export takes one, since a number from C that's neither
+// case would abort the call.
+type Run = apart | end_to_end
+
+fn replay_years(plan: Plan, start: Int, years: [List<Int>], run: Run) -> Replay fails Problem {
+  claim succeeds == can_be_replayed(plan, start, years)
+  claim if fails fault { is_true_refusal(fault, plan, start, years) }
+  claim if succeeds { is_true_replay(result, plan, start, years, run) }
 
   if not water.is_in_range(start) { fail :bad_start }
   if start > plan.capacity { fail :start_over_capacity }
@@ -60,11 +71,48 @@ export fn replay(plan: Plan, start: Int, years: [List<Int>]) -> Replay fails Pro
     }
   }
 
-  var replayed = List<List<Step>>()
-  for inflows in years { replayed.push(replay_year(plan, start, inflows)) }
+  var replayed = List<List<Step>>(), storage = start
+  for year, inflows in years {
+    invariant storage == start_of(year, replayed, start, run)
+
+    steps = replay_year(plan, storage, inflows)
+    if run is :end_to_end and steps.last() is some(last) { storage = last.ending }
+    replayed.push(steps)
+  }
 
   threats = find_threats(replayed, plan.stages.size)
   Replay { years: replayed, threats }
+}
+
+spec fn can_be_replayed(plan: Plan, start: Int, years: [List<Int>]) -> Bool {
+  0 <= start <= plan.capacity and years.all(year => is_a_year_for(plan, year))
+}
+
+spec fn is_true_replay(
+  shown: Replay,
+  plan: Plan,
+  start: Int,
+  years: [List<Int>],
+  run: Run,
+) -> Bool {
+  are_true_accounts = shown.years.size == years.size and every year, steps in shown.years {
+    is_true_account(steps, plan, start_of(year, shown.years, start, run), years[year])
+  }
+
+  // No shortage is hidden, and none is made up.
+  are_true_threats = reports_every_shortage(shown.threats, shown.years, plan.stages.size)
+    and every threat in shown.threats { is_accurate(threat, shown.years) }
+
+  are_true_accounts and are_true_threats and are_in_order(shown.threats)
+}
+
+// End to end, no water appears or vanishes between one year and the next.
+spec fn start_of(year: Int, years: [List<Step>], start: Int, run: Run) -> Int {
+  if run is :end_to_end and years.get(year - 1) is some(steps) and steps.last() is some(last) {
+    last.ending
+  } else {
+    start
+  }
 }
 
 spec fn is_a_year_for(plan: Plan, inflows: [Int]) -> Bool {

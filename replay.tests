@@ -1,4 +1,4 @@
-import ./dam { Dam }
+import ./dam { Dam, Week }
 import ./offers { Proposal }
 import ./samples { Few, SmallDam, at_prices, bad_amounts, dam_of, week_of }
 
@@ -68,6 +68,50 @@ test "a replay names the amount of water that's out of range" {
   var years: List<List<Int>> = [[0, 1, 2], [3, 4, 5]]
   years[year][week] = bad
   expect replay(three_weeks(), 5, years) fails :bad_sample_inflow(problem.SampleWeek { year, week })
+}
+
+test "end to end, each year begins with what the year before left" {
+  week = week_of([0, 4])
+  dam = dam_of(4, [week, Week { ..week, required_flow: 2, shortage_cost: 10.0 }])
+  plan = Plan.new(dam, asked => at_prices(asked, [5.0, 1.0]))
+  expect List.filled_by(5, storage => plan.value(0, storage)) == [2.5, 7.75, 13.0, 15.75, 18.5]
+
+  shown = replay_end_to_end(plan, 2, [[4, 5], [0, 0], [0, 0]])
+  expect shown.years.map(steps => steps[0].starting) == [2, 3, 0]
+  expect shown.years.map(steps => steps.map(step => step.release)) == [[4, 4], [1, 2], [0, 0]]
+  expect shown.threats == [Threat { week: 1, years_short: 1, worst_shortage: 2 }]
+}
+
+test "years with no weeks can be run end to end" {
+  plan = Plan.new(dam_of(2, []), _ => none)
+  expect replay_end_to_end(plan, 1, [[], []]) == Replay { years: [[], []], threats: [] }
+}
+
+test "years that are run end to end are refused like any others" {
+  expect replay_end_to_end(three_weeks(), -1, []) fails :bad_start
+  expect replay_end_to_end(three_weeks(), 6, []) fails :start_over_capacity
+  expect replay_end_to_end(three_weeks(), 5, [[0, 0, 0], [0, 0]]) fails :wrong_year_length(1)
+  expect replay_end_to_end(three_weeks(), 5, [[0, 0, 0], [0, 0, -1]]) fails :bad_sample_inflow(
+    problem.SampleWeek { year: 1, week: 2 }
+  )
+}
+
+test "end to end, all the water that came in has left or is still there" (
+  small: SmallDam,
+  start: Few,
+  drawn: [[Few; 3]; 4],
+) {
+  plan = Plan.new(small.dam(), proposal => small.earn(proposal))
+  years = drawn[..].map(year => year[..].map(units => Int(units)))
+  first = min(start, plan.capacity)
+  shown = replay_end_to_end(plan, first, years).years
+  river = shown.sum(steps => steps.sum(step => step.release + step.spill))
+  expect first + years.sum(year => year.sum()) == river + shown[3][2].ending
+
+  // Each year is what it would be alone, from where it began.
+  for year, steps in shown {
+    expect replay(plan, steps[0].starting, [years[year]]).years == [steps]
+  }
 }
 
 test "any year balances, serves the river and uses accepted releases" (

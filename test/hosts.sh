@@ -12,6 +12,7 @@ diff - dist/stops.txt << 'END'
 // Plan.new may stop: calls its host
 // Problem.message may stop: tests `self` in its entry point
 // replay may stop: uses the heap (List<List<Step>>)
+// replay_end_to_end may stop: uses the heap (List<List<Step>>)
 END
 
 for program in tests full_size planner; do
