@@ -1,8 +1,8 @@
-// What the caller says about the dam and its year, and the checks on it.
+// What the caller says about a dam that has no conditions, and its year.
 
+import ./conditions { ConditionalDam, ConditionalWeek, Outlook }
 import ./optimal { is_amount, is_within_limit }
 import ./problem { Problem }
-import ./water
 
 // How far from 0 a value or an ending value may be. A double has 16 digits, so much beyond this,
 // adding a release's earnings to a value would round them away.
@@ -42,7 +42,7 @@ pub spec fn Dam.is_valid(self) -> Bool {
     and @weeks.all(week => week.has_good_amounts())
     and @ending_values.size == @capacity + 1
     and @ending_values.all(value => is_within_limit(value))
-    and @weeks.all(week => week.gives_chances() and is_a_cost(week.shortage_cost))
+    and @weeks.all(week => gives_chances(week.inflows) and is_a_cost(week.shortage_cost))
 }
 
 // Whether the dam really has this problem, in the place that it names.
@@ -51,7 +51,7 @@ pub spec fn Dam.has(self, fault: Problem) -> Bool {
     :wrong_ending_count => @ending_values.size != @capacity + 1
     :bad_ending_value(storage) =>
       @ending_values.get(storage) is some(value) and not is_within_limit(value)
-    :bad_weights(number) => @weeks.get(number) is some(week) and not week.gives_chances()
+    :bad_weights(number) => @weeks.get(number) is some(week) and not gives_chances(week.inflows)
     :bad_shortage_cost(number) =>
       @weeks.get(number) is some(week) and not is_a_cost(week.shortage_cost)
     :bad_capacity => not is_amount(@capacity)
@@ -71,37 +71,30 @@ pub spec fn Week.has_good_amounts(self) -> Bool {
     and every inflow in @inflows { is_amount(inflow.units) }
 }
 
-spec fn Week.gives_chances(self) -> Bool {
-  total = @inflows.sum(inflow => inflow.weight)
-  total.is_finite() and total > 0.0 and every inflow in @inflows { inflow.weight >= 0.0 }
+pub spec fn gives_chances(inflows: [Inflow]) -> Bool {
+  total = inflows.sum(inflow => inflow.weight)
+  total.is_finite() and total > 0.0 and every inflow in inflows { inflow.weight >= 0.0 }
 }
 
-spec fn is_a_cost(cost: F64) -> Bool { cost.is_finite() and cost >= 0.0 }
+pub spec fn is_a_cost(cost: F64) -> Bool { cost.is_finite() and cost >= 0.0 }
+
+// The same dam, with one condition that always follows itself.
+pub fn Dam.with_one_condition(self) -> ConditionalDam {
+  weeks = @weeks.map(week => ConditionalWeek {
+    outlooks: [Outlook { inflows: week.inflows, next_weights: [1.0] }],
+    required_flow: week.required_flow,
+    max_release: week.max_release,
+    shortage_cost: week.shortage_cost,
+  })
+
+  ConditionalDam { capacity: @capacity, conditions: 1, weeks, ending_values: [@ending_values] }
+}
 
 pub fn Dam.check(self) fails Problem {
   claim succeeds == @is_valid()
   claim if fails fault { @has(fault) }
 
-  if not water.is_in_range(@capacity) { fail :bad_capacity }
-  if @ending_values.size != @capacity + 1 { fail :wrong_ending_count }
-  if @ending_values.find_where(value => not value.abs() <= value_limit) is some(storage) {
-    fail :bad_ending_value(storage)
-  }
-
-  for number, week in @weeks {
-    if not water.is_in_range(week.required_flow) { fail :bad_required_flow(number) }
-    if not water.is_in_range(week.max_release) { fail :bad_max_release(number) }
-    if week.inflows.find_where(inflow => not water.is_in_range(inflow.units)) is some(index) {
-      fail :bad_scenario_inflow(problem.Scenario { week: number, index })
-    }
-
-    if not week.has_usable_weights() { fail :bad_weights(number) }
-    if not 0.0 <= week.shortage_cost < F64.infinity() { fail :bad_shortage_cost(number) }
-  }
+  @with_one_condition().check() catch fault { fail fault.without_condition() }
 }
 
 pub fn Week.total_weight(self) -> F64 { @inflows.sum(inflow => inflow.weight) }
-
-fn Week.has_usable_weights(self) -> Bool {
-  @inflows.all(inflow => inflow.weight >= 0.0) and 0.0 < @total_weight() < F64.infinity()
-}

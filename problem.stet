@@ -12,7 +12,17 @@ pub data Scenario { week: Size, index: Size }
 // One week of a sample year.
 pub data SampleWeek { year: Size, week: Size }
 
-// Weeks, scenarios and sample years are counted from 0.
+// A week that's in one condition.
+pub data WeekCondition { week: Size, condition: Size }
+
+// One of a week's inflows, by its place in one condition's list.
+pub data ConditionalScenario { week: Size, condition: Size, index: Size }
+
+// One of a condition's ending values.
+pub data Ending { storage: Units, condition: Size }
+
+// Weeks, conditions, scenarios and sample years are counted from 0. A case that ends in `_in` takes
+// the place of the one without that, if the dam has conditions.
 pub type Problem =
   // There isn't exactly one ending value for each storage from 0 to the capacity.
   | wrong_ending_count
@@ -45,6 +55,35 @@ pub type Problem =
   | bad_start
   // The inflow in this week of a sample year isn't from 0 to 2^56.
   | bad_sample_inflow(SampleWeek)
+  // The number of conditions is less than 1.
+  | no_conditions
+  // There isn't exactly one set of ending values for each condition.
+  | wrong_ending_set_count
+  // This condition doesn't have exactly one ending value for each storage from 0 to the capacity.
+  | wrong_ending_count_in(Size)
+  // This ending value isn't a number from -1e15 to 1e15.
+  | bad_ending_value_in(Ending)
+  // This week doesn't have exactly one outlook for each condition.
+  | wrong_outlook_count(Size)
+  // This scenario's inflow isn't from 0 to 2^56.
+  | bad_scenario_inflow_in(ConditionalScenario)
+  // One of these scenarios has a negative weight, or they don't have a positive, finite total.
+  | bad_weights_in(WeekCondition)
+  // This outlook doesn't have exactly one next weight for each condition.
+  | wrong_next_count(WeekCondition)
+  // One of these next weights is negative, or they don't have a positive, finite total.
+  | bad_next_weights(WeekCondition)
+
+// The problem as it's told to a caller who gave no conditions.
+pub fn Problem.without_condition(self) -> Problem {
+  match self {
+    :wrong_ending_count_in(_) => :wrong_ending_count
+    :bad_ending_value_in(at) => :bad_ending_value(at.storage)
+    :bad_scenario_inflow_in(at) => :bad_scenario_inflow(Scenario { week: at.week, index: at.index })
+    :bad_weights_in(at) => :bad_weights(at.week)
+    else => self
+  }
+}
 
 Problem is Shown {
   fn text(self) -> Text {
@@ -72,6 +111,24 @@ Problem is Shown {
       :bad_start => "the starting storage must be from 0 to 2^56"
       :bad_sample_inflow(at) =>
         "the inflow in week {at.week} of sample year {at.year} must be from 0 to 2^56"
+      :no_conditions => "there must be at least one condition"
+      :wrong_ending_set_count => "there must be one set of ending values for each condition"
+      :wrong_ending_count_in(condition) =>
+        "condition {condition} needs one ending value for each storage from 0 to the capacity"
+      :bad_ending_value_in(at) =>
+        "the ending value for storage {at.storage} in condition {at.condition} "
+          + "must be from -1e15 to 1e15"
+      :wrong_outlook_count(week) =>
+        "week {week} needs one set of scenarios and of next weights for each condition"
+      :bad_scenario_inflow_in(at) =>
+        "the inflow of scenario {at.index} in week {at.week}, condition {at.condition} "
+          + "must be from 0 to 2^56"
+      :bad_weights_in(at) => "week {at.week}, condition {at.condition} "
+        + "needs scenario weights of at least 0, with a positive, finite total"
+      :wrong_next_count(at) =>
+        "week {at.week}, condition {at.condition} needs one next weight for each condition"
+      :bad_next_weights(at) => "week {at.week}, condition {at.condition} "
+        + "needs next weights of at least 0, with a positive, finite total"
     }
   }
 }

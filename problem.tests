@@ -1,6 +1,7 @@
 // Each number is different, so that one in the wrong place shows.
 test "each problem's message says what's wrong, and where" {
   state = State { week: 7, storage: 40 }
+  outlook = WeekCondition { week: 7, condition: 2 }
   cases: List<(Problem, Text)> = [
     (:wrong_ending_count, "there must be one ending value for each storage from 0 to the capacity"),
     (:bad_ending_value(40), "the ending value for storage 40 must be from -1e15 to 1e15"),
@@ -28,6 +29,33 @@ test "each problem's message says what's wrong, and where" {
     (
       :bad_sample_inflow(SampleWeek { year: 12, week: 7 }),
       "the inflow in week 7 of sample year 12 must be from 0 to 2^56",
+    ),
+    (:no_conditions, "there must be at least one condition"),
+    (:wrong_ending_set_count, "there must be one set of ending values for each condition"),
+    (
+      :wrong_ending_count_in(2),
+      "condition 2 needs one ending value for each storage from 0 to the capacity",
+    ),
+    (
+      :bad_ending_value_in(Ending { storage: 40, condition: 2 }),
+      "the ending value for storage 40 in condition 2 must be from -1e15 to 1e15",
+    ),
+    (
+      :wrong_outlook_count(7),
+      "week 7 needs one set of scenarios and of next weights for each condition",
+    ),
+    (
+      :bad_scenario_inflow_in(ConditionalScenario { week: 7, condition: 2, index: 5 }),
+      "the inflow of scenario 5 in week 7, condition 2 must be from 0 to 2^56",
+    ),
+    (
+      :bad_weights_in(outlook),
+      "week 7, condition 2 needs scenario weights of at least 0, with a positive, finite total",
+    ),
+    (:wrong_next_count(outlook), "week 7, condition 2 needs one next weight for each condition"),
+    (
+      :bad_next_weights(outlook),
+      "week 7, condition 2 needs next weights of at least 0, with a positive, finite total",
     ),
   ]
 

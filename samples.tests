@@ -1,6 +1,7 @@
 // Dams and turbine models that several tests share.
 
 import random
+import ./conditions { ConditionalDam, ConditionalWeek, Outlook }
 import ./dam { Dam, Inflow, Week }
 import ./offers { Proposal }
 import ./water { Units }
@@ -27,6 +28,30 @@ pub fn dam_of(capacity: Units, weeks: [Week]) -> Dam {
 // need more than the reservoir holds.
 pub fn flooded_dam(last_required_flow: Units = 0, shortage_cost: F64 = 0.0) -> Dam {
   dam_of(3, [week_of([0]), week_of([9]), week_of([0], last_required_flow, shortage_cost)])
+}
+
+pub const dry = 0
+pub const wet = 1
+
+// Two weeks that bring nothing when dry and 4 units when wet, in spells that last three times in
+// four. The river needs 2 units in the second.
+pub fn spells_dam() -> ConditionalDam {
+  first = ConditionalWeek {
+    outlooks: [
+      Outlook { inflows: [Inflow { units: 0, weight: 1.0 }], next_weights: [3.0, 1.0] },
+      Outlook { inflows: [Inflow { units: 4, weight: 1.0 }], next_weights: [1.0, 3.0] },
+    ],
+    required_flow: 0,
+    max_release: 4,
+    shortage_cost: 0.0,
+  }
+
+  ConditionalDam {
+    capacity: 4,
+    conditions: 2,
+    weeks: [first, ConditionalWeek { ..first, required_flow: 2, shortage_cost: 10.0 }],
+    ending_values: List.filled(2, List.filled(5, 0.0)),
+  }
 }
 
 pub fn one_a_unit(proposal: Proposal) -> F64? { F64(proposal.release) }
