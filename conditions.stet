@@ -145,3 +145,30 @@ fn can_weigh<T>(outcomes: [T], weight_of: pure fn(T) -> F64) -> Bool {
   outcomes.all(outcome => weight_of(outcome) >= 0.0)
     and 0.0 < outcomes.sum(outcome => weight_of(outcome)) < F64.infinity()
 }
+
+// The week as it is in the condition that has this outlook.
+pub fn ConditionalWeek.given(self, outlook: Outlook) -> Week {
+  claim identical(result, optimal.week_in(self, outlook))
+
+  Week {
+    inflows: outlook.inflows,
+    required_flow: @required_flow,
+    max_release: @max_release,
+    shortage_cost: @shortage_cost,
+  }
+}
+
+// The most that the week can bring in any condition, or 0 if that's more.
+pub fn ConditionalWeek.wettest(self) -> Int {
+  claim result >= 0
+  claim @outlooks.all(outlook => outlook.inflows.all(inflow => inflow.units <= result))
+  claim result == 0
+    or @outlooks.any(outlook => outlook.inflows.any(inflow => inflow.units == result))
+
+  var most = 0
+  for outlook in @outlooks {
+    for inflow in outlook.inflows { most = max(most, inflow.units) }
+  }
+
+  most
+}

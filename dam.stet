@@ -80,14 +80,21 @@ pub spec fn is_a_cost(cost: F64) -> Bool { cost.is_finite() and cost >= 0.0 }
 
 // The same dam, with one condition that always follows itself.
 pub fn Dam.with_one_condition(self) -> ConditionalDam {
-  weeks = @weeks.map(week => ConditionalWeek {
-    outlooks: [Outlook { inflows: week.inflows, next_weights: [1.0] }],
-    required_flow: week.required_flow,
-    max_release: week.max_release,
-    shortage_cost: week.shortage_cost,
-  })
+  ConditionalDam {
+    capacity: @capacity,
+    conditions: 1,
+    weeks: @weeks.map(week => week.with_one_condition()),
+    ending_values: [@ending_values],
+  }
+}
 
-  ConditionalDam { capacity: @capacity, conditions: 1, weeks, ending_values: [@ending_values] }
+pub fn Week.with_one_condition(self) -> ConditionalWeek {
+  ConditionalWeek {
+    outlooks: [Outlook { inflows: @inflows, next_weights: [1.0] }],
+    required_flow: @required_flow,
+    max_release: @max_release,
+    shortage_cost: @shortage_cost,
+  }
 }
 
 pub fn Dam.check(self) fails Problem {

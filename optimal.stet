@@ -2,6 +2,7 @@
 //
 // It calls none of the code that it judges, so that one slip can't change both.
 
+import ./conditions { ConditionalWeek, Outlook }
 import ./dam { Inflow, Week }
 import ./offers { Offer }
 import ./water { Units }
@@ -131,4 +132,28 @@ pub spec fn expected_value(
 
 pub spec fn penalty(week: Week, available: Int) -> F64 {
   week.shortage_cost * F64((week.required_flow - available).clamp(0, max(week.required_flow, 0)))
+}
+
+// A week as it is in the condition that has this outlook.
+pub spec fn week_in(week: ConditionalWeek, outlook: Outlook) -> Week {
+  Week {
+    inflows: outlook.inflows,
+    required_flow: week.required_flow,
+    max_release: week.max_release,
+    shortage_cost: week.shortage_cost,
+  }
+}
+
+// For each storage, its worth in each condition that may come next, weighted by that one's chance.
+pub spec fn blended(next_weights: [F64], capacity: Int, later: [List<F64>]) -> [F64] {
+  range_list(0, capacity + 1)
+    .map(storage => blend_of(next_weights, next_weights.sum(), later, storage))
+}
+
+pub spec fn blend_of(weights: [F64], total: F64, later: [List<F64>], storage: Int) -> F64 {
+  weight = weights.last() else return 0.0
+  values = later.get(weights.size - 1) else return 0.0
+  earlier = blend_of(weights[..weights.size - 1], total, later, storage)
+  chance = weight / total
+  if chance > 0.0 { earlier + chance * (values.get(storage) else 0.0) } else { earlier }
 }

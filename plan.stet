@@ -37,7 +37,8 @@ export fn Plan.new(dam: Dam, earn: fn(Proposal) -> F64?) -> Plan fails Problem {
   // Every release that the caller accepts is considered.
   claim if succeeds {
     result.stages.size == dam.weeks.size and every number, solved in result.stages {
-      solved.overlooks_nothing(number, dam.weeks[number].max_release)
+      week = dam.weeks[number]
+      solved.overlooks_nothing(number, week.max_release, week.with_one_condition().wettest())
     }
   }
 
@@ -95,6 +96,7 @@ export fn Plan.new(dam: Dam, earn: fn(Proposal) -> F64?) -> Plan fails Problem {
       solved.overlooks_nothing(
         dam.weeks.size - 1 - back,
         dam.weeks[dam.weeks.size - 1 - back].max_release,
+        dam.weeks[dam.weeks.size - 1 - back].with_one_condition().wettest(),
       )
     }
 
@@ -104,7 +106,17 @@ export fn Plan.new(dam: Dam, earn: fn(Proposal) -> F64?) -> Plan fails Problem {
     }
 
     later = if stages.last() is some(next) { next.values[..] } else { dam.ending_values[..] }
-    stages.push(Stage.solve(number, week, later, earn))
+    solved = stage.solve(
+      number,
+      week.with_one_condition(),
+      dam.capacity,
+      [copy later],
+      earn,
+    ) catch fault {
+      fail fault.without_condition()
+    }
+
+    stages.append(solved)
   }
 
   stages.reverse()

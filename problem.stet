@@ -18,6 +18,9 @@ pub data WeekCondition { week: Size, condition: Size }
 // One of a week's inflows, by its place in one condition's list.
 pub data ConditionalScenario { week: Size, condition: Size, index: Size }
 
+// A row of one condition's table.
+pub data ConditionalState { week: Size, storage: Units, condition: Size }
+
 // One of a condition's ending values.
 pub data Ending { storage: Units, condition: Size }
 
@@ -73,6 +76,9 @@ pub type Problem =
   | wrong_next_count(WeekCondition)
   // One of these next weights is negative, or they don't have a positive, finite total.
   | bad_next_weights(WeekCondition)
+  // The expected value is above 1e15 or below -1e15. Of those that are, this has the latest week,
+  // then the lowest storage, then the lowest condition.
+  | overflow_in(ConditionalState)
 
 // The problem as it's told to a caller who gave no conditions.
 pub fn Problem.without_condition(self) -> Problem {
@@ -81,6 +87,7 @@ pub fn Problem.without_condition(self) -> Problem {
     :bad_ending_value_in(at) => :bad_ending_value(at.storage)
     :bad_scenario_inflow_in(at) => :bad_scenario_inflow(Scenario { week: at.week, index: at.index })
     :bad_weights_in(at) => :bad_weights(at.week)
+    :overflow_in(at) => :overflow(State { week: at.week, storage: at.storage })
     else => self
   }
 }
@@ -129,6 +136,8 @@ Problem is Shown {
         "week {at.week}, condition {at.condition} needs one next weight for each condition"
       :bad_next_weights(at) => "week {at.week}, condition {at.condition} "
         + "needs next weights of at least 0, with a positive, finite total"
+      :overflow_in(at) => "the value of storage {at.storage} in week {at.week}, condition {at.condition} is too large: "
+        + "it must be from -1e15 to 1e15"
     }
   }
 }

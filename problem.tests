@@ -57,6 +57,10 @@ test "each problem's message says what's wrong, and where" {
       :bad_next_weights(outlook),
       "week 7, condition 2 needs next weights of at least 0, with a positive, finite total",
     ),
+    (
+      :overflow_in(ConditionalState { week: 7, storage: 40, condition: 2 }),
+      "the value of storage 40 in week 7, condition 2 is too large: it must be from -1e15 to 1e15",
+    ),
   ]
 
   for (problem, message) in cases { expect problem.message() == message }

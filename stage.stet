@@ -1,11 +1,15 @@
 // One week of the release table, worked out from what water is worth a week later.
 
+import ./conditions { ConditionalWeek }
 import ./dam { Week, value_limit }
 import ./offers { Offer, Proposal }
-import ./optimal { chance_of, expected_value, is_best_row, is_within_limit, share_of }
-import ./problem { Problem }
+import ./optimal {
+  blend_of, blended, chance_of, expected_value, is_best_row, is_within_limit, share_of, week_in,
+}
+import ./problem { ConditionalState, Problem }
 import ./water { Units }
 
+// A week's table for one condition.
 pub type Stage {
   pub readonly required_flow: Units,
   // The inflow that each column is for, driest first.
@@ -65,15 +69,10 @@ spec fn is_row_approved(row: [Offer], number: Int, storage: Int, max_release: In
 }
 
 // Whether each row was chosen from all that the caller accepts, up to the week's limit or to what
-// its wettest inflow could supply.
-pub spec fn Stage.overlooks_nothing(self, number: Int, max_release: Int) -> Bool {
+// an inflow of `wettest` could supply.
+pub spec fn Stage.overlooks_nothing(self, number: Int, max_release: Int, wettest: Int) -> Bool {
   @offered.size == @rows.size and every storage, accepted in @offered {
-    offers.are_the_accepted(
-      accepted,
-      number,
-      storage,
-      min(max_release, storage + @inflows[@inflows.size - 1]),
-    )
+    offers.are_the_accepted(accepted, number, storage, min(max_release, storage + wettest))
   }
 }
 
@@ -86,61 +85,157 @@ pub spec fn Stage.is_best(self, week: Week, later: [F64]) -> Bool {
   }
 }
 
-// `later` has the worth of ending the week with each storage, from 0 to the capacity.
-pub fn Stage.solve(number: Size, week: Week, later: [F64], earn: fn(Proposal) -> F64?) -> Stage
-    fails Problem {
-  require not later.is_empty()
-  proved require week.has_good_amounts()
+// Whether there's a stage for each of the week's conditions, with its river and that condition's
+// inflows.
+pub spec fn are_for(stages: [Stage], week: ConditionalWeek) -> Bool {
+  stages.size == week.outlooks.size and every condition, solved in stages {
+    solved.required_flow == week.required_flow
+      and are_columns_of(solved.inflows, week_in(week, week.outlooks[condition]))
+  }
+}
 
-  claim if succeeds { result.is_approved(number, week.max_release) }
-  claim if succeeds { result.overlooks_nothing(number, week.max_release) }
-  claim if succeeds { result.is_best(week, later) }
+// Whether each condition's stage is the best for one who doesn't know which condition comes next.
+pub spec fn are_best(
+  stages: [Stage],
+  week: ConditionalWeek,
+  capacity: Int,
+  later: [List<F64>],
+) -> Bool {
+  stages.size == week.outlooks.size and every condition, solved in stages {
+    outlook = week.outlooks[condition]
+    solved.is_best(week_in(week, outlook), blended(outlook.next_weights, capacity, later))
+  }
+}
+
+// Returns a stage for each condition. For each that may come next, `later` has the worth of ending
+// the week with each storage.
+pub fn solve(
+  number: Size,
+  week: ConditionalWeek,
+  capacity: Units,
+  later: [List<F64>],
+  earn: fn(Proposal) -> F64?,
+) -> List<Stage> fails Problem {
+  proved require week.is_valid(later.size), not later.is_empty()
+  proved require every values in later { values.size == capacity + 1 }
+
   claim if succeeds {
-    result.rows.size == later.size and result.required_flow == week.required_flow
+    every solved in result { solved.is_approved(number, week.max_release) }
   }
 
-  claim if succeeds { are_columns_of(result.inflows, week) }
+  claim if succeeds {
+    every solved in result {
+      solved.overlooks_nothing(number, week.max_release, week.wettest())
+    }
+  }
+
+  claim if succeeds { are_best(result, week, capacity, later) }
+  claim if succeeds { are_for(result, week) }
+  claim if succeeds {
+    every solved in result { solved.rows.size == capacity + 1 }
+  }
+
   claim if fails fault {
-    fault is :overflow(_) or offers.answers_have(fault, number, week.max_release)
+    fault is :overflow_in(_) or offers.answers_have(fault, number, week.max_release)
   }
 
   claim every offers.ask(asked_week, _, _, _) returned _ { asked_week == number }
 
-  inflows = column_inflows(week)
-  chances = column_chances(week, inflows)
-  var rows = List<List<Offer>>(), values = List<F64>()
-  spec var offered = List<List<Offer>>()
-  for storage in 0..later.size {
-    invariant offered.size == storage and rows.size == storage
-    invariant every done, accepted in offered {
-      offers.are_the_accepted(
-        accepted,
-        number,
-        done,
-        min(week.max_release, done + inflows[inflows.size - 1]),
-      )
-    }
+  wettest = week.wettest()
+  var drafts = week.outlooks.map(outlook => {
+    Draft.new(week.given(outlook), blend(outlook.next_weights, capacity, later))
+  })
 
+  // Every condition chooses from the same answers, so the caller is asked only once.
+  for storage in 0..capacity + 1 {
     invariant every offers.ask(asked_week, asked_storage, _, _) returned _ {
       asked_week == number and asked_storage < storage
     }
 
-    // Each row holds only what the caller accepted at that row's own storage.
-    invariant every done, row in rows { is_row_approved(row, number, done, week.max_release) }
-
-    most = min(week.max_release, storage + inflows[inflows.size - 1])
-    accepted = offers.collect(number, storage, most, earn)
-    row = choose_row(accepted, storage, inflows, week.required_flow, later)
-      else fail :no_release(problem.State { week: number, storage })
-
-    value = row_value(row, storage, inflows, chances, week, later)
-    if not value.abs() <= value_limit { fail :overflow(problem.State { week: number, storage }) }
-    rows.push(row)
-    values.push(value)
-    spec offered = offered + [accepted]
+    accepted = offers.collect(number, storage, min(week.max_release, storage + wettest), earn)
+    for condition, edit draft in drafts {
+      draft.add_row(ConditionalState { week: number, storage, condition }, accepted)
+    }
   }
 
-  Stage { required_flow: week.required_flow, inflows, rows, values, offered: proof_only(offered) }
+  var stages = List<Stage>()
+  for draft in take drafts { stages.push(take draft.stage) }
+  stages
+}
+
+// A stage that has rows for only the lowest storages so far, and what's needed to add the rest.
+type Draft { week: Week, later: List<F64>, chances: List<F64>, stage: Stage }
+  claim not @later.is_empty() and @week.has_good_amounts()
+  claim @stage.required_flow == @week.required_flow and are_columns_of(@stage.inflows, @week)
+  claim are_chances_of(@chances, @stage.inflows, @week)
+  claim @stage.is_best(@week, @later)
+
+// `later` has the worth of ending the week with each storage, from 0 to the capacity.
+fn Draft.new(take week: Week, take later: List<F64>) -> Draft {
+  require not later.is_empty()
+  proved require week.has_good_amounts()
+
+  claim identical(result.week, week) and identical(result.later, later)
+  claim result.stage.rows.is_empty()
+
+  inflows = column_inflows(week)
+  chances = column_chances(week, inflows)
+  stage = Stage {
+    required_flow: week.required_flow,
+    inflows,
+    rows: [],
+    values: [],
+    offered: proof_only([]),
+  }
+
+  Draft { week, later, chances, stage }
+}
+
+fn Draft.add_row(edit self, at: ConditionalState, accepted: [Offer]) fails Problem {
+  proved require at.storage == @stage.rows.size, offers.are_smallest_first(accepted)
+  proved require every offer in accepted { offer.earnings.is_finite() }
+
+  claim identical(@week, old @week) and identical(@later, old @later)
+  claim if succeeds { identical(@stage.offered, old @stage.offered + [accepted]) }
+  claim if fails fault {
+    fault == :overflow_in(at)
+      or (fault == :no_release(problem.State { week: at.week, storage: at.storage })
+        and accepted.all(offer => offer.release > at.storage))
+  }
+
+  row = choose_row(accepted, at.storage, @stage.inflows, @week.required_flow, @later)
+    else fail :no_release(problem.State { week: at.week, storage: at.storage })
+
+  value = row_value(row, at.storage, @stage.inflows, @chances, @week, @later)
+  if not value.abs() <= value_limit { fail :overflow_in(at) }
+  @stage.rows.push(row)
+  @stage.values.push(value)
+  @stage.offered = proof_only(@stage.offered + [accepted])
+}
+
+// What ending the week with each storage is expected to be worth, before the next condition is
+// known. Releases are chosen by this alone, so none can depend on which condition comes.
+fn blend(next_weights: [F64], capacity: Units, later: [List<F64>]) -> List<F64> {
+  proved require next_weights.size == later.size
+  proved require every values in later { values.size == capacity + 1 }
+
+  claim identical(result, blended(next_weights, capacity, later))
+
+  total = next_weights.sum()
+  var sums = List.filled(capacity + 1, 0.0)
+  for next, weight in next_weights {
+    invariant every storage, sum in sums {
+      identical(sum, blend_of(next_weights[..next], total, later, storage))
+    }
+
+    // This takes no time for a condition that can't come next, as most can't if there are many.
+    chance = weight / total
+    if chance > 0.0 {
+      for storage, edit sum in sums { sum += chance * later[next][storage] }
+    }
+  }
+
+  sums
 }
 
 // Returns the best offer for each inflow, or none if one of them leaves too little water for any.
