@@ -80,6 +80,14 @@ pub spec fn is_a_cost(cost: F64) -> Bool { cost.is_finite() and cost >= 0.0 }
 
 // The same dam, with one condition that always follows itself.
 pub fn Dam.with_one_condition(self) -> ConditionalDam {
+  claim result.capacity == @capacity and result.conditions == 1
+  claim identical(result.ending_values, [@ending_values])
+  claim result.weeks.size == @weeks.size and every number, week in result.weeks {
+    week.outlooks is [only]
+      and only.next_weights == [1.0]
+      and identical(optimal.week_in(week, only), @weeks[number])
+  }
+
   ConditionalDam {
     capacity: @capacity,
     conditions: 1,
@@ -95,13 +103,6 @@ pub fn Week.with_one_condition(self) -> ConditionalWeek {
     max_release: @max_release,
     shortage_cost: @shortage_cost,
   }
-}
-
-pub fn Dam.check(self) fails Problem {
-  claim succeeds == @is_valid()
-  claim if fails fault { @has(fault) }
-
-  @with_one_condition().check() catch fault { fail fault.without_condition() }
 }
 
 pub fn Week.total_weight(self) -> F64 { @inflows.sum(inflow => inflow.weight) }

@@ -1,4 +1,8 @@
+import ./plan
 import ./samples { bad_amounts }
+
+// Plans a year in which nothing earns anything.
+fn Dam.check(self) { _ = plan.Plan.new(self, _ => 0.0) }
 
 // A dam whose second week has these weights and this cost.
 fn dam_with(weights: [F64], shortage_cost: F64 = 0.0, ending_values: [F64] = [0.0, 1.0]) -> Dam {

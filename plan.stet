@@ -1,5 +1,6 @@
 // The release table for a whole year, and what stored water is worth under it.
 
+import ./conditions { ConditionalDam }
 import ./dam { Dam }
 import ./offers { Proposal }
 import ./optimal
@@ -8,18 +9,48 @@ import ./stage { Stage }
 import ./water { Units }
 
 // A solved year. It keeps nothing of the caller's, and never changes.
-pub type Plan { pub readonly capacity: Units, pub readonly stages: List<Stage> }
-  claim every week in @stages { week.rows.size == @capacity + 1 }
+pub type Plan {
+  pub readonly capacity: Units,
+  pub readonly conditions: Size,
+  // For each week, a stage for each condition.
+  pub readonly stages: List<List<Stage>>,
+}
+  claim @conditions > 0
+  claim every week in @stages {
+    week.size == @conditions and every solved in week { solved.rows.size == @capacity + 1 }
+  }
 
-// Whether each week is solved by what water is worth in the next, or else at the end of the year.
-pub spec fn Plan.solves(self, dam: Dam) -> Bool {
-  @stages.size == dam.weeks.size and every number, solved in @stages {
-    solved.is_best(dam.weeks[number], values_at(@stages, number + 1, dam))
+// A release that the caller rejects never enters the table.
+spec fn Plan.is_approved(self, dam: ConditionalDam) -> Bool {
+  @stages.size == dam.weeks.size
+    and every number, week in @stages { stage.are_approved(week, number, dam.weeks[number]) }
+}
+
+// Every release that the caller accepts is considered.
+spec fn Plan.overlooks_nothing(self, dam: ConditionalDam) -> Bool {
+  @stages.size == dam.weeks.size
+    and every number, week in @stages { stage.overlook_nothing(week, number, dam.weeks[number]) }
+}
+
+// None of those is worth more than the table's, by what water is worth in the next week or else at
+// the end of the year. Each value is what the table is expected to earn from there on.
+pub spec fn Plan.solves(self, dam: ConditionalDam) -> Bool {
+  @stages.size == dam.weeks.size and every number, week in @stages {
+    stage.are_best(week, dam.weeks[number], dam.capacity, values_at(@stages, number + 1, dam))
   }
 }
 
-pub spec fn values_at(stages: [Stage], at: Int, dam: Dam) -> [F64] {
-  if 0 <= at < stages.size { stages[at].values } else { dam.ending_values }
+// The plan is for this dam, its conditions, its river and its inflows.
+spec fn Plan.is_for(self, dam: ConditionalDam) -> Bool {
+  @capacity == dam.capacity
+    and @conditions == dam.conditions
+    and @stages.size == dam.weeks.size
+    and every number, week in @stages { stage.are_for(week, dam.weeks[number]) }
+}
+
+// For each condition, the value of each storage.
+pub spec fn values_at(stages: [List<Stage>], at: Int, dam: ConditionalDam) -> [List<F64>] {
+  if 0 <= at < stages.size { stages[at].map(solved => solved.values) } else { dam.ending_values }
 }
 
 // Works backward from the last week, and chooses the releases with the highest expected value.
@@ -27,41 +58,51 @@ pub spec fn values_at(stages: [Stage], at: Int, dam: Dam) -> [F64] {
 // `earn` returns what a release earns, or none to reject it. It's asked about each proposal at most
 // once. At each storage it has to accept a release that needs no inflow, which is usually 0.
 export fn Plan.new(dam: Dam, earn: fn(Proposal) -> F64?) -> Plan fails Problem {
-  // A release that the caller rejects never enters the table.
-  claim if succeeds {
-    result.stages.size == dam.weeks.size and every number, solved in result.stages {
-      solved.is_approved(number, dam.weeks[number].max_release)
+  claim if succeeds { result.is_approved(dam.with_one_condition()) }
+  claim if succeeds { result.overlooks_nothing(dam.with_one_condition()) }
+  claim if succeeds { result.solves(dam.with_one_condition()) }
+  claim if succeeds { result.is_for(dam.with_one_condition()) }
+
+  // These say of a Dam what `Plan.with_conditions` says of its own.
+  claim if succeeds { dam.is_valid() }
+  claim if fails fault {
+    dam.has(fault)
+      or fault is :overflow(_)
+      or any number, week in dam.weeks { offers.answers_have(fault, number, week.max_release) }
+  }
+
+  claim before offers.ask(_, _, _, _) { dam.is_valid() }
+  claim before offers.ask(week, storage, release, _) {
+    every offers.ask(past_week, past_storage, past_release, _) returned _ {
+      past_week != week or past_storage != storage or past_release != release
     }
   }
 
-  // Every release that the caller accepts is considered.
-  claim if succeeds {
-    result.stages.size == dam.weeks.size and every number, solved in result.stages {
-      week = dam.weeks[number]
-      solved.overlooks_nothing(number, week.max_release, week.with_one_condition().wettest())
-    }
+  claim before offers.ask(week, storage, release, _) {
+    week < dam.weeks.size and storage <= dam.capacity and release <= dam.weeks[week].max_release
   }
 
-  // None of those is worth more than the table's, and each value is what the table is expected to
-  // earn from there on.
+  Plan.with_conditions(dam.with_one_condition(), earn) catch fault {
+    fail fault.without_condition()
+  }
+}
+
+// Like `Plan.new`, but with a table for each condition. A release is chosen knowing this week's
+// condition and inflow, and not the next condition. `earn` is still asked about each proposal at
+// most once in all.
+export fn Plan.with_conditions(dam: ConditionalDam, earn: fn(Proposal) -> F64?) -> Plan
+    fails Problem {
+  claim if succeeds { result.is_approved(dam) }
+  claim if succeeds { result.overlooks_nothing(dam) }
   claim if succeeds { result.solves(dam) }
-
-  // The plan is for this dam, its river and its inflows.
-  claim if succeeds {
-    result.capacity == dam.capacity
-      and result.stages.size == dam.weeks.size
-      and every number, solved in result.stages {
-        solved.required_flow == dam.weeks[number].required_flow
-          and stage.are_columns_of(solved.inflows, dam.weeks[number])
-      }
-  }
+  claim if succeeds { result.is_for(dam) }
 
   // A bad dam is refused, and any reason that's given for a refusal is true.
   // - When a value is too large is only tested.
   claim if succeeds { dam.is_valid() }
   claim if fails fault {
     dam.has(fault)
-      or fault is :overflow(_)
+      or fault is :overflow_in(_)
       or any number, week in dam.weeks { offers.answers_have(fault, number, week.max_release) }
   }
 
@@ -80,90 +121,123 @@ export fn Plan.new(dam: Dam, earn: fn(Proposal) -> F64?) -> Plan fails Problem {
     week < dam.weeks.size and storage <= dam.capacity and release <= dam.weeks[week].max_release
   }
 
+  // The caller's model is slow, so it isn't asked about water that no condition could bring.
+  claim before offers.ask(week, storage, release, _) {
+    week < dam.weeks.size and release <= storage + dam.weeks[week].wettest()
+  }
+
   dam.check()
-  var stages = List<Stage>()
+  var stages = List<List<Stage>>(), later = dam.ending_values
   for number, week in reverse dam.weeks {
     invariant every offers.ask(asked_week, _, _, _) returned _ { asked_week >= number }
     invariant stages.size == dam.weeks.size - number
     invariant every back, solved in stages {
-      solved.is_approved(
-        dam.weeks.size - 1 - back,
-        dam.weeks[dam.weeks.size - 1 - back].max_release,
-      )
+      stage.are_approved(solved, dam.weeks.size - 1 - back, dam.weeks[dam.weeks.size - 1 - back])
     }
 
     invariant every back, solved in stages {
-      solved.overlooks_nothing(
+      stage.overlook_nothing(
+        solved,
         dam.weeks.size - 1 - back,
-        dam.weeks[dam.weeks.size - 1 - back].max_release,
-        dam.weeks[dam.weeks.size - 1 - back].with_one_condition().wettest(),
+        dam.weeks[dam.weeks.size - 1 - back],
       )
     }
 
     // The stages are last week first here, so each is solved by the values of the one before it.
+    invariant identical(later, values_at(stages, stages.size - 1, dam))
     invariant every back, solved in stages {
-      solved.is_best(dam.weeks[dam.weeks.size - 1 - back], values_at(stages, back - 1, dam))
+      stage.are_best(
+        solved,
+        dam.weeks[dam.weeks.size - 1 - back],
+        dam.capacity,
+        values_at(stages, back - 1, dam),
+      )
     }
 
-    later = if stages.last() is some(next) { next.values[..] } else { dam.ending_values[..] }
-    solved = stage.solve(
-      number,
-      week.with_one_condition(),
-      dam.capacity,
-      [copy later],
-      earn,
-    ) catch fault {
-      fail fault.without_condition()
-    }
-
-    stages.append(solved)
+    solved = stage.solve(number, week, dam.capacity, later, earn)
+    later = solved.map(one => one.values)
+    stages.push(solved)
   }
 
   stages.reverse()
-  Plan { capacity: dam.capacity, stages }
+  Plan { capacity: dam.capacity, conditions: dam.conditions, stages }
 }
 
 // Returns what to release in a week that begins with `storage` and brings `inflow`, or none if the
 // plan has no such week or storage, or the inflow isn't from 0 to 2^56. An inflow that isn't one of
-// the week's gets the release for the next drier one, or for no inflow at all.
+// the week's gets the release for the next drier one, or for no inflow at all. It's also none if
+// the plan has several conditions.
 export fn Plan.release(self, week: Int, storage: Int, inflow: Int) -> Units? {
-  claim (result is not none) == (@has(week, storage) and optimal.is_amount(inflow))
-  claim if result is some(release) {
-    release <= storage + inflow and any column, offer in @stages[week].rows[storage] {
-      stage.is_column_for(@stages[week].inflows, column, inflow) and offer.release == release
-    }
-  }
+  claim result == if @conditions == 1 { @release_in(week, storage, 0, inflow) } else { none }
 
-  if not @has(week, storage) { return none }
-  @stages[week].entry(storage, try Units.of(inflow)).release
+  @release_in(week, storage, try @only_condition(), inflow)
 }
 
 // Returns what the rest of the year is expected to be worth as a week begins with `storage`, which
 // is earnings less the cost of shortages, plus the ending value. It's none if the plan has no such
-// week or storage.
+// week or storage, or has several conditions.
 export fn Plan.value(self, week: Int, storage: Int) -> F64? {
-  claim (result is not none) == @has(week, storage)
-  claim if result is some(value) { identical(value, @stages[week].values[storage]) }
-  claim if result is some(value) { optimal.is_within_limit(value) }
+  claim identical(result, if @conditions == 1 { @value_in(week, storage, 0) } else { none })
 
-  if not @has(week, storage) { return none }
-  @stages[week].values[storage]
+  @value_in(week, storage, try @only_condition())
 }
 
-// Returns what one more unit in storage would add to `value`, or none if the plan has no such week
-// or storage, or the reservoir is already full.
+// Returns what one more unit in storage would add to `value`, or none if that's none or the
+// reservoir is already full.
 export fn Plan.water_value(self, week: Int, storage: Int) -> F64? {
-  claim (result is not none) == (@has(week, storage) and storage < @capacity)
-  claim if result is some(extra) {
-    identical(extra, @stages[week].values[storage + 1] - @stages[week].values[storage])
+  claim identical(result, if @conditions == 1 { @water_value_in(week, storage, 0) } else { none })
+
+  @water_value_in(week, storage, try @only_condition())
+}
+
+// The condition that's meant when the caller gives none. Among several, it's never guessed.
+pub fn Plan.only_condition(self) -> Size? {
+  if @conditions == 1 { 0 } else { none }
+}
+
+// Like `release`, for a week that's in this condition, and by that condition's own inflows. It's
+// none if the plan has no such condition.
+export fn Plan.release_in(self, week: Int, storage: Int, condition: Int, inflow: Int) -> Units? {
+  claim (result is not none) == (@has(week, storage, condition) and optimal.is_amount(inflow))
+  claim if result is some(release) {
+    solved = @stages[week][condition]
+    release <= storage + inflow and any column, offer in solved.rows[storage] {
+      stage.is_column_for(solved.inflows, column, inflow) and offer.release == release
+    }
   }
 
-  without = try @value(week, storage)
-  (try @value(week, storage + 1)) - without
+  if not @has(week, storage, condition) { return none }
+  @stages[week][condition].entry(storage, try Units.of(inflow)).release
 }
 
-fn Plan.has(self, week: Int, storage: Int) -> Bool {
-  claim result == (@stages.get(week) is some(solved) and solved.rows.get(storage) is not none)
+// Like `value`, for a week that's in this condition. It's none if the plan has no such condition.
+export fn Plan.value_in(self, week: Int, storage: Int, condition: Int) -> F64? {
+  claim (result is not none) == @has(week, storage, condition)
+  claim if result is some(value) { identical(value, @stages[week][condition].values[storage]) }
+  claim if result is some(value) { optimal.is_within_limit(value) }
 
-  0 <= week < @stages.size and 0 <= storage <= @capacity
+  if not @has(week, storage, condition) { return none }
+  @stages[week][condition].values[storage]
+}
+
+// Like `water_value`, for a week that's in this condition. It's none if the plan has no such
+// condition.
+export fn Plan.water_value_in(self, week: Int, storage: Int, condition: Int) -> F64? {
+  claim (result is not none) == (@has(week, storage, condition) and storage < @capacity)
+  claim if result is some(extra) {
+    values = @stages[week][condition].values
+    identical(extra, values[storage + 1] - values[storage])
+  }
+
+  without = try @value_in(week, storage, condition)
+  (try @value_in(week, storage + 1, condition)) - without
+}
+
+fn Plan.has(self, week: Int, storage: Int, condition: Int) -> Bool {
+  claim result
+    == (@stages.get(week) is some(stages)
+      and stages.get(condition) is some(solved)
+      and solved.rows.get(storage) is not none)
+
+  0 <= week < @stages.size and 0 <= storage <= @capacity and 0 <= condition < @conditions
 }

@@ -1,5 +1,8 @@
 import ./dam { Week }
-import ./samples { SmallDam, at_prices, bad_amounts, dam_of, flooded_dam, one_a_unit, week_of }
+import ./samples {
+  SmallDam, at_prices, bad_amounts, dam_of, dry, five_then_one, flooded_dam, one_a_unit, spells_dam,
+  week_of, wet,
+}
 
 test "water is saved for the week that pays more" {
   plan = Plan.new(dam_of(6, [week_of([0]), week_of([0])]), asked => at_prices(asked, [1.0, 3.0]))
@@ -159,6 +162,98 @@ test "a value is refused only once it's too large, and the problem says where" {
 test "a water value may be beyond the limit, if its two values are far enough apart" {
   dam = Dam { ..dam_of(1, [week_of([0])]), ending_values: [-1e15, 1e15] }
   expect Plan.new(dam, _ => 0.0).water_value(0, 0) == 2e15
+}
+
+fn values_in(plan: Plan, week: Int, condition: Int) -> List<F64> {
+  List.filled_by(5, storage => plan.value_in(week, storage, condition) else panic("it's there"))
+}
+
+// A plan that knew the next condition would have 15 in place of 12.5.
+test "each condition has its own values, and the next condition isn't known" {
+  plan = Plan.with_conditions(spells_dam(), five_then_one)
+  expect values_in(plan, 1, dry) == [-20.0, -9.0, 2.0, 3.0, 4.0]
+  expect values_in(plan, 1, wet) == [4.0, 4.0, 4.0, 4.0, 4.0]
+  expect values_in(plan, 0, dry) == [-14.0, -5.75, 2.5, 7.5, 12.5]
+  expect values_in(plan, 0, wet) == [18.0, 20.75, 23.5, 23.75, 24.0]
+  expect plan.water_value_in(0, 0, dry) == 8.25 and plan.water_value_in(0, 0, wet) == 2.75
+}
+
+test "a second condition brings no more questions" {
+  var asked = List<Proposal>()
+  _ = Plan.with_conditions(spells_dam(), proposal => {
+    expect not asked.has(proposal)
+    asked.push(proposal)
+    five_then_one(proposal)
+  })
+
+  expect asked.map(proposal => proposal.week) == List.filled(25, 1) + List.filled(25, 0)
+}
+
+test "a release goes by the condition, and by that condition's own inflows" {
+  plan = Plan.with_conditions(spells_dam(), five_then_one)
+  expect plan.release_in(0, 4, dry, 0) == 2 and plan.release_in(0, 4, wet, 0) == 4
+  expect plan.release_in(0, 0, dry, 4) == 0
+  expect [3, 4, 9].map(inflow => plan.release_in(0, 0, wet, inflow)) == [0, 4, 4]
+}
+
+test "there are no answers for a condition that doesn't exist" {
+  plan = Plan.with_conditions(spells_dam(), five_then_one)
+  condition = each(2, -1, Int.max_value(), Int.min_value())
+  expect plan.release_in(0, 0, condition, 0) is none
+  expect plan.value_in(0, 0, condition) is none and plan.water_value_in(0, 0, condition) is none
+}
+
+test "a lookup that gives no condition doesn't guess one" {
+  plan = Plan.with_conditions(spells_dam(), five_then_one)
+  expect plan.release(0, 0, 0) is none
+  expect plan.value(0, 0) is none and plan.water_value(0, 0) is none
+}
+
+test "the last week's next weights choose among the ending values" {
+  var dam = spells_dam()
+  dam.ending_values[dry] = [0.0, 8.0, 16.0, 24.0, 32.0]
+  plan = Plan.with_conditions(dam, five_then_one)
+  expect values_in(plan, 1, dry) == [-20.0, -9.0, 2.0, 8.0, 14.0]
+  expect values_in(plan, 1, wet) == [6.0, 8.0, 10.0, 11.0, 12.0]
+  expect List.filled_by(5, storage => plan.release_in(1, storage, wet, 4)) == [2, 2, 2, 3, 4]
+}
+
+test "a next condition with a weight of 0 counts for nothing" {
+  var dam = spells_dam()
+  for edit outlook in dam.weeks[0].outlooks { outlook.next_weights = [0.0, 5.0] }
+  plan = Plan.with_conditions(dam, five_then_one)
+  expect values_in(plan, 0, dry) == [4.0, 9.0, 14.0, 19.0, 24.0]
+
+  // Week 1 can't be dry now, but is still planned for that.
+  expect values_in(plan, 1, dry) == [-20.0, -9.0, 2.0, 3.0, 4.0]
+}
+
+test "a dam with a bad condition is refused before the caller is asked anything" {
+  at = problem.WeekCondition { week: 0, condition: wet }
+  var weights = spells_dam(), count = spells_dam(), scenario = spells_dam(), ending = spells_dam()
+  weights.weeks[0].outlooks[wet].next_weights = each([0.0, 0.0], [-1.0, 2.0])
+  count.weeks[0].outlooks[wet].next_weights = [1.0]
+  scenario.weeks[1].outlooks[wet].inflows[0].units = -9999
+  ending.ending_values[wet][3] = 1e30
+  expect Plan.with_conditions(weights, _ => panic("asked")) fails :bad_next_weights(at)
+  expect Plan.with_conditions(count, _ => panic("asked")) fails :wrong_next_count(at)
+  expect Plan.with_conditions(scenario, _ => panic("asked")) fails :bad_scenario_inflow_in(
+    problem.ConditionalScenario { week: 1, condition: wet, index: 0 }
+  )
+
+  expect Plan.with_conditions(ending, _ => panic("asked")) fails :bad_ending_value_in(
+    problem.Ending { storage: 3, condition: wet }
+  )
+}
+
+// Dry's first such storage is 2.
+test "a value that's too large is named by its storage, and only then by its condition" {
+  dam = ConditionalDam { ..spells_dam(), ending_values: List.filled(2, List.filled(5, 1e15)) }
+  expect Plan.with_conditions(dam, five_then_one) fails :overflow_in(problem.ConditionalState {
+    week: 1,
+    storage: 0,
+    condition: wet,
+  })
 }
 
 // The claims only see the questions that go through `offers.ask`, and this sees them all.

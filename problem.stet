@@ -79,6 +79,8 @@ pub type Problem =
   // The expected value is above 1e15 or below -1e15. Of those that are, this has the latest week,
   // then the lowest storage, then the lowest condition.
   | overflow_in(ConditionalState)
+  // The plan has several conditions, and the sample years don't give theirs.
+  | conditions_needed
 
 // The problem as it's told to a caller who gave no conditions.
 pub fn Problem.without_condition(self) -> Problem {
@@ -138,6 +140,7 @@ Problem is Shown {
         + "needs next weights of at least 0, with a positive, finite total"
       :overflow_in(at) => "the value of storage {at.storage} in week {at.week}, condition {at.condition} is too large: "
         + "it must be from -1e15 to 1e15"
+      :conditions_needed => "the plan has several conditions, so each sample week must give its own"
     }
   }
 }

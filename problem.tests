@@ -61,6 +61,7 @@ test "each problem's message says what's wrong, and where" {
       :overflow_in(ConditionalState { week: 7, storage: 40, condition: 2 }),
       "the value of storage 40 in week 7, condition 2 is too large: it must be from -1e15 to 1e15",
     ),
+    (:conditions_needed, "the plan has several conditions, so each sample week must give its own"),
   ]
 
   for (problem, message) in cases { expect problem.message() == message }

@@ -1,49 +1,60 @@
 // Choosing the best release a week at a time gives the best table for the whole year.
 
-import ./dam { Dam, Week }
+import ./conditions { ConditionalDam }
+import ./dam { Week }
 import ./offers { Offer }
-import ./optimal { chance_of, expected_value, is_best_row, is_possible, penalty, worth_of }
+import ./optimal {
+  blended, chance_of, expected_value, is_best_row, is_possible, penalty, week_in, worth_of,
+}
 import ./plan { Plan, values_at }
+import ./stage { Stage }
 import ./water { Units }
 
-// No other table is expected to earn more than the plan's, from any week and storage. `Plan.new`
-// claims the first two conditions. The rival has a release for each week, storage and column.
-pub proof fn no_table_earns_more(plan: Plan, dam: Dam, rival: [List<List<Offer>>], number: Int) {
+// No other table is expected to earn more than the plan's, from any week, storage and condition.
+// Planning claims what this requires of the dam and the plan. The rival has a release for each
+// week, condition, storage and column, so like the plan it can't go by the next condition.
+pub proof fn no_table_earns_more(
+  plan: Plan,
+  dam: ConditionalDam,
+  rival: [List<Rows>],
+  number: Int,
+) {
   require dam.is_valid(), plan.solves(dam), is_allowed(rival, plan), 0 <= number <= dam.weeks.size
   decreases dam.weeks.size - number
 
-  claim is_nowhere_above(
+  claim are_nowhere_above(
     values_under(rival, plan, dam, number),
     values_at(plan.stages, number, dam),
   )
 
   if number < dam.weeks.size {
     no_table_earns_more(plan, dam, rival, number + 1)
-    solved = plan.stages[number]
     week = dam.weeks[number]
     theirs = values_under(rival, plan, dam, number + 1)
     ours = values_at(plan.stages, number + 1, dam)
-    prove every storage, row in rival[number] {
-      not expected_value(row, storage, solved.inflows, week, theirs) > solved.values[storage]
+    prove every condition, solved in plan.stages[number] {
+      outlook = week.outlooks[condition]
+      later = blended(outlook.next_weights, dam.capacity, theirs)
+      is_nowhere_above(
+        row_values(rival[number][condition], solved.inflows, week_in(week, outlook), later),
+        solved.values,
+      )
     } by {
-      no_row_earns_more(
-        row,
-        solved.rows[storage],
-        solved.offered[storage],
-        storage,
-        solved.inflows,
-        week,
-        theirs,
-        ours,
-        solved.inflows.size,
+      outlook = week.outlooks[condition]
+      no_stage_earns_more(
+        rival[number][condition],
+        solved,
+        week_in(week, outlook),
+        blended(outlook.next_weights, dam.capacity, theirs),
+        blended(outlook.next_weights, dam.capacity, ours),
       )
     }
   }
 }
 
 // The plan's own table is one of those rivals, and it earns exactly the plan's values.
-pub proof fn own_table_earns_its_values(plan: Plan, dam: Dam, number: Int) {
-  spec own = plan.stages.map(solved => solved.rows)
+pub proof fn own_table_earns_its_values(plan: Plan, dam: ConditionalDam, number: Int) {
+  spec own = plan.stages.map(week => week.map(solved => solved.rows))
 
   require plan.solves(dam), 0 <= number <= dam.weeks.size
   decreases dam.weeks.size - number
@@ -54,13 +65,21 @@ pub proof fn own_table_earns_its_values(plan: Plan, dam: Dam, number: Int) {
   if number < dam.weeks.size { own_table_earns_its_values(plan, dam, number + 1) }
 }
 
+// One week's releases in one condition, for each storage and column.
+pub type Rows = List<List<Offer>>
+
 // Whether each of the table's releases was accepted and within the limit, and has the water it
 // needs.
-pub spec fn is_allowed(rival: [List<List<Offer>>], plan: Plan) -> Bool {
-  rival.size == plan.stages.size and every number, solved in plan.stages {
-    rival[number].size == solved.offered.size and every storage, row in rival[number] {
-      is_row_allowed(row, solved.offered[storage], storage, solved.inflows)
-    }
+pub spec fn is_allowed(rival: [List<Rows>], plan: Plan) -> Bool {
+  rival.size == plan.stages.size and every number, week in plan.stages {
+    rival[number].size == week.size
+      and every condition, solved in week { are_rows_allowed(rival[number][condition], solved) }
+  }
+}
+
+spec fn are_rows_allowed(rows: [List<Offer>], solved: Stage) -> Bool {
+  rows.size == solved.offered.size and every storage, row in rows {
+    is_row_allowed(row, solved.offered[storage], storage, solved.inflows)
   }
 }
 
@@ -69,22 +88,76 @@ spec fn is_row_allowed(row: [Offer], accepted: [Offer], storage: Int, inflows: [
     and every column, offer in row { is_possible(offer, accepted, storage + inflows[column]) }
 }
 
-// For each storage, what following the table from this week on is expected to earn. The plan only
-// says which inflow each column is for.
-pub spec fn values_under(rival: [List<List<Offer>>], plan: Plan, dam: Dam, number: Int) -> [F64] {
+// For each condition and storage, what following the table from this week on is expected to earn.
+// The plan only says which inflow each column is for.
+pub spec fn values_under(
+  rival: [List<Rows>],
+  plan: Plan,
+  dam: ConditionalDam,
+  number: Int,
+) -> [List<F64>] {
   decreases max(dam.weeks.size - number, 0)
 
   week = dam.weeks.get(number) else return dam.ending_values
-  rows = rival.get(number) else return []
-  solved = plan.stages.get(number) else return []
+  tables = rival.get(number) else return []
+  stages = plan.stages.get(number) else return []
+  if tables.size != week.outlooks.size or stages.size != week.outlooks.size { return [] }
+
   later = values_under(rival, plan, dam, number + 1)
+  range_list(0, tables.size).map(condition => {
+    outlook = week.outlooks[condition]
+    row_values(
+      tables[condition],
+      stages[condition].inflows,
+      week_in(week, outlook),
+      blended(outlook.next_weights, dam.capacity, later),
+    )
+  })
+}
+
+spec fn row_values(rows: [List<Offer>], inflows: [Units], week: Week, later: [F64]) -> List<F64> {
   range_list(0, rows.size)
-    .map(storage => expected_value(rows[storage], storage, solved.inflows, week, later))
+    .map(storage => expected_value(rows[storage], storage, inflows, week, later))
+}
+
+pub spec fn are_nowhere_above(theirs: [List<F64>], ours: [List<F64>]) -> Bool {
+  theirs.size == ours.size
+    and every condition, values in ours { is_nowhere_above(theirs[condition], values) }
 }
 
 pub spec fn is_nowhere_above(theirs: [F64], ours: [F64]) -> Bool {
   theirs.size == ours.size
     and every storage, value in ours { value.is_finite() and not theirs[storage] > value }
+}
+
+proof fn no_stage_earns_more(
+  rival: [List<Offer>],
+  solved: Stage,
+  week: Week,
+  theirs: [F64],
+  ours: [F64],
+) {
+  require are_rows_allowed(rival, solved),
+    solved.is_best(week, ours),
+    is_nowhere_above(theirs, ours)
+
+  claim is_nowhere_above(row_values(rival, solved.inflows, week, theirs), solved.values)
+
+  prove every storage, row in rival {
+    not expected_value(row, storage, solved.inflows, week, theirs) > solved.values[storage]
+  } by {
+    no_row_earns_more(
+      row,
+      solved.rows[storage],
+      solved.offered[storage],
+      storage,
+      solved.inflows,
+      week,
+      theirs,
+      ours,
+      solved.inflows.size,
+    )
+  }
 }
 
 // This is about the first `columns` of the row, since the proof adds one at a time.

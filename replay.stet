@@ -31,7 +31,8 @@ pub data Replay {
 }
 
 // Replays each sample year, which has an inflow for each of the plan's weeks. Every year begins
-// with `start` in storage. A start or an inflow that isn't from 0 to 2^56 is refused.
+// with `start` in storage. A start or an inflow that isn't from 0 to 2^56 is refused, and so is a
+// plan that has several conditions.
 export fn replay(plan: Plan, start: Int, years: [List<Int>]) -> Replay fails Problem {
   claim succeeds == can_be_replayed(plan, start, years)
   claim if fails fault { is_true_refusal(fault, plan, start, years) }
@@ -59,6 +60,7 @@ fn replay_years(plan: Plan, start: Int, years: [List<Int>], run: Run) -> Replay 
   claim if fails fault { is_true_refusal(fault, plan, start, years) }
   claim if succeeds { is_true_replay(result, plan, start, years, run) }
 
+  if plan.only_condition() is none { fail :conditions_needed }
   if not water.is_in_range(start) { fail :bad_start }
   if start > plan.capacity { fail :start_over_capacity }
   if years.find_where(inflows => inflows.size != plan.stages.size) is some(year) {
@@ -85,7 +87,9 @@ fn replay_years(plan: Plan, start: Int, years: [List<Int>], run: Run) -> Replay 
 }
 
 spec fn can_be_replayed(plan: Plan, start: Int, years: [List<Int>]) -> Bool {
-  0 <= start <= plan.capacity and years.all(year => is_a_year_for(plan, year))
+  plan.conditions == 1
+    and 0 <= start <= plan.capacity
+    and years.all(year => is_a_year_for(plan, year))
 }
 
 spec fn is_true_replay(
@@ -122,6 +126,7 @@ spec fn is_a_year_for(plan: Plan, inflows: [Int]) -> Bool {
 // Whether the replay really has this problem, in the place that it names.
 spec fn is_true_refusal(fault: Problem, plan: Plan, start: Int, years: [List<Int>]) -> Bool {
   match fault {
+    :conditions_needed => plan.conditions > 1
     :bad_start => not is_amount(start)
     :start_over_capacity => start > plan.capacity
     :wrong_year_length(year) =>
@@ -144,7 +149,7 @@ spec fn is_true_account(steps: [Step], plan: Plan, start: Int, inflows: [Int]) -
 spec fn keeps_the_rules(step: Step, plan: Plan, week: Int) -> Bool {
   if not 0 <= week < plan.stages.size { return false }
 
-  required = plan.stages[week].required_flow
+  required = plan.stages[week][0].required_flow
   available = step.starting + step.inflow
   river = step.release + step.spill
 
@@ -156,8 +161,8 @@ spec fn keeps_the_rules(step: Step, plan: Plan, week: Int) -> Bool {
     and is_river_first
     and is_spill_needed
     and step.shortage == max(required - river, 0)
-    and plan.release(week, step.starting, step.inflow) == step.release
-    and earns_its_entry(step, plan.stages[week])
+    and plan.release_in(week, step.starting, 0, step.inflow) == step.release
+    and earns_its_entry(step, plan.stages[week][0])
 }
 
 // `Plan.new` claims that an entry's earnings are what the caller gave for its release.
@@ -193,7 +198,7 @@ fn replay_week(plan: Plan, week: Size, starting: Units, inflow: Units) -> Step {
   claim result.starting == starting and result.inflow == inflow
   claim keeps_the_rules(result, plan, week)
 
-  solved = plan.stages[week]
+  solved = plan.stages[week][0]
   offer = solved.entry(starting, inflow)
   outflow = water.route(starting + inflow, offer.release, solved.required_flow, plan.capacity)
   Step {

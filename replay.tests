@@ -1,6 +1,8 @@
 import ./dam { Dam, Week }
 import ./offers { Proposal }
-import ./samples { Few, SmallDam, at_prices, bad_amounts, dam_of, week_of }
+import ./samples {
+  Few, SmallDam, at_prices, bad_amounts, dam_of, five_then_one, spells_dam, week_of,
+}
 
 // Three weeks whose river needs 2 units, and of which only the last pays well.
 fn three_weeks() -> Plan {
@@ -112,6 +114,13 @@ test "end to end, all the water that came in has left or is still there" (
   for year, steps in shown {
     expect replay(plan, steps[0].starting, [years[year]]).years == [steps]
   }
+}
+
+test "a replay that gives no conditions doesn't guess them" {
+  plan = Plan.with_conditions(spells_dam(), five_then_one)
+  years = List.filled(each(0, 1), List.filled(2, 0))
+  expect replay(plan, 2, years) fails :conditions_needed
+  expect replay_end_to_end(plan, 2, years) fails :conditions_needed
 }
 
 test "any year balances, serves the river and uses accepted releases" (

@@ -54,6 +54,8 @@ pub fn spells_dam() -> ConditionalDam {
   }
 }
 
+pub fn five_then_one(proposal: Proposal) -> F64? { at_prices(proposal, [5.0, 1.0]) }
+
 pub fn one_a_unit(proposal: Proposal) -> F64? { F64(proposal.release) }
 
 pub fn at_prices(proposal: Proposal, prices: [F64]) -> F64? {

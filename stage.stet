@@ -39,7 +39,7 @@ spec fn is_rising(inflows: [Units]) -> Bool {
 }
 
 // Whether there's a column for each of the week's inflows, and none for any other but 0.
-pub spec fn are_columns_of(inflows: [Units], week: Week) -> Bool {
+spec fn are_columns_of(inflows: [Units], week: Week) -> Bool {
   (every inflow in week.inflows { inflows.has(inflow.units) }) and every units in inflows {
     units == 0 or week.inflows.any(inflow => inflow.units == units)
   }
@@ -58,7 +58,7 @@ spec fn can_be_followed(row: [Offer], storage: Int, inflows: [Units]) -> Bool {
 }
 
 // Whether the caller accepted each release in the stage, and each is within the week's limit.
-pub spec fn Stage.is_approved(self, number: Int, max_release: Int) -> Bool {
+spec fn Stage.is_approved(self, number: Int, max_release: Int) -> Bool {
   every storage, row in @rows { is_row_approved(row, number, storage, max_release) }
 }
 
@@ -70,7 +70,7 @@ spec fn is_row_approved(row: [Offer], number: Int, storage: Int, max_release: In
 
 // Whether each row was chosen from all that the caller accepts, up to the week's limit or to what
 // an inflow of `wettest` could supply.
-pub spec fn Stage.overlooks_nothing(self, number: Int, max_release: Int, wettest: Int) -> Bool {
+spec fn Stage.overlooks_nothing(self, number: Int, max_release: Int, wettest: Int) -> Bool {
   @offered.size == @rows.size and every storage, accepted in @offered {
     offers.are_the_accepted(accepted, number, storage, min(max_release, storage + wettest))
   }
@@ -82,6 +82,16 @@ pub spec fn Stage.is_best(self, week: Week, later: [F64]) -> Bool {
   @offered.size == @rows.size and every storage, row in @rows {
     is_best_row(row, @offered[storage], storage, @inflows, week.required_flow, later)
       and identical(@values[storage], expected_value(row, storage, @inflows, week, later))
+  }
+}
+
+pub spec fn are_approved(stages: [Stage], number: Int, week: ConditionalWeek) -> Bool {
+  every solved in stages { solved.is_approved(number, week.max_release) }
+}
+
+pub spec fn overlook_nothing(stages: [Stage], number: Int, week: ConditionalWeek) -> Bool {
+  every solved in stages {
+    solved.overlooks_nothing(number, week.max_release, week.wettest())
   }
 }
 
@@ -119,16 +129,8 @@ pub fn solve(
   proved require week.is_valid(later.size), not later.is_empty()
   proved require every values in later { values.size == capacity + 1 }
 
-  claim if succeeds {
-    every solved in result { solved.is_approved(number, week.max_release) }
-  }
-
-  claim if succeeds {
-    every solved in result {
-      solved.overlooks_nothing(number, week.max_release, week.wettest())
-    }
-  }
-
+  claim if succeeds { are_approved(result, number, week) }
+  claim if succeeds { overlook_nothing(result, number, week) }
   claim if succeeds { are_best(result, week, capacity, later) }
   claim if succeeds { are_for(result, week) }
   claim if succeeds {

@@ -10,6 +10,7 @@ stet build --lib c reservoir.stet -o dist/c
 grep -o '^// .* may stop: [^.]*' dist/c/reservoir.h > dist/stops.txt
 diff - dist/stops.txt << 'END'
 // Plan.new may stop: calls its host
+// Plan.with_conditions may stop: calls its host
 // Problem.message may stop: tests `self` in its entry point
 // replay may stop: uses the heap (List<List<Step>>)
 // replay_end_to_end may stop: uses the heap (List<List<Step>>)
