@@ -81,6 +81,8 @@ pub type Problem =
   | overflow_in(ConditionalState)
   // The plan has several conditions, and the sample years don't give theirs.
   | conditions_needed
+  // The condition in this week of a sample year isn't one of the plan's.
+  | bad_sample_condition(SampleWeek)
 
 // The problem as it's told to a caller who gave no conditions.
 pub fn Problem.without_condition(self) -> Problem {
@@ -141,6 +143,8 @@ Problem is Shown {
       :overflow_in(at) => "the value of storage {at.storage} in week {at.week}, condition {at.condition} is too large: "
         + "it must be from -1e15 to 1e15"
       :conditions_needed => "the plan has several conditions, so each sample week must give its own"
+      :bad_sample_condition(at) =>
+        "the condition in week {at.week} of sample year {at.year} isn't one of the plan's"
     }
   }
 }

@@ -62,6 +62,10 @@ test "each problem's message says what's wrong, and where" {
       "the value of storage 40 in week 7, condition 2 is too large: it must be from -1e15 to 1e15",
     ),
     (:conditions_needed, "the plan has several conditions, so each sample week must give its own"),
+    (
+      :bad_sample_condition(SampleWeek { year: 12, week: 7 }),
+      "the condition in week 7 of sample year 12 isn't one of the plan's",
+    ),
   ]
 
   for (problem, message) in cases { expect problem.message() == message }

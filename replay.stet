@@ -2,9 +2,12 @@
 
 import ./optimal { is_amount }
 import ./plan { Plan }
-import ./problem { Problem }
+import ./problem { Problem, SampleWeek }
 import ./stage { Stage }
 import ./water { Units }
+
+// One week of a sample year, for a plan that has conditions.
+pub data Sample { condition: Int, inflow: Int }
 
 // What happened in one week of a sample year.
 pub data Step {
@@ -18,6 +21,8 @@ pub data Step {
   shortage: Units,
   // What the caller said that the release earns. The cost of a shortage isn't taken off.
   earnings: F64,
+  // The week's condition, which is 0 if the sample years gave none.
+  condition: Size,
 }
 
 // A week in which the river went short in at least one sample year.
@@ -34,50 +39,98 @@ pub data Replay {
 // with `start` in storage. A start or an inflow that isn't from 0 to 2^56 is refused, and so is a
 // plan that has several conditions.
 export fn replay(plan: Plan, start: Int, years: [List<Int>]) -> Replay fails Problem {
-  claim succeeds == can_be_replayed(plan, start, years)
-  claim if fails fault { is_true_refusal(fault, plan, start, years) }
-  claim if succeeds { is_true_replay(result, plan, start, years, :apart) }
+  spec samples = in_condition_0(years)
 
-  replay_years(plan, start, years, :apart)
+  claim succeeds == (plan.conditions == 1 and can_be_replayed(plan, start, samples))
+  claim if fails fault {
+    (fault is :conditions_needed and plan.conditions > 1)
+      or is_true_refusal(fault, plan, start, samples)
+  }
+
+  claim if succeeds { is_true_replay(result, plan, start, samples, :apart) }
+
+  condition = plan.only_condition() else fail :conditions_needed
+  replay_years(plan, start, years, :apart, inflow => Sample { condition, inflow })
 }
 
 // Like `replay`, but only the first year begins with `start`. Each later one begins with what the
 // year before left.
 export fn replay_end_to_end(plan: Plan, start: Int, years: [List<Int>]) -> Replay fails Problem {
+  spec samples = in_condition_0(years)
+
+  claim succeeds == (plan.conditions == 1 and can_be_replayed(plan, start, samples))
+  claim if fails fault {
+    (fault is :conditions_needed and plan.conditions > 1)
+      or is_true_refusal(fault, plan, start, samples)
+  }
+
+  claim if succeeds { is_true_replay(result, plan, start, samples, :end_to_end) }
+
+  condition = plan.only_condition() else fail :conditions_needed
+  replay_years(plan, start, years, :end_to_end, inflow => Sample { condition, inflow })
+}
+
+// Like `replay`, but each week gives its condition, which has to be one of the plan's. Any
+// condition may follow any other, even if the plan gave that change a weight of 0.
+export fn replay_with_conditions(plan: Plan, start: Int, years: [List<Sample>]) -> Replay
+    fails Problem {
+  claim succeeds == can_be_replayed(plan, start, years)
+  claim if fails fault { is_true_refusal(fault, plan, start, years) }
+  claim if succeeds { is_true_replay(result, plan, start, years, :apart) }
+
+  replay_years(plan, start, years, :apart, sample => sample)
+}
+
+// Like `replay_end_to_end`, but each week gives its condition.
+export fn replay_end_to_end_with_conditions(plan: Plan, start: Int, years: [List<Sample>]) -> Replay
+    fails Problem {
   claim succeeds == can_be_replayed(plan, start, years)
   claim if fails fault { is_true_refusal(fault, plan, start, years) }
   claim if succeeds { is_true_replay(result, plan, start, years, :end_to_end) }
 
-  replay_years(plan, start, years, :end_to_end)
+  replay_years(plan, start, years, :end_to_end, sample => sample)
 }
 
 // How the sample years follow each other. No export takes one, since a number from C that's neither
 // case would abort the call.
 type Run = apart | end_to_end
 
-fn replay_years(plan: Plan, start: Int, years: [List<Int>], run: Run) -> Replay fails Problem {
-  claim succeeds == can_be_replayed(plan, start, years)
-  claim if fails fault { is_true_refusal(fault, plan, start, years) }
-  claim if succeeds { is_true_replay(result, plan, start, years, run) }
+// The years are read through `sample_of`, so that a long record of bare inflows needn't be copied.
+fn replay_years<T>(
+  plan: Plan,
+  start: Int,
+  years: [List<T>],
+  run: Run,
+  sample_of: pure fn(T) -> Sample,
+) -> Replay fails Problem {
+  spec samples = years.map(weeks => weeks.map(given => sample_of(given)))
 
-  if plan.only_condition() is none { fail :conditions_needed }
+  claim succeeds == can_be_replayed(plan, start, samples)
+  claim if fails fault { is_true_refusal(fault, plan, start, samples) }
+  claim if succeeds { is_true_replay(result, plan, start, samples, run) }
+
   if not water.is_in_range(start) { fail :bad_start }
   if start > plan.capacity { fail :start_over_capacity }
-  if years.find_where(inflows => inflows.size != plan.stages.size) is some(year) {
+  if years.find_where(weeks => weeks.size != plan.stages.size) is some(year) {
     fail :wrong_year_length(year)
   }
 
-  for year, inflows in years {
-    if inflows.find_where(inflow => not water.is_in_range(inflow)) is some(week) {
-      fail :bad_sample_inflow(problem.SampleWeek { year, week })
+  for year, weeks in years {
+    for week, given in weeks {
+      sample = sample_of(given)
+      if not 0 <= sample.condition < plan.conditions {
+        fail :bad_sample_condition(SampleWeek { year, week })
+      }
+
+      if not water.is_in_range(sample.inflow) { fail :bad_sample_inflow(SampleWeek { year, week }) }
     }
   }
 
   var replayed = List<List<Step>>(), storage = start
-  for year, inflows in years {
+  for year, weeks in years {
     invariant storage == start_of(year, replayed, start, run)
 
-    steps = replay_year(plan, storage, inflows)
+    steps = replay_year(plan, storage, weeks.map(given => sample_of(given)))
     if run is :end_to_end and steps.last() is some(last) { storage = last.ending }
     replayed.push(steps)
   }
@@ -86,17 +139,19 @@ fn replay_years(plan: Plan, start: Int, years: [List<Int>], run: Run) -> Replay 
   Replay { years: replayed, threats }
 }
 
-spec fn can_be_replayed(plan: Plan, start: Int, years: [List<Int>]) -> Bool {
-  plan.conditions == 1
-    and 0 <= start <= plan.capacity
-    and years.all(year => is_a_year_for(plan, year))
+spec fn in_condition_0(years: [List<Int>]) -> [List<Sample>] {
+  years.map(inflows => inflows.map(inflow => Sample { condition: 0, inflow }))
+}
+
+spec fn can_be_replayed(plan: Plan, start: Int, years: [List<Sample>]) -> Bool {
+  0 <= start <= plan.capacity and years.all(year => is_a_year_for(plan, year))
 }
 
 spec fn is_true_replay(
   shown: Replay,
   plan: Plan,
   start: Int,
-  years: [List<Int>],
+  years: [List<Sample>],
   run: Run,
 ) -> Bool {
   are_true_accounts = shown.years.size == years.size and every year, steps in shown.years {
@@ -119,37 +174,43 @@ spec fn start_of(year: Int, years: [List<Step>], start: Int, run: Run) -> Int {
   }
 }
 
-spec fn is_a_year_for(plan: Plan, inflows: [Int]) -> Bool {
-  inflows.size == plan.stages.size and every inflow in inflows { is_amount(inflow) }
+spec fn is_a_year_for(plan: Plan, samples: [Sample]) -> Bool {
+  samples.size == plan.stages.size and every sample in samples {
+    0 <= sample.condition < plan.conditions and is_amount(sample.inflow)
+  }
 }
 
 // Whether the replay really has this problem, in the place that it names.
-spec fn is_true_refusal(fault: Problem, plan: Plan, start: Int, years: [List<Int>]) -> Bool {
+spec fn is_true_refusal(fault: Problem, plan: Plan, start: Int, years: [List<Sample>]) -> Bool {
   match fault {
-    :conditions_needed => plan.conditions > 1
     :bad_start => not is_amount(start)
     :start_over_capacity => start > plan.capacity
     :wrong_year_length(year) =>
-      years.get(year) is some(inflows) and inflows.size != plan.stages.size
-    :bad_sample_inflow(at) => years.get(at.year) is some(inflows)
-      and inflows.get(at.week) is some(inflow)
-      and not is_amount(inflow)
+      years.get(year) is some(samples) and samples.size != plan.stages.size
+    :bad_sample_inflow(at) => years.get(at.year) is some(samples)
+      and samples.get(at.week) is some(sample)
+      and not is_amount(sample.inflow)
+    :bad_sample_condition(at) => years.get(at.year) is some(samples)
+      and samples.get(at.week) is some(sample)
+      and not 0 <= sample.condition < plan.conditions
     else => false
   }
 }
 
-spec fn is_true_account(steps: [Step], plan: Plan, start: Int, inflows: [Int]) -> Bool {
-  steps.size == inflows.size and every week, step in steps {
-    step.inflow == inflows[week]
+spec fn is_true_account(steps: [Step], plan: Plan, start: Int, samples: [Sample]) -> Bool {
+  steps.size == samples.size and every week, step in steps {
+    step.inflow == samples[week].inflow
+      and step.condition == samples[week].condition
       and step.starting == (if week == 0 { start } else { steps[week - 1].ending })
       and keeps_the_rules(step, plan, week)
   }
 }
 
 spec fn keeps_the_rules(step: Step, plan: Plan, week: Int) -> Bool {
-  if not 0 <= week < plan.stages.size { return false }
+  if not 0 <= week < plan.stages.size or step.condition >= plan.conditions { return false }
 
-  required = plan.stages[week][0].required_flow
+  solved = plan.stages[week][step.condition]
+  required = solved.required_flow
   available = step.starting + step.inflow
   river = step.release + step.spill
 
@@ -161,11 +222,11 @@ spec fn keeps_the_rules(step: Step, plan: Plan, week: Int) -> Bool {
     and is_river_first
     and is_spill_needed
     and step.shortage == max(required - river, 0)
-    and plan.release_in(week, step.starting, 0, step.inflow) == step.release
-    and earns_its_entry(step, plan.stages[week][0])
+    and plan.release_in(week, step.starting, step.condition, step.inflow) == step.release
+    and earns_its_entry(step, solved)
 }
 
-// `Plan.new` claims that an entry's earnings are what the caller gave for its release.
+// Planning claims that an entry's earnings are what the caller gave for its release.
 spec fn earns_its_entry(step: Step, solved: Stage) -> Bool {
   step.starting < solved.rows.size and any column, offer in solved.rows[step.starting] {
     stage.is_column_for(solved.inflows, column, step.inflow)
@@ -174,17 +235,17 @@ spec fn earns_its_entry(step: Step, solved: Stage) -> Bool {
   }
 }
 
-fn replay_year(plan: Plan, start: Units, inflows: [Int]) -> List<Step> {
-  require start <= plan.capacity, inflows.size == plan.stages.size
-  proved require every inflow in inflows { is_amount(inflow) }
+fn replay_year(plan: Plan, start: Units, samples: [Sample]) -> List<Step> {
+  require start <= plan.capacity
+  proved require is_a_year_for(plan, samples)
 
-  claim is_true_account(result, plan, start, inflows)
+  claim is_true_account(result, plan, start, samples)
 
   var steps = List<Step>(), storage = start
-  for week, inflow in inflows {
+  for week, sample in samples {
     invariant storage == if week == 0 { start } else { steps[week - 1].ending }
 
-    step = replay_week(plan, week, storage, inflow)
+    step = replay_week(plan, week, storage, sample.condition, sample.inflow)
     steps.push(step)
     storage = step.ending
   }
@@ -192,13 +253,13 @@ fn replay_year(plan: Plan, start: Units, inflows: [Int]) -> List<Step> {
   steps
 }
 
-fn replay_week(plan: Plan, week: Size, starting: Units, inflow: Units) -> Step {
-  require week < plan.stages.size, starting <= plan.capacity
+fn replay_week(plan: Plan, week: Size, starting: Units, condition: Size, inflow: Units) -> Step {
+  require week < plan.stages.size, starting <= plan.capacity, condition < plan.conditions
 
-  claim result.starting == starting and result.inflow == inflow
+  claim result.starting == starting and result.condition == condition and result.inflow == inflow
   claim keeps_the_rules(result, plan, week)
 
-  solved = plan.stages[week][0]
+  solved = plan.stages[week][condition]
   offer = solved.entry(starting, inflow)
   outflow = water.route(starting + inflow, offer.release, solved.required_flow, plan.capacity)
   Step {
@@ -209,6 +270,7 @@ fn replay_week(plan: Plan, week: Size, starting: Units, inflow: Units) -> Step {
     ending: outflow.ending,
     shortage: outflow.shortage,
     earnings: offer.earnings,
+    condition,
   }
 }
 

@@ -1,7 +1,7 @@
 import ./dam { Dam, Week }
 import ./offers { Proposal }
 import ./samples {
-  Few, SmallDam, at_prices, bad_amounts, dam_of, five_then_one, spells_dam, week_of,
+  Few, SmallDam, at_prices, bad_amounts, dam_of, dry, five_then_one, spells_dam, week_of, wet,
 }
 
 // Three weeks whose river needs 2 units, and of which only the last pays well.
@@ -80,7 +80,7 @@ test "end to end, each year begins with what the year before left" {
 
   shown = replay_end_to_end(plan, 2, [[4, 5], [0, 0], [0, 0]])
   expect shown.years.map(steps => steps[0].starting) == [2, 3, 0]
-  expect shown.years.map(steps => steps.map(step => step.release)) == [[4, 4], [1, 2], [0, 0]]
+  expect releases(shown) == [[4, 4], [1, 2], [0, 0]]
   expect shown.threats == [Threat { week: 1, years_short: 1, worst_shortage: 2 }]
 }
 
@@ -121,6 +121,55 @@ test "a replay that gives no conditions doesn't guess them" {
   years = List.filled(each(0, 1), List.filled(2, 0))
   expect replay(plan, 2, years) fails :conditions_needed
   expect replay_end_to_end(plan, 2, years) fails :conditions_needed
+}
+
+fn year_of(weeks: [(Int, Int)]) -> List<Sample> {
+  weeks.map(((condition, inflow)) => Sample { condition, inflow })
+}
+
+fn wet_then_drought() -> List<List<Sample>> {
+  [year_of([(wet, 4), (wet, 5)]), year_of([(dry, 0), (dry, 0)]), year_of([(dry, 0), (dry, 0)])]
+}
+
+fn releases(shown: Replay) -> List<List<Units>> {
+  shown.years.map(steps => steps.map(step => step.release))
+}
+
+test "a replay follows each week's condition, and shows it" {
+  plan = Plan.with_conditions(spells_dam(), five_then_one)
+  shown = replay_with_conditions(plan, 2, wet_then_drought())
+  expect releases(shown) == [[4, 4], [0, 2], [0, 2]] and shown.threats == []
+  expect shown.years.map(steps => year_of(steps.map(step => (step.condition, step.inflow))))
+    == wet_then_drought()
+}
+
+test "a drought that's run end to end goes short in its second year" {
+  plan = Plan.with_conditions(spells_dam(), five_then_one)
+  shown = replay_end_to_end_with_conditions(plan, 2, wet_then_drought())
+  expect shown.years.map(steps => steps[0].starting) == [2, 3, 0]
+  expect releases(shown) == [[4, 4], [1, 2], [0, 0]]
+  expect shown.threats == [Threat { week: 1, years_short: 1, worst_shortage: 2 }]
+}
+
+test "a change that had a weight of 0 is replayed like any other" {
+  var dam = spells_dam()
+  for edit outlook in dam.weeks[0].outlooks { outlook.next_weights = [0.0, 5.0] }
+  plan = Plan.with_conditions(dam, five_then_one)
+  shown = replay_with_conditions(plan, 4, [year_of([(dry, 0), (dry, 0)])])
+  expect releases(shown) == [[4, 0]]
+  expect shown.threats == [Threat { week: 1, years_short: 1, worst_shortage: 2 }]
+}
+
+test "a replay names a condition that doesn't exist, or an inflow that's out of range" {
+  plan = Plan.with_conditions(spells_dam(), five_then_one)
+  at = SampleWeek { year: each(0, 1), week: each(0, 1) }
+  var condition = List.filled(2, year_of([(dry, 0), (dry, 0)])), inflow = copy condition
+  condition[at.year][at.week].condition = each(2, -1, Int.max_value())
+  inflow[at.year][at.week].inflow = -9999
+  expect replay_with_conditions(plan, 2, condition) fails :bad_sample_condition(at)
+  expect replay_end_to_end_with_conditions(plan, 2, condition) fails :bad_sample_condition(at)
+  expect replay_with_conditions(plan, 2, inflow) fails :bad_sample_inflow(at)
+  expect releases(replay_with_conditions(plan, 2, wet_then_drought()))[0] == [4, 4]
 }
 
 test "any year balances, serves the river and uses accepted releases" (

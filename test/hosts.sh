@@ -12,8 +12,10 @@ diff - dist/stops.txt << 'END'
 // Plan.new may stop: calls its host
 // Plan.with_conditions may stop: calls its host
 // Problem.message may stop: tests `self` in its entry point
-// replay may stop: uses the heap (List<List<Step>>)
-// replay_end_to_end may stop: uses the heap (List<List<Step>>)
+// replay may stop: uses the heap (List<Sample>)
+// replay_end_to_end may stop: uses the heap (List<Sample>)
+// replay_end_to_end_with_conditions may stop: uses the heap (List<Sample>)
+// replay_with_conditions may stop: uses the heap (List<Sample>)
 END
 
 for program in tests full_size planner; do
