@@ -1,7 +1,8 @@
 import ./dam { Week }
+import ./problem { ConditionalState }
 import ./samples {
-  SmallDam, at_prices, bad_amounts, dam_of, dry, five_then_one, flooded_dam, one_a_unit, spells_dam,
-  week_of, wet,
+  SmallDam, SmallSpells, at_prices, bad_amounts, dam_of, dry, five_then_one, flooded_dam,
+  one_a_unit, spells_dam, week_of, wet,
 }
 
 test "water is saved for the week that pays more" {
@@ -249,7 +250,7 @@ test "a dam with a bad condition is refused before the caller is asked anything"
 // Dry's first such storage is 2.
 test "a value that's too large is named by its storage, and only then by its condition" {
   dam = ConditionalDam { ..spells_dam(), ending_values: List.filled(2, List.filled(5, 1e15)) }
-  expect Plan.with_conditions(dam, five_then_one) fails :overflow_in(problem.ConditionalState {
+  expect Plan.with_conditions(dam, five_then_one) fails :overflow_in(ConditionalState {
     week: 1,
     storage: 0,
     condition: wet,
@@ -266,18 +267,39 @@ test "the caller is asked about the last week first, and about nothing twice" (s
   })
 }
 
+test "with conditions, the questions are those that some wettest inflow could supply" (
+  spells: SmallSpells,
+) {
+  dam = spells.dam()
+  var asked = List<Proposal>(), expected = List<Proposal>()
+  _ = Plan.with_conditions(dam, proposal => {
+    asked.push(proposal)
+    spells.small.earn(proposal)
+  })
+
+  for number, week in reverse dam.weeks {
+    inflows = week.outlooks.flat_map(outlook => outlook.inflows)
+    for storage in 0..=dam.capacity {
+      for release in 0..=week.max_release {
+        if inflows.any(inflow => release <= storage + inflow.units) {
+          expected.push(Proposal { week: number, storage, release })
+        }
+      }
+    }
+  }
+
+  expect asked == expected
+}
+
 // The plain model, written from the spec. It tries every release in every future, with no table.
-fn best_value(small: SmallDam, dam: Dam, number: Size, storage: Size) -> F64 {
-  if number == dam.weeks.size { return dam.ending_values[storage] }
+fn best_value(small: SmallDam, dam: ConditionalDam, at: ConditionalState) -> F64 {
+  if at.week == dam.weeks.size { return dam.ending_values[at.condition][at.storage] }
 
   var sum = 0.0, weights = 0.0
-  for inflow in dam.weeks[number].inflows {
+  for inflow in dam.weeks[at.week].outlooks[at.condition].inflows {
     var best = -F64.infinity()
-    for release in 0..=min(dam.weeks[number].max_release, storage + inflow.units) {
-      if value_of(small, dam, Proposal { week: number, storage, release }, inflow.units)
-          is some(value) {
-        best = max(best, value)
-      }
+    for release in 0..=min(dam.weeks[at.week].max_release, at.storage + inflow.units) {
+      if value_of(small, dam, at, inflow.units, release) is some(value) { best = max(best, value) }
     }
 
     sum += inflow.weight * best
@@ -287,36 +309,92 @@ fn best_value(small: SmallDam, dam: Dam, number: Size, storage: Size) -> F64 {
   sum / weights
 }
 
-// Moves the water a unit at a time: to the turbines, to the river, and then over the top.
-fn value_of(small: SmallDam, dam: Dam, proposal: Proposal, inflow: Size) -> F64? {
-  week = dam.weeks[proposal.week]
-  var value = try small.earn(proposal), left = proposal.storage + inflow - proposal.release
-  for _ in proposal.release..week.required_flow {
+// Moves the water a unit at a time: to the turbines, to the river, and then over the top. Only
+// after that does the next condition come.
+fn value_of(
+  small: SmallDam,
+  dam: ConditionalDam,
+  at: ConditionalState,
+  inflow: Size,
+  release: Size,
+) -> F64? {
+  week = dam.weeks[at.week]
+  var value = try small.earn(Proposal { week: at.week, storage: at.storage, release })
+  var left = at.storage + inflow - release
+  for _ in release..week.required_flow {
     if left > 0 { left -= 1 } else { value -= week.shortage_cost }
   }
 
   while left > dam.capacity { left -= 1 }
-  value + best_value(small, dam, proposal.week + 1, left)
+
+  var sum = 0.0, weights = 0.0
+  for condition, weight in week.outlooks[at.condition].next_weights {
+    sum += weight
+      * best_value(small, dam, ConditionalState { week: at.week + 1, storage: left, condition })
+    weights += weight
+  }
+
+  value + sum / weights
+}
+
+fn expect_the_best(plan: Plan, small: SmallDam, dam: ConditionalDam, at: ConditionalState) {
+  best = best_value(small, dam, at)
+  expect plan.value_in(at.week, at.storage, at.condition) is some(value)
+    and value.is_near(best, 1e-9)
+
+  // The table's own releases have to reach that value, and the caller has to accept them.
+  var sum = 0.0, weights = 0.0
+  for inflow in dam.weeks[at.week].outlooks[at.condition].inflows {
+    release = plan.release_in(at.week, at.storage, at.condition, inflow.units)
+      else panic("it's in the table")
+    reached = value_of(small, dam, at, inflow.units, release)
+    sum += inflow.weight * (reached else panic("the caller rejects it"))
+    weights += inflow.weight
+  }
+
+  expect (sum / weights).is_near(best, 1e-9)
 }
 
 test "no policy is expected to earn more than the table" (small: SmallDam, start: samples.Few) {
   dam = small.dam()
   plan = Plan.new(dam, proposal => small.earn(proposal))
   storage = min(start, dam.capacity)
-  for number, week in dam.weeks {
-    best = best_value(small, dam, number, storage)
-    expect plan.value(number, storage) is some(value) and value.is_near(best, 1e-9)
+  for week in 0..dam.weeks.size {
+    at = ConditionalState { week, storage, condition: 0 }
+    expect_the_best(plan, small, dam.with_one_condition(), at)
+  }
+}
 
-    // The table's own releases have to reach that value, and the caller has to accept them.
-    var sum = 0.0, weights = 0.0
-    for inflow in week.inflows {
-      release = plan.release(number, storage, inflow.units) else panic("it's in the table")
-      reached = value_of(small, dam, Proposal { week: number, storage, release }, inflow.units)
-      sum += inflow.weight * (reached else panic("the caller rejects it"))
-      weights += inflow.weight
+test "no policy that knows only this week's condition is expected to earn more" (
+  spells: SmallSpells,
+  start: samples.Few,
+) {
+  dam = spells.dam()
+  plan = Plan.with_conditions(dam, proposal => spells.small.earn(proposal))
+  storage = min(start, dam.capacity)
+  for week in 0..dam.weeks.size {
+    for condition in 0..dam.conditions {
+      expect_the_best(plan, spells.small, dam, ConditionalState { week, storage, condition })
     }
+  }
+}
 
-    expect (sum / weights).is_near(best, 1e-9)
+test "one condition gives exactly the plan that none does, whatever its weight" (small: SmallDam) {
+  var dam = small.dam().with_one_condition()
+  weight = each(7.0, 0.1, 1e-320, F64.max_value())
+  for edit week in dam.weeks { week.outlooks[0].next_weights = [weight] }
+
+  one = Plan.with_conditions(dam, proposal => small.earn(proposal))
+  plain = Plan.new(small.dam(), proposal => small.earn(proposal))
+  for week in 0..dam.weeks.size {
+    for storage in 0..=dam.capacity {
+      expect one.value_in(week, storage, 0) == plain.value(week, storage)
+      expect one.value(week, storage) == plain.value(week, storage)
+      expect one.water_value_in(week, storage, 0) == plain.water_value(week, storage)
+      for inflow in 0..=6 {
+        expect one.release_in(week, storage, 0, inflow) == plain.release(week, storage, inflow)
+      }
+    }
   }
 }
 
@@ -347,13 +425,13 @@ test "a penalty of any size is refused, or leaves the water values as they were"
 }
 
 // The latest week in which the plain model has a value beyond the limit once it's multiplied by
-// `scale`, and that week's lowest such storage.
-fn too_large_at(small: SmallDam, scale: F64) -> problem.State? {
-  dam = small.dam()
+// `scale`, that week's lowest such storage, and that storage's lowest such condition.
+fn too_large_at(small: SmallDam, dam: ConditionalDam, scale: F64) -> ConditionalState? {
   for week in reverse 0..dam.weeks.size {
     for storage in 0..=dam.capacity {
-      if (scale * best_value(small, dam, week, storage)).abs() > 1e15 {
-        return problem.State { week, storage }
+      for condition in 0..dam.conditions {
+        at = ConditionalState { week, storage, condition }
+        if (scale * best_value(small, dam, at)).abs() > 1e15 { return at }
       }
     }
   }
@@ -372,9 +450,35 @@ test "planning fails exactly when a value is beyond the limit, and says where" (
   for edit value in dam.ending_values { value *= scale }
   for edit week in dam.weeks { week.shortage_cost *= scale }
 
-  expected = too_large_at(small, scale)
+  expected = too_large_at(small, small.dam().with_one_condition(), scale)
   _ = Plan.new(dam, proposal => scale * (try small.earn(proposal))) catch fault {
-    expect expected is some(state) and fault == :overflow(state)
+    expect expected is some(at)
+      and fault == :overflow(problem.State { week: at.week, storage: at.storage })
+    return
+  }
+
+  expect expected is none
+}
+
+test "with conditions, planning fails exactly when a value is beyond the limit" (
+  drawn: SmallSpells,
+) {
+  var spells = drawn
+  for edit values in spells.ending_values {
+    for edit value in values { value /= 16 }
+  }
+
+  scale = 2.0.powi(each(44, 46))
+  var dam = spells.dam()
+  for edit values in dam.ending_values {
+    for edit value in values { value *= scale }
+  }
+
+  for edit week in dam.weeks { week.shortage_cost *= scale }
+
+  expected = too_large_at(spells.small, spells.dam(), scale)
+  _ = Plan.with_conditions(dam, proposal => scale * (try spells.small.earn(proposal))) catch fault {
+    expect expected is some(at) and fault == :overflow_in(at)
     return
   }
 

@@ -1,7 +1,8 @@
 import ./dam { Dam, Week }
 import ./offers { Proposal }
 import ./samples {
-  Few, SmallDam, at_prices, bad_amounts, dam_of, dry, five_then_one, spells_dam, week_of, wet,
+  Few, SmallDam, SmallSpells, at_prices, bad_amounts, dam_of, dry, five_then_one, spells_dam,
+  week_of, wet,
 }
 
 // Three weeks whose river needs 2 units, and of which only the last pays well.
@@ -75,13 +76,24 @@ test "a replay names the amount of water that's out of range" {
 test "end to end, each year begins with what the year before left" {
   week = week_of([0, 4])
   dam = dam_of(4, [week, Week { ..week, required_flow: 2, shortage_cost: 10.0 }])
-  plan = Plan.new(dam, asked => at_prices(asked, [5.0, 1.0]))
+  plan = Plan.new(dam, five_then_one)
   expect List.filled_by(5, storage => plan.value(0, storage)) == [2.5, 7.75, 13.0, 15.75, 18.5]
 
   shown = replay_end_to_end(plan, 2, [[4, 5], [0, 0], [0, 0]])
   expect shown.years.map(steps => steps[0].starting) == [2, 3, 0]
   expect releases(shown) == [[4, 4], [1, 2], [0, 0]]
   expect shown.threats == [Threat { week: 1, years_short: 1, worst_shortage: 2 }]
+
+  // All of that is the same with one condition.
+  var one = dam.with_one_condition()
+  for edit each_week in one.weeks { each_week.outlooks[0].next_weights = [7.0] }
+  same = Plan.with_conditions(one, five_then_one)
+  drought = year_of([(0, 0), (0, 0)])
+  expect List.filled_by(5, storage => same.value_in(0, storage, 0))
+    == [2.5, 7.75, 13.0, 15.75, 18.5]
+  expect replay_end_to_end_with_conditions(same, 2, [year_of([(0, 4), (0, 5)]), drought, drought])
+    == shown
+  expect replay_end_to_end(same, 2, [[4, 5], [0, 0], [0, 0]]) == shown
 }
 
 test "years with no weeks can be run end to end" {
@@ -212,4 +224,41 @@ test "replaying every possible year averages to the plan's value" (small: SmallD
   }
 
   expect plan.value(0, storage) is some(value) and value.is_near(sum / weights, 1e-9)
+}
+
+// A replay sees one week at a time, so a plan that peeked would promise more than this.
+test "replaying every possible spell averages to the plan's value" (
+  spells: SmallSpells,
+  start: Few,
+) {
+  dam = spells.dam()
+  plan = Plan.with_conditions(dam, proposal => spells.small.earn(proposal))
+  storage = min(start, dam.capacity)
+  first = start % dam.conditions
+
+  // Each week picks one of its condition's two inflows, and the next condition.
+  choices = 2 * dam.conditions
+  var sum = 0.0
+  for pick in 0..choices.pow(3) {
+    var year = List<Sample>(), condition = first, chance = 1.0
+    for number, week in dam.weeks {
+      outlook = week.outlooks[condition]
+      choice = pick / choices.pow(number) % choices
+      inflow = outlook.inflows[choice % 2]
+      year.push(Sample { condition, inflow: inflow.units })
+      condition = choice / 2
+      chance *= inflow.weight / outlook.inflows.sum(other => other.weight)
+      chance *= outlook.next_weights[condition] / outlook.next_weights.sum()
+    }
+
+    steps = replay_with_conditions(plan, storage, [year]).years[0]
+    var value = dam.ending_values[condition][steps[2].ending]
+    for week, step in steps {
+      value += step.earnings - dam.weeks[week].shortage_cost * F64(step.shortage)
+    }
+
+    sum += chance * value
+  }
+
+  expect plan.value_in(0, storage, first) is some(value) and value.is_near(sum, 1e-9)
 }

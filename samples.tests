@@ -102,3 +102,35 @@ pub fn SmallDam.earn(self, proposal: Proposal) -> F64? {
   if proposal.release != always_accepted and rng.below(3) == 0 { return none }
   F64(rng.below(60) - 10)
 }
+
+pub type FewConditions = Int where 1 <= it <= 3
+
+pub data SmallOutlook { inflows: [(Few, Few); 2], next_weights: [Few; 3], likely: Few }
+
+// A dam with conditions to generate. It has the river, the limits and the earnings of `small`.
+pub data SmallSpells {
+  small: SmallDam,
+  conditions: FewConditions,
+  outlooks: [[SmallOutlook; 3]; 3],
+  ending_values: [[i8; 6]; 3],
+}
+
+pub fn SmallSpells.dam(self) -> ConditionalDam {
+  var dam = @small.dam().with_one_condition()
+  dam.conditions = @conditions
+  dam.ending_values =
+    @ending_values[..@conditions].map(values => values[..=dam.capacity].map(value => F64(value)))
+  for number, edit week in dam.weeks {
+    week.outlooks = @outlooks[number][..@conditions].map(drawn => {
+      var inflows = drawn.inflows.map(((units, weight)) => Inflow { units, weight: F64(weight) })
+      var next_weights = drawn.next_weights[..@conditions].map(weight => F64(weight))
+
+      // A dam is refused if all of a set of weights are 0.
+      inflows[0].weight += 1.0
+      next_weights[drawn.likely % @conditions] += 1.0
+      Outlook { inflows, next_weights }
+    })
+  }
+
+  dam
+}
