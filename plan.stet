@@ -143,6 +143,10 @@ export fn Plan.with_conditions(dam: ConditionalDam, earn: fn(Proposal) -> F64?) 
       )
     }
 
+    invariant every back, solved in stages {
+      stage.are_for(solved, dam.weeks[dam.weeks.size - 1 - back])
+    }
+
     // The stages are last week first here, so each is solved by the values of the one before it.
     invariant identical(later, values_at(stages, stages.size - 1, dam))
     invariant every back, solved in stages {
@@ -191,7 +195,7 @@ export fn Plan.water_value(self, week: Int, storage: Int) -> F64? {
 }
 
 // The condition that's meant when the caller gives none. Among several, it's never guessed.
-pub fn Plan.only_condition(self) -> Size? {
+fn Plan.only_condition(self) -> Size? {
   if @conditions == 1 { 0 } else { none }
 }
 

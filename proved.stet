@@ -1,10 +1,11 @@
 // Choosing the best release a week at a time gives the best table for the whole year.
 
-import ./conditions { ConditionalDam }
+import ./conditions { ConditionalDam, are_weights }
 import ./dam { Week }
 import ./offers { Offer }
 import ./optimal {
-  blended, chance_of, expected_value, is_best_row, is_possible, penalty, week_in, worth_of,
+  blend_of, blended, chance_of, expected_value, is_best_row, is_possible, is_within_limit, penalty,
+  week_in, worth_of,
 }
 import ./plan { Plan, values_at }
 import ./stage { Stage }
@@ -41,6 +42,7 @@ pub proof fn no_table_earns_more(
       )
     } by {
       outlook = week.outlooks[condition]
+      blending_keeps_order(outlook.next_weights, dam.capacity, theirs, ours)
       no_stage_earns_more(
         rival[number][condition],
         solved,
@@ -63,6 +65,19 @@ pub proof fn own_table_earns_its_values(plan: Plan, dam: ConditionalDam, number:
   claim identical(values_under(own, plan, dam, number), values_at(plan.stages, number, dam))
 
   if number < dam.weeks.size { own_table_earns_its_values(plan, dam, number + 1) }
+}
+
+// A lone condition follows itself for certain, whatever its weight. So each week is solved by the
+// next week's own values, as it would be without conditions.
+pub proof fn one_condition_changes_nothing(weight: F64, values: List<F64>) {
+  spec later = blended([weight], values.size - 1, [values])
+
+  require are_weights([weight]), every value in values { is_within_limit(value) }
+
+  claim later.size == values.size and every storage, value in values { later[storage] == value }
+
+  prove [weight].sum() == weight and weight / weight == 1.0
+  prove every storage, value in values { blend_of([weight], weight, [values], storage) == value }
 }
 
 // One week's releases in one condition, for each storage and column.
@@ -128,6 +143,98 @@ pub spec fn are_nowhere_above(theirs: [List<F64>], ours: [List<F64>]) -> Bool {
 pub spec fn is_nowhere_above(theirs: [F64], ours: [F64]) -> Bool {
   theirs.size == ours.size
     and every storage, value in ours { value.is_finite() and not theirs[storage] > value }
+}
+
+proof fn blending_keeps_order(
+  weights: [F64],
+  capacity: Int,
+  theirs: [List<F64>],
+  ours: [List<F64>],
+) {
+  require are_weights(weights), are_nowhere_above(theirs, ours)
+  require every values in ours {
+    every value in values { is_within_limit(value) }
+  }
+
+  claim is_nowhere_above(blended(weights, capacity, theirs), blended(weights, capacity, ours))
+
+  no_weight_exceeds_the_total(weights)
+  prove every storage in 0..capacity + 1 {
+    our_blend = blend_of(weights, weights.sum(), ours, storage)
+    our_blend.is_finite() and not blend_of(weights, weights.sum(), theirs, storage) > our_blend
+  } by {
+    no_blend_is_above(weights, weights.sum(), theirs, ours, storage)
+  }
+}
+
+proof fn no_weight_exceeds_the_total(weights: [F64]) {
+  require every weight in weights { weight >= 0.0 }
+  decreases weights.size
+
+  claim weights.sum() >= 0.0 and every weight in weights { weight <= weights.sum() }
+
+  if weights.last() is some(last) {
+    earlier = weights[..weights.size - 1]
+    no_weight_exceeds_the_total(earlier)
+    prove identical(weights.sum(), earlier.sum() + last)
+    prove earlier.sum() <= weights.sum() and last <= weights.sum()
+  }
+}
+
+// Adding a value to 1e40 leaves it as it is, so a blend stays finite however many conditions it
+// has.
+proof fn no_blend_is_above(
+  weights: [F64],
+  total: F64,
+  theirs: [List<F64>],
+  ours: [List<F64>],
+  storage: Int,
+) {
+  spec our_blend = blend_of(weights, total, ours, storage)
+
+  require total > 0.0, every weight in weights { weight <= total }
+  require are_nowhere_above(theirs, ours)
+  require every values in ours {
+    every value in values { is_within_limit(value) }
+  }
+
+  decreases weights.size
+
+  claim -1e40 <= our_blend <= 1e40 and not blend_of(weights, total, theirs, storage) > our_blend
+
+  if weights.last() is some(weight) and weights.size <= ours.size {
+    last = weights.size - 1
+    no_blend_is_above(weights[..last], total, theirs, ours, storage)
+    prove not weight / total > 1.0
+    if weight / total > 0.0 {
+      adding_a_share_keeps_order(
+        blend_of(weights[..last], total, theirs, storage),
+        blend_of(weights[..last], total, ours, storage),
+        theirs[last].get(storage) else 0.0,
+        ours[last].get(storage) else 0.0,
+        weight / total,
+      )
+    }
+  }
+}
+
+proof fn adding_a_share_keeps_order(
+  their_sum: F64,
+  our_sum: F64,
+  theirs: F64,
+  ours: F64,
+  chance: F64,
+) {
+  require 0.0 < chance <= 1.0, -1e40 <= our_sum <= 1e40, is_within_limit(ours)
+  require not their_sum > our_sum, not theirs > ours
+
+  claim -1e40 <= our_sum + chance * ours <= 1e40
+  claim not their_sum + chance * theirs > our_sum + chance * ours
+
+  prove is_within_limit(chance * ours)
+  prove not chance * theirs > chance * ours
+  prove not their_sum + chance * theirs > their_sum + chance * ours
+  prove not their_sum + chance * ours > our_sum + chance * ours
 }
 
 proof fn no_stage_earns_more(

@@ -49,8 +49,8 @@ export fn replay(plan: Plan, start: Int, years: [List<Int>]) -> Replay fails Pro
 
   claim if succeeds { is_true_replay(result, plan, start, samples, :apart) }
 
-  condition = plan.only_condition() else fail :conditions_needed
-  replay_years(plan, start, years, :apart, inflow => Sample { condition, inflow })
+  if plan.conditions > 1 { fail :conditions_needed }
+  replay_years(plan, start, years, :apart)
 }
 
 // Like `replay`, but only the first year begins with `start`. Each later one begins with what the
@@ -66,8 +66,8 @@ export fn replay_end_to_end(plan: Plan, start: Int, years: [List<Int>]) -> Repla
 
   claim if succeeds { is_true_replay(result, plan, start, samples, :end_to_end) }
 
-  condition = plan.only_condition() else fail :conditions_needed
-  replay_years(plan, start, years, :end_to_end, inflow => Sample { condition, inflow })
+  if plan.conditions > 1 { fail :conditions_needed }
+  replay_years(plan, start, years, :end_to_end)
 }
 
 // Like `replay`, but each week gives its condition, which has to be one of the plan's. Any
@@ -78,7 +78,7 @@ export fn replay_with_conditions(plan: Plan, start: Int, years: [List<Sample>]) 
   claim if fails fault { is_true_refusal(fault, plan, start, years) }
   claim if succeeds { is_true_replay(result, plan, start, years, :apart) }
 
-  replay_years(plan, start, years, :apart, sample => sample)
+  replay_years(plan, start, years, :apart)
 }
 
 // Like `replay_end_to_end`, but each week gives its condition.
@@ -88,22 +88,28 @@ export fn replay_end_to_end_with_conditions(plan: Plan, start: Int, years: [List
   claim if fails fault { is_true_refusal(fault, plan, start, years) }
   claim if succeeds { is_true_replay(result, plan, start, years, :end_to_end) }
 
-  replay_years(plan, start, years, :end_to_end, sample => sample)
+  replay_years(plan, start, years, :end_to_end)
 }
 
 // How the sample years follow each other. No export takes one, since a number from C that's neither
 // case would abort the call.
 type Run = apart | end_to_end
 
-// The years are read through `sample_of`, so that a long record of bare inflows needn't be copied.
-fn replay_years<T>(
-  plan: Plan,
-  start: Int,
-  years: [List<T>],
-  run: Run,
-  sample_of: pure fn(T) -> Sample,
-) -> Replay fails Problem {
-  spec samples = years.map(weeks => weeks.map(given => sample_of(given)))
+// A week of a sample year, as the caller gave it. With this, a long record of bare inflows needn't
+// be copied into samples first.
+trait Recorded { sample(self) -> Sample }
+
+Sample is Recorded {
+  fn sample(self) -> Sample { self }
+}
+
+Int is Recorded {
+  fn sample(self) -> Sample { Sample { condition: 0, inflow: self } }
+}
+
+fn replay_years<T: Recorded>(plan: Plan, start: Int, years: [List<T>], run: Run) -> Replay
+    fails Problem {
+  spec samples = years.map(weeks => weeks.map(given => given.sample()))
 
   claim succeeds == can_be_replayed(plan, start, samples)
   claim if fails fault { is_true_refusal(fault, plan, start, samples) }
@@ -116,8 +122,11 @@ fn replay_years<T>(
   }
 
   for year, weeks in years {
+    invariant every done in 0..year { is_a_year_for(plan, samples[done]) }
+
     for week, given in weeks {
-      sample = sample_of(given)
+      sample = given.sample()
+      prove sample == samples[year][week]
       if not 0 <= sample.condition < plan.conditions {
         fail :bad_sample_condition(SampleWeek { year, week })
       }
@@ -129,8 +138,14 @@ fn replay_years<T>(
   var replayed = List<List<Step>>(), storage = start
   for year, weeks in years {
     invariant storage == start_of(year, replayed, start, run)
+    invariant 0 <= storage <= plan.capacity and replayed.size == year
+    invariant every done, steps in replayed {
+      is_true_account(steps, plan, start_of(done, replayed, start, run), samples[done])
+    }
 
-    steps = replay_year(plan, storage, weeks.map(given => sample_of(given)))
+    these = weeks.map(given => given.sample())
+    prove these == samples[year]
+    steps = replay_year(plan, storage, these)
     if run is :end_to_end and steps.last() is some(last) { storage = last.ending }
     replayed.push(steps)
   }

@@ -142,23 +142,100 @@ pub fn solve(
   }
 
   claim every offers.ask(asked_week, _, _, _) returned _ { asked_week == number }
+  claim before offers.ask(asked_week, storage, release, _) {
+    asked_week == number
+      and storage <= capacity
+      and release <= min(week.max_release, storage + week.wettest())
+  }
 
   wettest = week.wettest()
-  var drafts = week.outlooks.map(outlook => {
-    Draft.new(week.given(outlook), blend(outlook.next_weights, capacity, later))
-  })
+  var drafts = drafts_of(week, capacity, later)
 
   // Every condition chooses from the same answers, so the caller is asked only once.
+  spec var offered = List<List<Offer>>()
   for storage in 0..capacity + 1 {
+    invariant are_drafts_of(drafts, week, capacity, later)
+    invariant offered.size == storage
+      and every draft in drafts { identical(draft.stage.offered, offered) }
+    invariant every done, accepted in offered {
+      offers.are_the_accepted(accepted, number, done, min(week.max_release, done + wettest))
+    }
+
     invariant every offers.ask(asked_week, asked_storage, _, _) returned _ {
       asked_week == number and asked_storage < storage
     }
 
     accepted = offers.collect(number, storage, min(week.max_release, storage + wettest), earn)
-    for condition, edit draft in drafts {
-      draft.add_row(ConditionalState { week: number, storage, condition }, accepted)
+    add_rows(edit drafts, number, storage, accepted)
+    spec offered = offered + [accepted]
+  }
+
+  stages_of(drafts)
+}
+
+spec fn are_drafts_of(
+  drafts: [Draft],
+  week: ConditionalWeek,
+  capacity: Int,
+  later: [List<F64>],
+) -> Bool {
+  drafts.size == week.outlooks.size and every condition, draft in drafts {
+    identical(draft.week, week_in(week, week.outlooks[condition]))
+      and identical(draft.later, blended(week.outlooks[condition].next_weights, capacity, later))
+  }
+}
+
+fn drafts_of(week: ConditionalWeek, capacity: Units, later: [List<F64>]) -> List<Draft> {
+  proved require week.is_valid(later.size)
+  proved require every values in later { values.size == capacity + 1 }
+
+  claim are_drafts_of(result, week, capacity, later)
+  claim every draft in result { draft.stage.rows.is_empty() }
+
+  var drafts = List<Draft>()
+  for outlook in week.outlooks {
+    drafts.push(Draft.new(week.given(outlook), blend(outlook.next_weights, capacity, later)))
+  }
+
+  drafts
+}
+
+fn add_rows(edit drafts: List<Draft>, week: Size, storage: Units, accepted: [Offer]) fails Problem {
+  proved require every draft in drafts { draft.stage.rows.size == storage }
+  proved require offers.are_smallest_first(accepted)
+  proved require every offer in accepted { offer.earnings.is_finite() }
+
+  claim if succeeds {
+    drafts.size == (old drafts).size and every condition, draft in drafts {
+      draft.has_grown_from((old drafts)[condition], accepted)
     }
   }
+
+  claim if fails fault { is_true_of_row(fault, week, storage, accepted) }
+
+  for condition, edit draft in drafts {
+    draft.add_row(ConditionalState { week, storage, condition }, accepted)
+  }
+}
+
+spec fn Draft.has_grown_from(self, earlier: Draft, accepted: [Offer]) -> Bool {
+  identical(@week, earlier.week)
+    and identical(@later, earlier.later)
+    and identical(@stage.offered, earlier.stage.offered + [accepted])
+}
+
+spec fn is_true_of_row(fault: Problem, week: Int, storage: Int, accepted: [Offer]) -> Bool {
+  match fault {
+    :no_release(state) => state.week == week
+      and state.storage == storage
+      and accepted.all(offer => offer.release > storage)
+    else => fault is :overflow_in(_)
+  }
+}
+
+fn stages_of(take drafts: List<Draft>) -> List<Stage> {
+  claim result.size == drafts.size
+    and every condition, solved in result { identical(solved, drafts[condition].stage) }
 
   var stages = List<Stage>()
   for draft in take drafts { stages.push(take draft.stage) }
@@ -197,13 +274,8 @@ fn Draft.add_row(edit self, at: ConditionalState, accepted: [Offer]) fails Probl
   proved require at.storage == @stage.rows.size, offers.are_smallest_first(accepted)
   proved require every offer in accepted { offer.earnings.is_finite() }
 
-  claim identical(@week, old @week) and identical(@later, old @later)
-  claim if succeeds { identical(@stage.offered, old @stage.offered + [accepted]) }
-  claim if fails fault {
-    fault == :overflow_in(at)
-      or (fault == :no_release(problem.State { week: at.week, storage: at.storage })
-        and accepted.all(offer => offer.release > at.storage))
-  }
+  claim if succeeds { @has_grown_from(old self, accepted) }
+  claim if fails fault { is_true_of_row(fault, at.week, at.storage, accepted) }
 
   row = choose_row(accepted, at.storage, @stage.inflows, @week.required_flow, @later)
     else fail :no_release(problem.State { week: at.week, storage: at.storage })
