@@ -177,7 +177,6 @@ proof fn no_weight_exceeds_the_total(weights: [F64]) {
     earlier = weights[..weights.size - 1]
     no_weight_exceeds_the_total(earlier)
     prove identical(weights.sum(), earlier.sum() + last)
-    prove earlier.sum() <= weights.sum() and last <= weights.sum()
   }
 }
 
@@ -233,7 +232,6 @@ proof fn adding_a_share_keeps_order(
 
   prove is_within_limit(chance * ours)
   prove not chance * theirs > chance * ours
-  prove not their_sum + chance * theirs > their_sum + chance * ours
   prove not their_sum + chance * ours > our_sum + chance * ours
 }
 

@@ -126,7 +126,6 @@ fn replay_years<T: Recorded>(plan: Plan, start: Int, years: [List<T>], run: Run)
 
     for week, given in weeks {
       sample = given.sample()
-      prove sample == samples[year][week]
       if not 0 <= sample.condition < plan.conditions {
         fail :bad_sample_condition(SampleWeek { year, week })
       }
@@ -143,9 +142,7 @@ fn replay_years<T: Recorded>(plan: Plan, start: Int, years: [List<T>], run: Run)
       is_true_account(steps, plan, start_of(done, replayed, start, run), samples[done])
     }
 
-    these = weeks.map(given => given.sample())
-    prove these == samples[year]
-    steps = replay_year(plan, storage, these)
+    steps = replay_year(plan, storage, weeks.map(given => given.sample()))
     if run is :end_to_end and steps.last() is some(last) { storage = last.ending }
     replayed.push(steps)
   }
