@@ -18,13 +18,14 @@ diff - dist/stops.txt << 'END'
 // replay_with_conditions may stop: uses the heap (List<Sample>)
 END
 
-for program in tests full_size planner; do
+for program in tests full_size conditions planner; do
   cc -O2 -Wall -Wextra -iquote dist/c "hosts/c/$program.c" dist/c/reservoir_rt.c \
     dist/c/libreservoir.a -pthread -lm -o "dist/$program"
 done
 
 dist/tests
 dist/full_size
+dist/conditions
 
 dist/planner > dist/planner.txt
 grep -q '^Week 51 is short' dist/planner.txt
