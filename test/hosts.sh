@@ -18,7 +18,7 @@ diff - dist/stops.txt << 'END'
 // replay_with_conditions may stop: uses the heap (List<Sample>)
 END
 
-for program in tests full_size conditions planner; do
+for program in tests full_size conditions planner spells spells_tests; do
   cc -O2 -Wall -Wextra -iquote dist/c "hosts/c/$program.c" dist/c/reservoir_rt.c \
     dist/c/libreservoir.a -pthread -lm -o "dist/$program"
 done
@@ -29,3 +29,9 @@ dist/conditions
 
 dist/planner > dist/planner.txt
 grep -q '^Week 51 is short' dist/planner.txt
+
+# In the worked example, conditions leave fewer years short, and earn more.
+dist/spells_tests
+dist/spells | cut -d: -f2 > dist/spells.txt
+awk '{ short[NR] = $1; earned[NR] = $NF + 0 }
+  END { exit !(NR == 2 && short[2] < short[1] && earned[2] > earned[1]) }' dist/spells.txt
