@@ -254,6 +254,7 @@ fn replay_year(plan: Plan, start: Units, samples: [Sample]) -> List<Step> {
   claim is_true_account(result, plan, start, samples)
 
   var steps = List<Step>(), storage = start
+  steps.reserve(samples.size)
   for week, sample in samples {
     invariant storage == if week == 0 { start } else { steps[week - 1].ending }
 
