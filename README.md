@@ -2,7 +2,8 @@
 A library, called from C, that chooses a hydroelectric dam's weekly releases. It works backward
 through a year of uncertain inflows, by stochastic dynamic programming over whole storage units, and
 asks your model what each release earns at each water level. It gives you a release table and the
-value of extra stored water, and replays sample years to find the weeks when the river goes short.
+value of extra stored water, and replays sample years to find the weeks when the river goes short. If
+dry and wet spells last on your river, [conditions](#dry-and-wet-spells) let it plan for them.
 
 ## Using it
 Save this as example.c.
@@ -72,7 +73,7 @@ it in the same way.
 | `reservoir_replay` | Each week of each sample year, and the weeks in which any of them went short |
 | `reservoir_replay_end_to_end` | The same, but each year after the first begins with what the one before left |
 
-out/reservoir.h describes each field. Weeks, scenarios and sample years are counted from 0.
+out/reservoir.h describes each field. Weeks, conditions, scenarios and sample years are counted from 0.
 - **The river** gets release plus spill. Whatever part of its required flow the turbines don't carry
   is spilled. Set `shortage_cost`, or the plan saves nothing for a later dry week.
 - **Every value has to be from -1e15 to 1e15,** since a double has 16 digits, and beyond that the plan
@@ -99,39 +100,88 @@ out/reservoir.h describes each field. Weeks, scenarios and sample years are coun
   2,000, 20 inflows and releases up to 150, a plan takes under a second and 50 MB. With 6,000, 40 and
   400, it takes about 10 seconds and 200 MB.
 
+## Dry and wet spells
+A plan without conditions expects every drought to end next week. To do better, give it a
+`ConditionalDam`, with conditions such as dry, normal and wet. Each week has an `Outlook` for each
+condition, with its inflow scenarios and a weight for each condition that may come next. Each
+condition also has its own ending values, and the last week's next weights choose among them.
+
+| Call | How it differs |
+|-|-|
+| `reservoir_Plan_with_conditions` | It takes a `ConditionalDam`, and the same `earn` |
+| `reservoir_Plan_release_in`, `_value_in`, `_water_value_in` | Each takes a condition after the storage |
+| `reservoir_replay_with_conditions` | Each sample week gives its condition, and each step shows it |
+| `reservoir_replay_end_to_end_with_conditions` | The same, with the years run end to end |
+
+- **A release is chosen** knowing this week's condition and inflow. The next condition goes by the
+  next weights alone, whatever the inflow.
+- **A condition is never guessed.** If a plan has several, a lookup that gives no condition gets none,
+  and such a replay is refused with `conditions_needed`.
+- **Problems name the condition** where it matters, as `overflow_in` does in place of `overflow`.
+- **`earn`** is still asked about each proposal at most once. The rest of the time, and the memory,
+  grow with the number of conditions: with 3, the smaller dam above takes about 2 seconds and 120 MB.
+  Each next weight that isn't 0 also costs one pass over the storages.
+
+### Getting conditions from a record
+hosts/c/spells.c is a worked example, which you build like the first. It uses only what was known as
+each week began, since a condition that goes by the whole year's inflow would flatter the plan.
+1. **Choose a rule that looks back.** Here a week is dry, normal or wet by the inflow of the 13 weeks
+   before it. The thresholds are the thirds of an early part of the record, for that time of year.
+2. **Count.** Go through the next part of the record. Each week adds its inflow to the scenarios of the
+   condition that it began in, and 1 to the next weight of the condition that followed. A condition
+   that never came in some week still needs an outlook, and the example shows one way to fill it.
+3. **Plan a few times,** each time taking a condition's ending values from its values in week 0.
+4. **Try it on years that it hasn't seen,** by the same rule, and end to end. On the example's made-up
+   river, that gives:
+```text
+One condition: 14 of 100 years go short, and a year earns 165932.
+Dry, normal and wet: 8 of 100 years go short, and a year earns 170692.
+```
+Under such a rule, a week's inflow does bear on the next condition, which the plan leaves out. So judge
+a rule by the replay, and not by the plan's own values.
+
 ## What's proved
-For any plan that's made, and any replay of it:
+For any plan that's made, in each of its conditions, and any replay of it:
 - Starting storage plus inflow equals release, spill and ending storage exactly. Each week starts
-  with what the last one left, and the reservoir never holds more than its capacity.
+  with what the last one left, and end to end so does each year. The reservoir never holds more than
+  its capacity.
 - The river gets its required flow whenever there's enough water. Otherwise nothing is saved. Water
   is spilled only for that flow, or because the reservoir is full.
 - Your model accepted every release in the table, for that week and storage. None is over the week's
   limit, or needs water that isn't there.
 - Your model is never asked about a week that the year doesn't have, a storage over the capacity or
-  a release over the week's limit.
+  a release over the week's limit. With conditions, it's asked only about releases that some
+  condition's wettest inflow could supply.
 - Your model is asked about every release that's within the limit and that one of the week's inflows
   could supply. Of those that it accepts and that there's water for, none is worth more than the
   table's, and none leaves the same water and earns more. If that leaves a tie, the smallest is
   chosen.
-- No other table of such releases is expected to earn more, from any week and storage to the end of
-  the year, after the cost of shortages and counting the water that's left.
+- No other table of such releases is expected to earn more, from any week, storage and condition to
+  the end of the year, after the cost of shortages and counting the water that's left. Neither table
+  knows the next condition.
+- A dam without conditions is planned as a dam with one. A lone condition's next weight, whatever it
+  is, leaves the worth of next week's water as it was.
 - A value is what the plan's own table is expected to earn in that sense. A water value is the
   value with one more unit, less the value without it.
 - Every value and ending value is from -1e15 to 1e15.
-- A release that you look up is the entry for that inflow, or else for the next drier of the week's
-  inflows and 0. A replay uses that release, and shows what your model said that it earns.
+- A release that you look up is the entry for that inflow, or else for the next drier of 0 and
+  the week's inflows in that condition. A replay uses that release, and shows the condition, the
+  inflow and what your model said that the release earns.
 - A week is reported exactly when the river goes short in it in some sample year, with the right
   count of years and the right worst shortage. Each is reported once, earliest first.
 - No index is out of range, and no amount of water overflows.
 
 And about refusals:
 - A dam with bad amounts of water, ending values, weights or shortage costs gets no plan, and your
-  model isn't asked anything. When planning fails for any reason but `overflow`, that reason is true
-  of your dam or your model's answers, at the place that it names.
+  model isn't asked anything. Nor does a `ConditionalDam` with 0 conditions, or the wrong number of
+  outlooks, next weights or sets of ending values.
+- When planning fails for any reason but `overflow` or `overflow_in`, that reason is true of your dam
+  or your model's answers, at the place that it names.
 - A replay is refused exactly when it starts below 0 or over the capacity, or a year has the wrong
-  number of weeks or an inflow that's out of range. The reason is true, at the place that it names.
-- Looking up a release gives none exactly when the week or the storage is outside the table, or the
-  inflow is out of range.
+  number of weeks, an inflow that's out of range or a condition that doesn't exist, or it gives no
+  conditions for a plan that has several. The reason is true, at the place that it names.
+- Looking up a release gives none exactly when the week, the storage or the condition is outside the
+  table, the inflow is out of range, or the plan has several conditions and you gave none.
 - Nothing inside the library panics, whatever numbers you pass. It can still run out of memory.
 
 optimal.stet defines "worth" and "expected", and proved.stet compares whole tables. Those proofs stop
@@ -139,16 +189,19 @@ here:
 - **Expected values are as doubles add them up,** rounding included. No proof bounds how far that is
   from exact arithmetic. The limit is on values alone, so huge earnings and a huge cost that cancel
   out in the same week can still hide smaller amounts.
-- **The other tables are of the plan's kind.** They go by week, storage and one of the week's
-  inflows, and never spill by choice. Weeks' inflows are taken to be independent. Nothing says that
-  a release is the best for an inflow that you didn't list.
+- **The other tables are of the plan's kind.** They go by week, storage, condition and one of that
+  condition's inflows, and never spill by choice. Weeks' inflows are taken to bear on each other only
+  through the conditions. Nothing says that a release is the best for an inflow that you didn't list.
 
 ## What's only tested
 - That those definitions match the spec. Plans are compared with a search of every future on small
-  dams, and with a plain solver in C on one of 52 weeks and 2,000 units.
-- That planning fails with `overflow` only when a value is beyond the limit, and the place it names.
+  dams, and with a plain solver in C on ones of 52 weeks and 2,000 units, with and without conditions.
+- That a plan with one condition has exactly the releases, values and replays of one without.
+- That planning fails with `overflow` or `overflow_in` only when a value is beyond the limit, and the
+  place it names.
 - That a penalty which is within the limit moves water values only by a little rounding.
 - The words of each message.
+- That the worked example uses no inflow before it has happened.
 - That each proposal reaches your `earn` intact and at most once, last week first. The proofs are
   about `offers.ask`, the one line that calls it, which is proved never to get a proposal twice.
 - The interface to C, by the programs in hosts/c. test/hosts.sh also checks, from the header, that no
