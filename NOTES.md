@@ -10,14 +10,15 @@ Each rule holds in every condition, even one that can't be reached.
    storage exactly, and each week of a replay starts with what the week before left. End to end, so
    does each year.
 2. **The river comes first.** Its required flow is met whenever there's enough water. When there
-   isn't, it gets all that there is, and nothing is saved.
+   isn't, it gets all that there is, and nothing is saved. That goes for water below a minimum pool
+   too.
 3. **A release that my model rejects never enters the table.**
 4. **The table can be followed.** It never asks for water that isn't there or for more than the
    week's limit, and the reservoir never holds more than its capacity.
 5. **The plan never peeks.** A release depends only on its week, storage, condition and inflow. No
-   other policy that knows just those is expected to earn more, after the cost of shortages and
-   counting the water that's left at the end of the year. This is up to rounding, which rule 7 keeps
-   small.
+   other policy that keeps to the pools, and knows just those, is expected to earn more, after the
+   cost of shortages and counting the water that's left at the end of the year. This is up to
+   rounding, which rule 7 keeps small.
 6. **No shortage is hidden.** A week is reported exactly when the river goes short in it in some
    sample year.
 7. **In any plan that's made, every value and ending value is between -1e15 and 1e15,** inclusive.
@@ -27,10 +28,18 @@ Each rule holds in every condition, even one that can't be reached.
 9. **With one condition, every release, value and replay is the same as without conditions.**
 10. **A condition is never guessed.** If a plan has several, a lookup that gives no condition gets
     none, and such a replay is refused.
+11. **No water is drawn from below a week's minimum pool for the sake of earnings,** in the table or
+    in a replay. The week ends with at least its pool, or else with all that the river's required
+    flow leaves.
 
 ## Other rules
 - Water can bypass the turbines at any level. Whatever part of the required flow they don't carry is
   spilled, and earns nothing.
+- The turbines may carry the required flow even below the pool, since that water leaves anyway.
+- Ending a week below its pool isn't a shortage, and has no cost.
+- A pool binds only its own week, and is the same in every condition.
+- A pool below 0 or over the capacity is refused with `bad_minimum_pool`, before `earn` is asked
+  anything.
 - Water is saved for a later week's required flow only as far as that week's shortage cost makes it
   worthwhile. At a cost of 0, nothing is saved for it.
 - A week's condition and inflow are known when its release is chosen, and later weeks' aren't.
@@ -44,8 +53,10 @@ Each rule holds in every condition, even one that can't be reached.
 - An inflow that isn't listed for the week's own condition gets the entry for the next drier one
   that is, or for no inflow.
 - Every storage must have a release for a week with no inflow, so that any year can be replayed.
-  Otherwise planning fails with `no_release`, even if all the week's scenarios bring enough. That
-  problem names no condition, since it's true of them all.
+  Otherwise planning fails, even if all the week's scenarios bring enough. The problem is
+  `no_release` if my model rejected all that the storage can supply, and `no_release_keeps_pool` if
+  it accepted some, but the pool rules them out. Neither names a condition, since it's true of them
+  all.
 - Of two releases that leave the same water, the one that earns more is chosen, however large the
   values are. Otherwise, if two are worth the same once rounded, the smaller one is chosen.
 - Earnings are for the storage at the start of the week. They may be negative, and aren't discounted.
@@ -60,7 +71,8 @@ Each rule holds in every condition, even one that can't be reached.
 - A water value has no limit of its own, and so can reach 2e15.
 - `earn` is called on the caller's thread, last week first, and only while the plan is being made.
   It's asked about a proposal at most once, however many conditions there are, and only if some
-  condition's wettest inflow that week could supply the release.
+  condition's wettest inflow that week could supply the release. Pools don't change the questions, so
+  it may be asked about a release that a pool rules out.
 - A year may have any number of weeks. Each sample year begins with the same storage, unless the
   years are run end to end.
 - A replay takes each week's condition as it's given, even after a change that had a weight of 0.
