@@ -22,6 +22,7 @@ pub data ConditionalWeek {
   required_flow: Int,
   max_release: Int,
   shortage_cost: F64,
+  minimum_pool: Int = 0,
 }
 
 // Like a Dam, with conditions such as dry and wet, which mean whatever the caller chooses.
@@ -40,16 +41,17 @@ pub spec fn ConditionalDam.is_valid(self) -> Bool {
     and @conditions > 0
     and @ending_values.size == @conditions
     and @ending_values.all(values => are_ending_values(values, @capacity))
-    and @weeks.all(week => week.is_valid(@conditions))
+    and @weeks.all(week => week.is_valid(@conditions, @capacity))
 }
 
 spec fn are_ending_values(values: [F64], capacity: Int) -> Bool {
   values.size == capacity + 1 and values.all(value => is_within_limit(value))
 }
 
-pub spec fn ConditionalWeek.is_valid(self, conditions: Int) -> Bool {
+pub spec fn ConditionalWeek.is_valid(self, conditions: Int, capacity: Int) -> Bool {
   is_amount(@required_flow)
     and is_amount(@max_release)
+    and 0 <= @minimum_pool <= capacity
     and is_a_cost(@shortage_cost)
     and @outlooks.size == conditions
     and @outlooks.all(outlook => outlook.is_valid(conditions))
@@ -80,6 +82,8 @@ pub spec fn ConditionalDam.has(self, fault: Problem) -> Bool {
     :bad_required_flow(number) =>
       @weeks.get(number) is some(week) and not is_amount(week.required_flow)
     :bad_max_release(number) => @weeks.get(number) is some(week) and not is_amount(week.max_release)
+    :bad_minimum_pool(number) =>
+      @weeks.get(number) is some(week) and not 0 <= week.minimum_pool <= @capacity
     :bad_shortage_cost(number) =>
       @weeks.get(number) is some(week) and not is_a_cost(week.shortage_cost)
     :wrong_outlook_count(number) =>
@@ -118,6 +122,7 @@ pub fn ConditionalDam.check(self) fails Problem {
   for number, week in @weeks {
     if not water.is_in_range(week.required_flow) { fail :bad_required_flow(number) }
     if not water.is_in_range(week.max_release) { fail :bad_max_release(number) }
+    if not 0 <= week.minimum_pool <= @capacity { fail :bad_minimum_pool(number) }
     if week.outlooks.size != @conditions { fail :wrong_outlook_count(number) }
     for condition, outlook in week.outlooks {
       outlook.check(WeekCondition { week: number, condition }, @conditions)
@@ -155,6 +160,7 @@ pub fn ConditionalWeek.given(self, outlook: Outlook) -> Week {
     required_flow: @required_flow,
     max_release: @max_release,
     shortage_cost: @shortage_cost,
+    minimum_pool: @minimum_pool,
   }
 }
 

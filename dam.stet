@@ -26,6 +26,10 @@ pub data Week {
   // water is saved for the river's sake. Planning fails if shortages take an expected value below
   // -1e15, so don't write 1e30 for "at any cost".
   shortage_cost: F64,
+  // The least storage to end the week with, from 0 to the capacity. Only the river's required flow
+  // may draw on it. It binds this week alone, so to fill the lake ahead of time, raise the earlier
+  // weeks' pools too.
+  minimum_pool: Int = 0,
 }
 
 // Planning refuses a capacity, required flow, release limit or inflow that isn't from 0 to 2^56.
@@ -40,6 +44,7 @@ pub data Dam {
 pub spec fn Dam.is_valid(self) -> Bool {
   is_amount(@capacity)
     and @weeks.all(week => week.has_good_amounts())
+    and @weeks.all(week => 0 <= week.minimum_pool <= @capacity)
     and @ending_values.size == @capacity + 1
     and @ending_values.all(value => is_within_limit(value))
     and @weeks.all(week => gives_chances(week.inflows) and is_a_cost(week.shortage_cost))
@@ -58,6 +63,8 @@ pub spec fn Dam.has(self, fault: Problem) -> Bool {
     :bad_required_flow(number) =>
       @weeks.get(number) is some(week) and not is_amount(week.required_flow)
     :bad_max_release(number) => @weeks.get(number) is some(week) and not is_amount(week.max_release)
+    :bad_minimum_pool(number) =>
+      @weeks.get(number) is some(week) and not 0 <= week.minimum_pool <= @capacity
     :bad_scenario_inflow(scenario) => @weeks.get(scenario.week) is some(week)
       and week.inflows.get(scenario.index) is some(inflow)
       and not is_amount(inflow.units)
@@ -68,6 +75,7 @@ pub spec fn Dam.has(self, fault: Problem) -> Bool {
 pub spec fn Week.has_good_amounts(self) -> Bool {
   is_amount(@required_flow)
     and is_amount(@max_release)
+    and is_amount(@minimum_pool)
     and every inflow in @inflows { is_amount(inflow.units) }
 }
 
@@ -102,6 +110,7 @@ pub fn Week.with_one_condition(self) -> ConditionalWeek {
     required_flow: @required_flow,
     max_release: @max_release,
     shortage_cost: @shortage_cost,
+    minimum_pool: @minimum_pool,
   }
 }
 

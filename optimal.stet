@@ -141,6 +141,7 @@ pub spec fn week_in(week: ConditionalWeek, outlook: Outlook) -> Week {
     required_flow: week.required_flow,
     max_release: week.max_release,
     shortage_cost: week.shortage_cost,
+    minimum_pool: week.minimum_pool,
   }
 }
 

@@ -2,7 +2,7 @@ import ./dam { Week }
 import ./problem { ConditionalState }
 import ./samples {
   SmallDam, SmallSpells, at_prices, bad_amounts, dam_of, dry, five_then_one, flooded_dam,
-  one_a_unit, spells_dam, week_of, wet,
+  one_a_unit, pooled_dam, spells_dam, week_of, wet,
 }
 
 test "water is saved for the week that pays more" {
@@ -255,6 +255,15 @@ test "a value that's too large is named by its storage, and only then by its con
     storage: 0,
     condition: wet,
   })
+}
+
+test "a pool below 0 or over the capacity is refused before the caller is asked anything" {
+  bad = each([5] + bad_amounts)
+  var spells = spells_dam()
+  spells.weeks[1].minimum_pool = bad
+  expect Plan.new(pooled_dam(0, bad), _ => panic("asked")) fails :bad_minimum_pool(1)
+  expect Plan.new(pooled_dam(bad, 4), _ => panic("asked")) fails :bad_minimum_pool(0)
+  expect Plan.with_conditions(spells, _ => panic("asked")) fails :bad_minimum_pool(1)
 }
 
 // The claims only see the questions that go through `offers.ask`, and this sees them all.

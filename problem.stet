@@ -83,6 +83,8 @@ pub type Problem =
   | conditions_needed
   // The condition in this week of a sample year isn't one of the plan's.
   | bad_sample_condition(SampleWeek)
+  // This week's minimum pool isn't from 0 to the capacity.
+  | bad_minimum_pool(Size)
 
 // The problem as it's told to a caller who gave no conditions.
 pub fn Problem.without_condition(self) -> Problem {
@@ -145,6 +147,7 @@ Problem is Shown {
       :conditions_needed => "the plan has several conditions, so each sample week must give its own"
       :bad_sample_condition(at) =>
         "the condition in week {at.week} of sample year {at.year} isn't one of the plan's"
+      :bad_minimum_pool(week) => "the minimum pool in week {week} must be from 0 to the capacity"
     }
   }
 }

@@ -66,6 +66,7 @@ test "each problem's message says what's wrong, and where" {
       :bad_sample_condition(SampleWeek { year: 12, week: 7 }),
       "the condition in week 7 of sample year 12 isn't one of the plan's",
     ),
+    (:bad_minimum_pool(7), "the minimum pool in week 7 must be from 0 to the capacity"),
   ]
 
   for (problem, message) in cases { expect problem.message() == message }

@@ -30,6 +30,12 @@ pub fn flooded_dam(last_required_flow: Units = 0, shortage_cost: F64 = 0.0) -> D
   dam_of(3, [week_of([0]), week_of([9]), week_of([0], last_required_flow, shortage_cost)])
 }
 
+// Two weeks that bring 0 or 4 units, with these minimum pools.
+pub fn pooled_dam(first: Int, second: Int) -> Dam {
+  week = week_of([0, 4])
+  dam_of(4, [Week { ..week, minimum_pool: first }, Week { ..week, minimum_pool: second }])
+}
+
 pub const dry = 0
 pub const wet = 1
 

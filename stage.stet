@@ -126,7 +126,7 @@ pub fn solve(
   later: [List<F64>],
   earn: fn(Proposal) -> F64?,
 ) -> List<Stage> fails Problem {
-  proved require week.is_valid(later.size), not later.is_empty()
+  proved require week.is_valid(later.size, capacity), not later.is_empty()
   proved require every values in later { values.size == capacity + 1 }
 
   claim if succeeds { are_approved(result, number, week) }
@@ -186,7 +186,7 @@ spec fn are_drafts_of(
 }
 
 fn drafts_of(week: ConditionalWeek, capacity: Units, later: [List<F64>]) -> List<Draft> {
-  proved require week.is_valid(later.size)
+  proved require week.is_valid(later.size, capacity)
   proved require every values in later { values.size == capacity + 1 }
 
   claim are_drafts_of(result, week, capacity, later)
