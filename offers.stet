@@ -115,9 +115,15 @@ pub fn worth(offer: Offer, available: Int, required_flow: Units, later: [F64]) -
     + later[water.route(available, offer.release, required_flow, later.size - 1).ending]
 }
 
-// Returns the offer that's worth most, or none if there isn't enough water for any. The earliest
-// wins a tie, so water is only released for a gain.
-pub fn best(offers: [Offer], available: Int, required_flow: Units, later: [F64]) -> Offer? {
+// Returns the offer that's worth most, or none if there isn't enough water for any once the pool is
+// held back. The earliest wins a tie, so water is only released for a gain.
+pub fn best(
+  offers: [Offer],
+  available: Int,
+  required_flow: Units,
+  minimum_pool: Units,
+  later: [F64],
+) -> Offer? {
   require not later.is_empty()
 
   claim (result is none) == offers.all(offer => offer.release > available)
@@ -136,6 +142,7 @@ pub fn best(offers: [Offer], available: Int, required_flow: Units, later: [F64])
     wastes_nothing(chosen, offers, available, required_flow, later.size - 1)
   }
 
+  largest = water.largest_release(available, required_flow, minimum_pool)
   var leader: Offer? = none, most = 0.0, kept = 0
   for at, offer in offers {
     invariant (leader is none) == offers[..at].all(seen => seen.release > available)
@@ -146,7 +153,7 @@ pub fn best(offers: [Offer], available: Int, required_flow: Units, later: [F64])
         and kept == left_by(chosen, available, required_flow, later.size - 1)
     }
 
-    if offer.release > available { continue }
+    if offer.release > largest { continue }
     ending = water.route(available, offer.release, required_flow, later.size - 1).ending
     total = worth(offer, available, required_flow, later)
     prove every seen in offers[..at] {

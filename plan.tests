@@ -257,6 +257,88 @@ test "a value that's too large is named by its storage, and only then by its con
   })
 }
 
+fn releases_for(plan: Plan, week: Int, inflow: Int) -> List<Units> {
+  List.filled_by(5, storage => plan.release(week, storage, inflow) else panic("it's there"))
+}
+
+test "a pool of 0, or none given, changes nothing" {
+  dam = each(pooled_dam(0, 0), dam_of(4, [week_of([0, 4]), week_of([0, 4])]))
+  plan = Plan.new(dam, five_then_one)
+  expect values_in(plan, 0, 0) == [12.0, 14.75, 17.5, 20.25, 23.0]
+  expect values_in(plan, 1, 0) == [2.0, 2.5, 3.0, 3.5, 4.0]
+}
+
+test "water is held back to end the week with its pool, counting the week's inflow" {
+  plan = Plan.new(pooled_dam(3, 0), five_then_one)
+  expect values_in(plan, 0, 0) == [5.25, 8.0, 10.75, 13.5, 16.25]
+  expect releases_for(plan, 0, each(0, 3)) == [0, 0, 0, 0, 1]
+  expect releases_for(plan, 0, each(4, 9)) == [1, 2, 3, 4, 4]
+  expect values_in(plan, 1, 0) == [2.0, 2.5, 3.0, 3.5, 4.0]
+}
+
+test "a pool is kept, however much selling it would earn" {
+  plan = Plan.new(pooled_dam(3, 0), asked => at_prices(asked, [1e14, 1.0]))
+  expect releases_for(plan, 0, 0) == [0, 0, 0, 0, 1]
+}
+
+test "a pool binds only its own week, though earlier values allow for it" {
+  plan = Plan.new(pooled_dam(0, 4), five_then_one)
+  expect releases_for(plan, 1, 0) == [0, 0, 0, 0, 0] and releases_for(plan, 1, 4) == [0, 1, 2, 3, 4]
+  expect values_in(plan, 1, 0) == [0.0, 0.5, 1.0, 1.5, 2.0]
+  expect releases_for(plan, 0, 0) == [0, 1, 2, 3, 4]
+  expect values_in(plan, 0, 0) == [10.0, 12.75, 15.5, 18.25, 21.0]
+  expect plan.water_value(1, 0) == 0.5 and plan.water_value(0, 0) == 2.75
+}
+
+test "a rejected release gives way to a smaller one, and not to one that draws on the pool" {
+  plan = Plan.new(pooled_dam(3, 0), asked => if asked.release == 1 {
+    none
+  } else {
+    five_then_one(asked)
+  })
+
+  expect releases_for(plan, 0, 0) == [0, 0, 0, 0, 0] and releases_for(plan, 0, 4) == [0, 2, 3, 4, 4]
+  expect values_in(plan, 0, 0) == [3.0, 7.75, 10.75, 13.5, 14.0]
+}
+
+fn must_run_at_2(asked: Proposal) -> F64? {
+  if asked == Proposal { week: 0, storage: 2, release: 0 } { none } else { five_then_one(asked) }
+}
+
+test "planning fails if the pool rules out all that the caller accepts at some storage" {
+  expect Plan.new(pooled_dam(0, 0), must_run_at_2).release(0, 2, 0) == 2
+  expect Plan.new(pooled_dam(1, 0), must_run_at_2).release(0, 2, 0) == 1
+
+  dam = pooled_dam(each(2, 3), 0)
+  state = problem.State { week: 0, storage: 2 }
+  expect Plan.new(dam, must_run_at_2) fails :no_release_keeps_pool(state)
+  expect Plan.with_conditions(dam.with_one_condition(), must_run_at_2) fails :no_release_keeps_pool(
+    state
+  )
+}
+
+test "a pool isn't blamed if the caller rejects all that the storage can supply" {
+  expect Plan.new(
+    pooled_dam(2, 0),
+    asked => if asked.week == 0 and asked.release <= 2 and asked.storage == 2 { none } else { 0.0 },
+  ) fails :no_release(problem.State { week: 0, storage: 2 })
+}
+
+test "turbines that must run may carry the river's flow from below the pool" {
+  var dam = pooled_dam(4, 0)
+  dam.weeks[0].required_flow = 1
+  expect releases_for(Plan.new(dam, must_run_at_2), 0, 0) == [0, 1, 1, 1, 1]
+}
+
+test "a pool is the same in every condition" {
+  var dam = spells_dam()
+  dam.weeks[0].minimum_pool = 3
+  plan = Plan.with_conditions(dam, five_then_one)
+  expect values_in(plan, 0, dry) == [-14.0, -5.75, 2.5, 3.25, 8.25]
+  expect values_in(plan, 0, wet) == [8.75, 13.75, 18.75, 23.75, 24.0]
+  expect plan.release_in(0, 4, dry, 0) == 1
+}
+
 test "a pool below 0 or over the capacity is refused before the caller is asked anything" {
   bad = each([5] + bad_amounts)
   var spells = spells_dam()

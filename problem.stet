@@ -85,6 +85,9 @@ pub type Problem =
   | bad_sample_condition(SampleWeek)
   // This week's minimum pool isn't from 0 to the capacity.
   | bad_minimum_pool(Size)
+  // The caller accepted some releases that this storage could supply with no inflow, but each would
+  // draw on the week's minimum pool for more than the river needs.
+  | no_release_keeps_pool(State)
 
 // The problem as it's told to a caller who gave no conditions.
 pub fn Problem.without_condition(self) -> Problem {
@@ -148,6 +151,9 @@ Problem is Shown {
       :bad_sample_condition(at) =>
         "the condition in week {at.week} of sample year {at.year} isn't one of the plan's"
       :bad_minimum_pool(week) => "the minimum pool in week {week} must be from 0 to the capacity"
+      :no_release_keeps_pool(state) =>
+        "every release that storage {state.storage} can supply in week {state.week} "
+          + "was rejected or would draw on the minimum pool"
     }
   }
 }

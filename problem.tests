@@ -67,6 +67,10 @@ test "each problem's message says what's wrong, and where" {
       "the condition in week 7 of sample year 12 isn't one of the plan's",
     ),
     (:bad_minimum_pool(7), "the minimum pool in week 7 must be from 0 to the capacity"),
+    (
+      :no_release_keeps_pool(state),
+      "every release that storage 40 can supply in week 7 was rejected or would draw on the minimum pool",
+    ),
   ]
 
   for (problem, message) in cases { expect problem.message() == message }

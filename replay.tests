@@ -1,8 +1,8 @@
 import ./dam { Dam, Week }
 import ./offers { Proposal }
 import ./samples {
-  Few, SmallDam, SmallSpells, at_prices, bad_amounts, dam_of, dry, five_then_one, spells_dam,
-  week_of, wet,
+  Few, SmallDam, SmallSpells, at_prices, bad_amounts, dam_of, dry, five_then_one, pooled_dam,
+  spells_dam, week_of, wet,
 }
 
 // Three weeks whose river needs 2 units, and of which only the last pays well.
@@ -126,6 +126,21 @@ test "end to end, all the water that came in has left or is still there" (
   for year, steps in shown {
     expect replay(plan, steps[0].starting, [years[year]]).years == [steps]
   }
+}
+
+test "a replay keeps to the pools, and a lake that's below one isn't short" {
+  shown = replay_end_to_end(Plan.new(pooled_dam(3, 2), five_then_one), 4, [[0, 0], [0, 4], [5, 0]])
+  expect releases(shown) == [[1, 1], [0, 4], [3, 2]]
+  expect shown.years.map(steps => steps.map(step => step.ending)) == [[3, 2], [2, 2], [4, 2]]
+  expect shown.years.all(steps => steps.all(step => step.spill == 0)) and shown.threats == []
+}
+
+test "the river comes before the pool, and the turbines take no more than its flow from there" {
+  week = Week { ..week_of([0], 2), minimum_pool: 4 }
+  plan = Plan.new(dam_of(5, [week, week, week]), asked => at_prices(asked, [9.0, 9.0, 9.0]))
+  shown = replay(plan, 5, [[0, 0, 0]])
+  expect shown.years[0].map(amounts) == [[5, 0, 2, 0, 3, 0], [3, 0, 2, 0, 1, 0], [1, 0, 1, 0, 0, 1]]
+  expect shown.threats == [Threat { week: 2, years_short: 1, worst_shortage: 1 }]
 }
 
 test "a replay that gives no conditions doesn't guess them" {

@@ -277,14 +277,21 @@ fn Draft.add_row(edit self, at: ConditionalState, accepted: [Offer]) fails Probl
   claim if succeeds { @has_grown_from(old self, accepted) }
   claim if fails fault { is_true_of_row(fault, at.week, at.storage, accepted) }
 
-  row = choose_row(accepted, at.storage, @stage.inflows, @week.required_flow, @later)
-    else fail :no_release(problem.State { week: at.week, storage: at.storage })
+  row = choose_row(
+    accepted, at.storage, @stage.inflows, @week.required_flow, @week.minimum_pool, @later,
+  ) else fail why_no_release(problem.State { week: at.week, storage: at.storage }, accepted)
 
   value = row_value(row, at.storage, @stage.inflows, @chances, @week, @later)
   if not value.abs() <= value_limit { fail :overflow_in(at) }
   @stage.rows.push(row)
   @stage.values.push(value)
   @stage.offered = proof_only(@stage.offered + [accepted])
+}
+
+// The pool is only to blame if the caller accepted something that the storage could supply.
+fn why_no_release(state: problem.State, accepted: [Offer]) -> Problem {
+  if accepted.any(offer => offer.release <= state.storage) { return :no_release_keeps_pool(state) }
+  :no_release(state)
 }
 
 // What ending the week with each storage is expected to be worth, before the next condition is
@@ -318,6 +325,7 @@ fn choose_row(
   storage: Units,
   inflows: [Units],
   required_flow: Units,
+  minimum_pool: Units,
   later: [F64],
 ) -> List<Offer>? {
   require not later.is_empty()
@@ -336,7 +344,7 @@ fn choose_row(
 
   var row = List<Offer>()
   for inflow in inflows {
-    row.push(try offers.best(accepted, storage + inflow, required_flow, later))
+    row.push(try offers.best(accepted, storage + inflow, required_flow, minimum_pool, later))
   }
 
   row

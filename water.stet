@@ -38,3 +38,9 @@ pub fn route(available: Int, release: Units, required_flow: Units, capacity: Uni
   ending = min(available - max(release, owed), capacity)
   Outflow { spill: available - release - ending, ending, shortage: required_flow - owed }
 }
+
+// The most that the turbines may take of the available water. They may always carry the river's
+// required flow, even from below the pool, since that water leaves anyway.
+pub fn largest_release(available: Int, required_flow: Units, minimum_pool: Units) -> Int {
+  if available <= required_flow { available } else { max(available - minimum_pool, required_flow) }
+}
