@@ -400,6 +400,15 @@ fn best_value(small: SmallDam, dam: ConditionalDam, at: ConditionalState) -> F64
   sum / weights
 }
 
+// Whether a unit that the river doesn't need takes the lake below the week's pool.
+fn draws_on_pool(week: conditions.ConditionalWeek, available: Int, release: Int) -> Bool {
+  for unit in 1..=release {
+    if unit > week.required_flow and available - unit < week.minimum_pool { return true }
+  }
+
+  false
+}
+
 // Moves the water a unit at a time: to the turbines, to the river, and then over the top. Only
 // after that does the next condition come.
 fn value_of(
@@ -410,6 +419,8 @@ fn value_of(
   release: Size,
 ) -> F64? {
   week = dam.weeks[at.week]
+  if draws_on_pool(week, at.storage + inflow, release) { return none }
+
   var value = try small.earn(Proposal { week: at.week, storage: at.storage, release })
   var left = at.storage + inflow - release
   for _ in release..week.required_flow {
@@ -439,7 +450,7 @@ fn expect_the_best(plan: Plan, small: SmallDam, dam: ConditionalDam, at: Conditi
     release = plan.release_in(at.week, at.storage, at.condition, inflow.units)
       else panic("it's in the table")
     reached = value_of(small, dam, at, inflow.units, release)
-    sum += inflow.weight * (reached else panic("the caller rejects it"))
+    sum += inflow.weight * (reached else panic("the caller or the pool rules it out"))
     weights += inflow.weight
   }
 
@@ -487,6 +498,43 @@ test "one condition gives exactly the plan that none does, whatever its weight" 
       }
     }
   }
+}
+
+// The problem with the latest week's lowest storage that has no release for a week with no inflow.
+fn stranded_at(dam: ConditionalDam, earn: fn(Proposal) -> F64?) -> Problem? {
+  for number, week in reverse dam.weeks {
+    for storage in 0..=dam.capacity {
+      accepted = List
+        .filled_by(min(storage, week.max_release) + 1, release => release)
+        .filter(release => earn(Proposal { week: number, storage, release }) is not none)
+      state = problem.State { week: number, storage }
+      if accepted.is_empty() { return :no_release(state) }
+      if accepted.all(release => draws_on_pool(week, storage, release)) {
+        return :no_release_keeps_pool(state)
+      }
+    }
+  }
+
+  none
+}
+
+// Like the dam's own model, but in this week it won't let the turbines stand still at this storage.
+fn must_run(small: SmallDam, week: Int, storage: Int, asked: Proposal) -> F64? {
+  if asked == Proposal { week, storage, release: 0 } { none } else { small.earn(asked) }
+}
+
+test "planning fails exactly when some storage is left with no release, and says why" (
+  spells: SmallSpells,
+) {
+  dam = spells.dam()
+  (week, storage) = (each(0..3), each(0..=5))
+  expected = stranded_at(dam, asked => must_run(spells.small, week, storage, asked))
+  _ = Plan.with_conditions(dam, asked => must_run(spells.small, week, storage, asked)) catch fault {
+    expect expected == fault
+    return
+  }
+
+  expect expected is none
 }
 
 type Exponent = Int where 0 <= it <= 30

@@ -220,6 +220,28 @@ test "any year balances, serves the river and uses accepted releases" (
   }
 }
 
+// The inflows needn't be listed ones, and the lake may start below its pool.
+test "a week ends below its pool only if the river got no more than its required flow" (
+  spells: SmallSpells,
+  start: Few,
+  drawn: [[(Few, Few); 3]; 4],
+) {
+  dam = SmallSpells { ..spells, small: SmallDam { ..spells.small, has_pools: true } }.dam()
+  plan = Plan.with_conditions(dam, proposal => 1000.0 * F64(proposal.release))
+  years = drawn[..].map(year => year[..].map(((pick, inflow)) => Sample {
+    condition: pick % dam.conditions,
+    inflow,
+  }))
+
+  for steps in replay_end_to_end_with_conditions(plan, min(start, dam.capacity), years).years {
+    for number, step in steps {
+      week = dam.weeks[number]
+      expect step.ending >= week.minimum_pool or step.release + step.spill <= week.required_flow
+      expect step.shortage == max(week.required_flow - step.starting - step.inflow, 0)
+    }
+  }
+}
+
 test "replaying every possible year averages to the plan's value" (small: SmallDam, start: Few) {
   dam = small.dam()
   plan = Plan.new(dam, proposal => small.earn(proposal))

@@ -76,10 +76,17 @@ pub data SmallWeek {
   required_flow: Few,
   max_release: Few,
   shortage_cost: Few,
+  minimum_pool: Few,
 }
 
 // A dam to generate. Its earnings follow no pattern, so a plan can't rely on their shape.
-pub data SmallDam { capacity: Few, weeks: [SmallWeek; 3], ending_values: [i8; 6], seed: u32 }
+pub data SmallDam {
+  capacity: Few,
+  weeks: [SmallWeek; 3],
+  ending_values: [i8; 6],
+  seed: u32,
+  has_pools: Bool,
+}
 
 pub fn SmallDam.dam(self) -> Dam {
   weeks = @weeks.map(week => {
@@ -90,6 +97,7 @@ pub fn SmallDam.dam(self) -> Dam {
       required_flow: week.required_flow,
       max_release: week.max_release,
       shortage_cost: 7.0 * F64(week.shortage_cost),
+      minimum_pool: @pool_of(week),
     }
   })
 
@@ -100,11 +108,23 @@ pub fn SmallDam.dam(self) -> Dam {
   }
 }
 
-// Rejects about a third of the releases, and sometimes 0 too, if there's a unit in storage.
+fn SmallDam.pool_of(self, week: SmallWeek) -> Units {
+  if @has_pools { week.minimum_pool % (@capacity + 1) } else { 0 }
+}
+
+// Rejects about a third of the releases, and sometimes 0 too, if there's a unit in storage that
+// the pool doesn't hold back.
 pub fn SmallDam.earn(self, proposal: Proposal) -> F64? {
   var rng =
     random.new(((Int(@seed) * 8 + proposal.week) * 8 + proposal.storage) * 8 + proposal.release)
-  always_accepted = min(min(proposal.storage, @weeks[proposal.week].max_release), @seed % 2)
+  week = @weeks[proposal.week]
+  is_held_back = proposal.storage <= @pool_of(week) and week.required_flow == 0
+  always_accepted = if is_held_back {
+    0
+  } else {
+    min(min(proposal.storage, week.max_release), @seed % 2)
+  }
+
   if proposal.release != always_accepted and rng.below(3) == 0 { return none }
   F64(rng.below(60) - 10)
 }
