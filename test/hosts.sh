@@ -18,7 +18,9 @@ diff - dist/stops.txt << 'END'
 // replay_with_conditions may stop: uses the heap (List<Sample>)
 END
 
-for program in tests full_size conditions planner spells spells_tests; do
+# conditions.c gives a week's fields by position and leaves out its pool, as an older caller may.
+# -Wextra warns of that.
+for program in tests full_size conditions pools planner spells spells_tests; do
   cc -O2 -Wall -Wextra -iquote dist/c "hosts/c/$program.c" dist/c/reservoir_rt.c \
     dist/c/libreservoir.a -pthread -lm -o "dist/$program"
 done
@@ -26,6 +28,7 @@ done
 dist/tests
 dist/full_size
 dist/conditions
+dist/pools
 
 dist/planner > dist/planner.txt
 grep -q '^Week 51 is short' dist/planner.txt

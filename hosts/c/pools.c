@@ -1,0 +1,161 @@
+// Tests minimum pools, on a small dam and then at full size.
+#include <math.h>
+#include <stdlib.h>
+#include <string.h>
+#include "expect.h"
+#include "reservoir.h"
+
+static int questions;
+
+// Pays 5 a unit and then 1, and won't let the turbines stand still at storage 2 in week 0.
+static reservoir_F64OrNone must_run_at_2(void *context, const reservoir_Proposal *proposal) {
+  (void)context;
+  questions++;
+  return (reservoir_F64OrNone){
+    .is_some = proposal->week != 0 || proposal->storage != 2 || proposal->release != 0,
+    .value = (proposal->week == 0 ? 5.0 : 1.0) * (double)proposal->release,
+  };
+}
+
+// Two weeks that bring 0 or 4 units.
+static reservoir_PlanOrProblem plan_small_dam(int64_t first_pool, int64_t second_pool) {
+  reservoir_Inflow inflows[] = {{.units = 0, .weight = 1}, {.units = 4, .weight = 1}};
+  reservoir_Week weeks[] = {
+    {.inflows = {inflows, 2, 0}, .max_release = 4, .minimum_pool = first_pool},
+    {.inflows = {inflows, 2, 0}, .max_release = 4, .minimum_pool = second_pool},
+  };
+  double ending_values[5] = {0};
+  reservoir_Dam dam = {.capacity = 4, .weeks = {weeks, 2, 0}, .ending_values = {ending_values, 5, 0}};
+  questions = 0;
+  return reservoir_Plan_new(&dam, must_run_at_2, NULL);
+}
+
+static bool has_message(const reservoir_Problem *problem, const char *expected) {
+  reservoir_Text text = reservoir_Problem_message(problem);
+  bool is_same = text.size == strlen(expected) && memcmp(text.data, expected, text.size) == 0;
+  reservoir_drop_Text(&text);
+  return is_same;
+}
+
+static void test_small_dam(void) {
+  reservoir_PlanOrProblem made = plan_small_dam(1, 0);
+  EXPECT(made.kind == reservoir_PlanOrProblem_ok && reservoir_Plan_release(&made.ok, 0, 2, 0).value == 1);
+  reservoir_drop_Plan(&made.ok);
+
+  made = plan_small_dam(2, 0);
+  EXPECT(made.kind == reservoir_PlanOrProblem_failed && made.failed.kind == reservoir_Problem_no_release_keeps_pool);
+  EXPECT(made.failed.no_release_keeps_pool.week == 0 && made.failed.no_release_keeps_pool.storage == 2);
+  EXPECT(has_message(&made.failed,
+                     "every release that storage 2 can supply in week 0 was rejected or would draw on the minimum pool"));
+
+  int64_t bad_pools[] = {5, -1, INT64_MAX};
+  for (int i = 0; i < 3; i++) {
+    made = plan_small_dam(0, bad_pools[i]);
+    EXPECT(made.kind == reservoir_PlanOrProblem_failed && made.failed.kind == reservoir_Problem_bad_minimum_pool);
+    EXPECT(made.failed.bad_minimum_pool == 1 && questions == 0);
+    EXPECT(has_message(&made.failed, "the minimum pool in week 1 must be from 0 to the capacity"));
+  }
+}
+
+enum { WEEKS = 52, CAPACITY = 2000, MAX_RELEASE = 150, INFLOWS = 10, REQUIRED = 40, YEARS = 2000 };
+
+// The pool rises from 0 to the capacity by the middle of the year, and then falls.
+static int pool_in(int week) { return CAPACITY - CAPACITY * abs(week - WEEKS / 2) / (WEEKS / 2); }
+
+static int scenario(int i) { return 20 * i + 5; }
+
+static double earnings(int64_t release) { return 1000 * sqrt((double)release); }
+
+static reservoir_F64OrNone earn(void *context, const reservoir_Proposal *proposal) {
+  (void)context;
+  return (reservoir_F64OrNone){.is_some = true, .value = earnings(proposal->release)};
+}
+
+static reservoir_Plan make_large_plan(void) {
+  static double ending_values[CAPACITY + 1];
+  reservoir_Inflow inflows[INFLOWS];
+  reservoir_Week weeks[WEEKS];
+  for (int i = 0; i < INFLOWS; i++) inflows[i] = (reservoir_Inflow){.units = scenario(i), .weight = 1};
+  for (int week = 0; week < WEEKS; week++) {
+    weeks[week] = (reservoir_Week){
+      .inflows = {inflows, INFLOWS, 0}, .required_flow = REQUIRED, .max_release = MAX_RELEASE,
+      .minimum_pool = pool_in(week),
+    };
+  }
+  reservoir_Dam dam = {
+    .capacity = CAPACITY, .weeks = {weeks, WEEKS, 0}, .ending_values = {ending_values, CAPACITY + 1, 0},
+  };
+  reservoir_PlanOrProblem made = reservoir_Plan_new(&dam, earn, NULL);
+  EXPECT(made.kind == reservoir_PlanOrProblem_ok);
+  return made.ok;
+}
+
+static int left_by(int available, int release) {
+  int left = available - (release > REQUIRED ? release : REQUIRED);
+  return left < 0 ? 0 : left > CAPACITY ? CAPACITY : left;
+}
+
+// What a release earns plus the worth of the water that it leaves. It's out of the question if it
+// ends the week below the pool, and lower than releasing nothing would.
+static double worth(int week, int available, int release, const double *later) {
+  int left = left_by(available, release);
+  if (left < pool_in(week) && left < left_by(available, 0)) return -INFINITY;
+  return earnings(release) + later[left];
+}
+
+// Values reach about a million, so this is far above their rounding and far below a unit's worth.
+static bool is_near(double a, double b) { return fabs(a - b) <= 1e-6; }
+
+// Solves the year again, plainly and from its own values, and compares each answer with the plan's.
+static void check_values(const reservoir_Plan *plan) {
+  static double values[WEEKS + 1][CAPACITY + 1];
+  for (int week = WEEKS - 1; week >= 0; week--) {
+    for (int storage = 0; storage <= CAPACITY; storage++) {
+      for (int i = 0; i < INFLOWS; i++) {
+        int available = storage + scenario(i);
+        double best = -INFINITY;
+        for (int release = 0; release <= MAX_RELEASE && release <= available; release++) {
+          double tried = worth(week, available, release, values[week + 1]);
+          if (tried > best) best = tried;
+        }
+        int chosen = (int)reservoir_Plan_release(plan, week, storage, scenario(i)).value;
+        EXPECT(is_near(worth(week, available, chosen, values[week + 1]), best));
+        values[week][storage] += best / INFLOWS;
+      }
+      EXPECT(is_near(reservoir_Plan_value(plan, week, storage).value, values[week][storage]));
+    }
+  }
+}
+
+// The years run from no water at all to floods, and few of their inflows are listed ones.
+static void check_replay(const reservoir_Plan *plan) {
+  static int64_t inflows[YEARS][WEEKS];
+  static reservoir_IntList years[YEARS];
+  for (int year = 0; year < YEARS; year++) {
+    for (int week = 0; week < WEEKS; week++) inflows[year][week] = rand() % (1 + year % 500);
+    years[year] = (reservoir_IntList){inflows[year], WEEKS, 0};
+  }
+  reservoir_ReplayOrProblem run = reservoir_replay_end_to_end(plan, 0, (reservoir_IntListSlice){years, YEARS});
+  EXPECT(run.kind == reservoir_ReplayOrProblem_ok);
+
+  int weeks_below = 0;
+  for (int year = 0; year < YEARS; year++) {
+    for (int week = 0; week < WEEKS; week++) {
+      reservoir_Step step = run.ok.years.data[year].data[week];
+      int64_t river = step.release + step.spill;
+      EXPECT(river >= REQUIRED || step.ending == 0);
+      EXPECT(step.ending >= pool_in(week) || river <= REQUIRED);
+      weeks_below += step.ending < pool_in(week);
+    }
+  }
+  EXPECT(0 < weeks_below && weeks_below < YEARS * WEEKS);
+  reservoir_drop_Replay(&run.ok);
+}
+
+int main(void) {
+  test_small_dam();
+  reservoir_Plan plan = make_large_plan();
+  check_values(&plan);
+  check_replay(&plan);
+  reservoir_drop_Plan(&plan);
+}
