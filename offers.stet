@@ -1,6 +1,7 @@
 // Asks the caller what releases earn, and picks the best of those that it accepts.
 
-import ./optimal { beats_smaller, is_unbeaten, left_by, wastes_nothing, worth_of }
+import ./conditions { ConditionalWeek }
+import ./optimal { beats_smaller, has_water, is_unbeaten, left_by, wastes_nothing, worth_of }
 import ./problem { Problem }
 import ./water { Units }
 
@@ -41,14 +42,27 @@ spec fn was_rejected(week: Int, storage: Int, release: Int) -> Bool {
 }
 
 // Whether the caller's answers in this week really have this problem, in the place that it names.
-pub spec fn answers_have(fault: Problem, week: Int, max_release: Int) -> Bool {
+pub spec fn answers_have(fault: Problem, number: Int, week: ConditionalWeek) -> Bool {
   match fault {
-    :bad_earnings(proposal) => proposal.week == week and had_bad_earnings(proposal)
-    :no_release(state) => state.week == week
-      and every release in 0..min(state.storage, max_release) + 1 {
-        was_rejected(week, state.storage, release)
+    :bad_earnings(proposal) => proposal.week == number and had_bad_earnings(proposal)
+    :no_release(state) => state.week == number
+      and every release in 0..min(state.storage, week.max_release) + 1 {
+        was_rejected(number, state.storage, release)
+      }
+    :no_release_keeps_pool(state) => state.week == number
+      and had_release_within(number, state.storage)
+      and every release in 0..min(state.storage, week.max_release) + 1 {
+        was_rejected(number, state.storage, release)
+          or not optimal.keeps_pool(release, state.storage, week.required_flow, week.minimum_pool)
       }
     else => false
+  }
+}
+
+// Whether the caller accepted some release that this storage could supply with no inflow.
+spec fn had_release_within(week: Int, storage: Int) -> Bool {
+  any ask(asked_week, asked_storage, release, _) returned answer {
+    asked_week == week and asked_storage == storage and release <= storage and answer is not none
   }
 }
 
@@ -126,29 +140,40 @@ pub fn best(
 ) -> Offer? {
   require not later.is_empty()
 
-  claim (result is none) == offers.all(offer => offer.release > available)
+  claim (result is none)
+    == offers.all(offer => not has_water(offer.release, available, required_flow, minimum_pool))
   claim if result is some(chosen) {
-    chosen.release <= available and any offer in offers { identical(offer, chosen) }
+    optimal.is_possible(chosen, offers, available, required_flow, minimum_pool)
   }
 
   // No offer that there's water for is worth more, and no smaller one is as good.
-  claim if result is some(chosen) { is_unbeaten(chosen, offers, available, required_flow, later) }
+  claim if result is some(chosen) {
+    is_unbeaten(chosen, offers, available, required_flow, minimum_pool, later)
+  }
+
   claim if result is some(chosen) and are_smallest_first(offers) {
     beats_smaller(chosen, offers, available, required_flow, later)
   }
 
   // Water that leaves anyway earns all that it can.
   claim if result is some(chosen) {
-    wastes_nothing(chosen, offers, available, required_flow, later.size - 1)
+    wastes_nothing(chosen, offers, available, required_flow, minimum_pool, later.size - 1)
   }
 
   largest = water.largest_release(available, required_flow, minimum_pool)
   var leader: Offer? = none, most = 0.0, kept = 0
   for at, offer in offers {
-    invariant (leader is none) == offers[..at].all(seen => seen.release > available)
+    invariant (leader is none) == offers[..at].all(seen => seen.release > largest)
     invariant if leader is some(chosen) {
-      is_unbeaten(chosen, offers[..at], available, required_flow, later)
-        and wastes_nothing(chosen, offers[..at], available, required_flow, later.size - 1)
+      is_unbeaten(chosen, offers[..at], available, required_flow, minimum_pool, later)
+        and wastes_nothing(
+          chosen,
+          offers[..at],
+          available,
+          required_flow,
+          minimum_pool,
+          later.size - 1,
+        )
         and identical(most, worth_of(chosen, available, required_flow, later))
         and kept == left_by(chosen, available, required_flow, later.size - 1)
     }

@@ -23,9 +23,28 @@ pub spec fn worth_of(offer: Offer, available: Int, required_flow: Int, later: [F
   offer.earnings + (later.get(left_by(offer, available, required_flow, later.size - 1)) else 0.0)
 }
 
+// Whether the week ends with at least its pool, or else with all that the river's required flow
+// leaves. The spillway is left out, since it takes nothing from below the capacity.
+pub spec fn keeps_pool(release: Int, available: Int, required_flow: Int, pool: Int) -> Bool {
+  left = max(available - max(release, required_flow), 0)
+  left >= pool or left == max(available - required_flow, 0)
+}
+
+// Whether there's water for a release, once the pool is held back.
+pub spec fn has_water(release: Int, available: Int, required_flow: Int, pool: Int) -> Bool {
+  release <= available and keeps_pool(release, available, required_flow, pool)
+}
+
 // Whether `chosen` is one of the offers, and there's water for it.
-pub spec fn is_possible(chosen: Offer, accepted: [Offer], available: Int) -> Bool {
-  chosen.release <= available and any offer in accepted { identical(offer, chosen) }
+pub spec fn is_possible(
+  chosen: Offer,
+  accepted: [Offer],
+  available: Int,
+  required_flow: Int,
+  pool: Int,
+) -> Bool {
+  has_water(chosen.release, available, required_flow, pool)
+    and any offer in accepted { identical(offer, chosen) }
 }
 
 // No offer that there's water for is worth more than `chosen`.
@@ -34,10 +53,11 @@ pub spec fn is_unbeaten(
   accepted: [Offer],
   available: Int,
   required_flow: Int,
+  pool: Int,
   later: [F64],
 ) -> Bool {
   every offer in accepted {
-    offer.release > available
+    not has_water(offer.release, available, required_flow, pool)
       or not (worth_of(offer, available, required_flow, later)
         > worth_of(chosen, available, required_flow, later))
   }
@@ -50,10 +70,11 @@ pub spec fn wastes_nothing(
   accepted: [Offer],
   available: Int,
   required_flow: Int,
+  pool: Int,
   capacity: Int,
 ) -> Bool {
   every offer in accepted {
-    offer.release > available
+    not has_water(offer.release, available, required_flow, pool)
       or not earns_more_for_the_water(offer, chosen, available, required_flow, capacity)
   }
 }
@@ -93,12 +114,20 @@ pub spec fn is_best_row(
   storage: Int,
   inflows: [Units],
   required_flow: Int,
+  pool: Int,
   later: [F64],
 ) -> Bool {
   row.size == inflows.size and every column, chosen in row {
-    is_possible(chosen, accepted, storage + inflows[column])
-      and is_unbeaten(chosen, accepted, storage + inflows[column], required_flow, later)
-      and wastes_nothing(chosen, accepted, storage + inflows[column], required_flow, later.size - 1)
+    is_possible(chosen, accepted, storage + inflows[column], required_flow, pool)
+      and is_unbeaten(chosen, accepted, storage + inflows[column], required_flow, pool, later)
+      and wastes_nothing(
+        chosen,
+        accepted,
+        storage + inflows[column],
+        required_flow,
+        pool,
+        later.size - 1,
+      )
       and beats_smaller(chosen, accepted, storage + inflows[column], required_flow, later)
   }
 }

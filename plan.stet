@@ -19,6 +19,9 @@ pub type Plan {
   claim every week in @stages {
     week.size == @conditions and every solved in week { solved.rows.size == @capacity + 1 }
   }
+  claim every week in @stages {
+    every solved in week { solved.minimum_pool <= @capacity }
+  }
 
 // A release that the caller rejects never enters the table.
 spec fn Plan.is_approved(self, dam: ConditionalDam) -> Bool {
@@ -40,7 +43,7 @@ pub spec fn Plan.solves(self, dam: ConditionalDam) -> Bool {
   }
 }
 
-// The plan is for this dam, its conditions, its river and its inflows.
+// The plan is for this dam, its conditions, its river, its pools and its inflows.
 spec fn Plan.is_for(self, dam: ConditionalDam) -> Bool {
   @capacity == dam.capacity
     and @conditions == dam.conditions
@@ -66,9 +69,9 @@ export fn Plan.new(dam: Dam, earn: fn(Proposal) -> F64?) -> Plan fails Problem {
   // These say of a Dam what `Plan.with_conditions` says of its own.
   claim if succeeds { dam.is_valid() }
   claim if fails fault {
-    dam.has(fault)
-      or fault is :overflow(_)
-      or any number, week in dam.weeks { offers.answers_have(fault, number, week.max_release) }
+    dam.has(fault) or fault is :overflow(_) or any number, week in dam.with_one_condition().weeks {
+      offers.answers_have(fault, number, week)
+    }
   }
 
   claim before offers.ask(_, _, _, _) { dam.is_valid() }
@@ -103,7 +106,7 @@ export fn Plan.with_conditions(dam: ConditionalDam, earn: fn(Proposal) -> F64?) 
   claim if fails fault {
     dam.has(fault)
       or fault is :overflow_in(_)
-      or any number, week in dam.weeks { offers.answers_have(fault, number, week.max_release) }
+      or any number, week in dam.weeks { offers.answers_have(fault, number, week) }
   }
 
   // A bad dam is refused before the caller is asked anything.
@@ -208,6 +211,12 @@ export fn Plan.release_in(self, week: Int, storage: Int, condition: Int, inflow:
     release <= storage + inflow and any column, offer in solved.rows[storage] {
       stage.is_column_for(solved.inflows, column, inflow) and offer.release == release
     }
+  }
+
+  // Nothing is sold from below the pool, whether or not the inflow is a listed one.
+  claim if result is some(release) {
+    solved = @stages[week][condition]
+    release <= solved.required_flow or storage + inflow - release >= solved.minimum_pool
   }
 
   if not @has(week, storage, condition) { return none }

@@ -20,7 +20,10 @@ pub proof fn no_table_earns_more(
   rival: [List<Rows>],
   number: Int,
 ) {
-  require dam.is_valid(), plan.solves(dam), is_allowed(rival, plan), 0 <= number <= dam.weeks.size
+  require dam.is_valid(),
+    plan.solves(dam),
+    is_allowed(rival, plan, dam),
+    0 <= number <= dam.weeks.size
   decreases dam.weeks.size - number
 
   claim are_nowhere_above(
@@ -61,7 +64,7 @@ pub proof fn own_table_earns_its_values(plan: Plan, dam: ConditionalDam, number:
   require plan.solves(dam), 0 <= number <= dam.weeks.size
   decreases dam.weeks.size - number
 
-  claim is_allowed(own, plan)
+  claim is_allowed(own, plan, dam)
   claim identical(values_under(own, plan, dam, number), values_at(plan.stages, number, dam))
 
   if number < dam.weeks.size { own_table_earns_its_values(plan, dam, number + 1) }
@@ -83,24 +86,45 @@ pub proof fn one_condition_changes_nothing(weight: F64, values: List<F64>) {
 // One week's releases in one condition, for each storage and column.
 pub type Rows = List<List<Offer>>
 
-// Whether each of the table's releases was accepted and within the limit, and has the water it
-// needs.
-pub spec fn is_allowed(rival: [List<Rows>], plan: Plan) -> Bool {
-  rival.size == plan.stages.size and every number, week in plan.stages {
-    rival[number].size == week.size
-      and every condition, solved in week { are_rows_allowed(rival[number][condition], solved) }
-  }
+// Whether each of the table's releases was accepted and within the limit, has the water it needs,
+// and keeps to its week's pool.
+pub spec fn is_allowed(rival: [List<Rows>], plan: Plan, dam: ConditionalDam) -> Bool {
+  rival.size == plan.stages.size
+    and dam.weeks.size == plan.stages.size
+    and every number, week in plan.stages {
+      rival[number].size == week.size and every condition, solved in week {
+        are_rows_allowed(
+          rival[number][condition],
+          solved,
+          dam.weeks[number].required_flow,
+          dam.weeks[number].minimum_pool,
+        )
+      }
+    }
 }
 
-spec fn are_rows_allowed(rows: [List<Offer>], solved: Stage) -> Bool {
+spec fn are_rows_allowed(
+  rows: [List<Offer>],
+  solved: Stage,
+  required_flow: Int,
+  pool: Int,
+) -> Bool {
   rows.size == solved.offered.size and every storage, row in rows {
-    is_row_allowed(row, solved.offered[storage], storage, solved.inflows)
+    is_row_allowed(row, solved.offered[storage], storage, solved.inflows, required_flow, pool)
   }
 }
 
-spec fn is_row_allowed(row: [Offer], accepted: [Offer], storage: Int, inflows: [Units]) -> Bool {
-  row.size == inflows.size
-    and every column, offer in row { is_possible(offer, accepted, storage + inflows[column]) }
+spec fn is_row_allowed(
+  row: [Offer],
+  accepted: [Offer],
+  storage: Int,
+  inflows: [Units],
+  required_flow: Int,
+  pool: Int,
+) -> Bool {
+  row.size == inflows.size and every column, offer in row {
+    is_possible(offer, accepted, storage + inflows[column], required_flow, pool)
+  }
 }
 
 // For each condition and storage, what following the table from this week on is expected to earn.
@@ -242,7 +266,7 @@ proof fn no_stage_earns_more(
   theirs: [F64],
   ours: [F64],
 ) {
-  require are_rows_allowed(rival, solved),
+  require are_rows_allowed(rival, solved, week.required_flow, week.minimum_pool),
     solved.is_best(week, ours),
     is_nowhere_above(theirs, ours)
 
@@ -281,8 +305,8 @@ proof fn no_row_earns_more(
   spec our_value = expected_value(best, storage, inflows[..columns], week, ours)
 
   require 0 <= columns <= inflows.size, is_nowhere_above(theirs, ours)
-  require is_row_allowed(rival, accepted, storage, inflows)
-  require is_best_row(best, accepted, storage, inflows, week.required_flow, ours)
+  require is_row_allowed(rival, accepted, storage, inflows, week.required_flow, week.minimum_pool)
+  require is_best_row(best, accepted, storage, inflows, week.required_flow, week.minimum_pool, ours)
   require every offer in accepted { offer.earnings.is_finite() }
   decreases columns
 

@@ -230,8 +230,10 @@ spec fn keeps_the_rules(step: Step, plan: Plan, week: Int) -> Bool {
     available == river + step.ending and step.spill >= 0 and step.ending <= plan.capacity
   is_river_first = if available >= required { river >= required } else { step.ending == 0 }
   is_spill_needed = step.spill == 0 or river <= required or step.ending == plan.capacity
+  is_pool_kept = step.ending >= solved.minimum_pool or river <= required
   is_balanced
     and is_river_first
+    and is_pool_kept
     and is_spill_needed
     and step.shortage == max(required - river, 0)
     and plan.release_in(week, step.starting, step.condition, step.inflow) == step.release

@@ -4,7 +4,8 @@ import ./conditions { ConditionalWeek }
 import ./dam { Week, value_limit }
 import ./offers { Offer, Proposal }
 import ./optimal {
-  blend_of, blended, chance_of, expected_value, is_best_row, is_within_limit, share_of, week_in,
+  blend_of, blended, chance_of, expected_value, has_water, is_best_row, is_within_limit, keeps_pool,
+  share_of, week_in,
 }
 import ./problem { ConditionalState, Problem }
 import ./water { Units }
@@ -12,6 +13,8 @@ import ./water { Units }
 // A week's table for one condition.
 pub type Stage {
   pub readonly required_flow: Units,
+  // The rows already keep to this, so only claims read it.
+  pub readonly minimum_pool: ProofOnly<Int>,
   // The inflow that each column is for, driest first.
   pub readonly inflows: List<Units>,
   // A row for each storage, which has the chosen release for each column.
@@ -31,6 +34,10 @@ pub type Stage {
   }
   // The table never asks for water that isn't there.
   claim every storage, row in @rows { can_be_followed(row, storage, @inflows) }
+  // Nor does it draw on the pool for more than the river needs.
+  claim every storage, row in @rows {
+    row_keeps_pool(row, storage, @inflows, @required_flow, @minimum_pool)
+  }
 
 spec fn is_rising(inflows: [Units]) -> Bool {
   every wetter in 0..inflows.size {
@@ -57,6 +64,18 @@ spec fn can_be_followed(row: [Offer], storage: Int, inflows: [Units]) -> Bool {
     and every column, offer in row { offer.release <= storage + inflows[column] }
 }
 
+spec fn row_keeps_pool(
+  row: [Offer],
+  storage: Int,
+  inflows: [Units],
+  required_flow: Int,
+  pool: Int,
+) -> Bool {
+  row.size == inflows.size and every column, offer in row {
+    keeps_pool(offer.release, storage + inflows[column], required_flow, pool)
+  }
+}
+
 // Whether the caller accepted each release in the stage, and each is within the week's limit.
 spec fn Stage.is_approved(self, number: Int, max_release: Int) -> Bool {
   every storage, row in @rows { is_row_approved(row, number, storage, max_release) }
@@ -80,8 +99,15 @@ spec fn Stage.overlooks_nothing(self, number: Int, max_release: Int, wettest: In
 // be worth, if `later` is what water is worth a week later.
 pub spec fn Stage.is_best(self, week: Week, later: [F64]) -> Bool {
   @offered.size == @rows.size and every storage, row in @rows {
-    is_best_row(row, @offered[storage], storage, @inflows, week.required_flow, later)
-      and identical(@values[storage], expected_value(row, storage, @inflows, week, later))
+    is_best_row(
+      row,
+      @offered[storage],
+      storage,
+      @inflows,
+      week.required_flow,
+      week.minimum_pool,
+      later,
+    ) and identical(@values[storage], expected_value(row, storage, @inflows, week, later))
   }
 }
 
@@ -95,11 +121,12 @@ pub spec fn overlook_nothing(stages: [Stage], number: Int, week: ConditionalWeek
   }
 }
 
-// Whether there's a stage for each of the week's conditions, with its river and that condition's
-// inflows.
+// Whether there's a stage for each of the week's conditions, with its river, its pool and that
+// condition's inflows.
 pub spec fn are_for(stages: [Stage], week: ConditionalWeek) -> Bool {
   stages.size == week.outlooks.size and every condition, solved in stages {
     solved.required_flow == week.required_flow
+      and solved.minimum_pool == week.minimum_pool
       and are_columns_of(solved.inflows, week_in(week, week.outlooks[condition]))
   }
 }
@@ -138,7 +165,7 @@ pub fn solve(
   }
 
   claim if fails fault {
-    fault is :overflow_in(_) or offers.answers_have(fault, number, week.max_release)
+    fault is :overflow_in(_) or offers.answers_have(fault, number, week)
   }
 
   claim every offers.ask(asked_week, _, _, _) returned _ { asked_week == number }
@@ -211,7 +238,9 @@ fn add_rows(edit drafts: List<Draft>, week: Size, storage: Units, accepted: [Off
     }
   }
 
-  claim if fails fault { is_true_of_row(fault, week, storage, accepted) }
+  claim if fails fault {
+    any draft in old drafts { is_true_of_row(fault, week, storage, draft.week, accepted) }
+  }
 
   for condition, edit draft in drafts {
     draft.add_row(ConditionalState { week, storage, condition }, accepted)
@@ -224,11 +253,23 @@ spec fn Draft.has_grown_from(self, earlier: Draft, accepted: [Offer]) -> Bool {
     and identical(@stage.offered, earlier.stage.offered + [accepted])
 }
 
-spec fn is_true_of_row(fault: Problem, week: Int, storage: Int, accepted: [Offer]) -> Bool {
+spec fn is_true_of_row(
+  fault: Problem,
+  number: Int,
+  storage: Int,
+  week: Week,
+  accepted: [Offer],
+) -> Bool {
   match fault {
-    :no_release(state) => state.week == week
+    :no_release(state) => state.week == number
       and state.storage == storage
       and accepted.all(offer => offer.release > storage)
+    :no_release_keeps_pool(state) => state.week == number
+      and state.storage == storage
+      and accepted.any(offer => offer.release <= storage)
+      and accepted.all(
+        offer => not has_water(offer.release, storage, week.required_flow, week.minimum_pool)
+      )
     else => fault is :overflow_in(_)
   }
 }
@@ -246,6 +287,7 @@ fn stages_of(take drafts: List<Draft>) -> List<Stage> {
 type Draft { week: Week, later: List<F64>, chances: List<F64>, stage: Stage }
   claim not @later.is_empty() and @week.has_good_amounts()
   claim @stage.required_flow == @week.required_flow and are_columns_of(@stage.inflows, @week)
+  claim @stage.minimum_pool == @week.minimum_pool
   claim are_chances_of(@chances, @stage.inflows, @week)
   claim @stage.is_best(@week, @later)
 
@@ -261,6 +303,7 @@ fn Draft.new(take week: Week, take later: List<F64>) -> Draft {
   chances = column_chances(week, inflows)
   stage = Stage {
     required_flow: week.required_flow,
+    minimum_pool: proof_only(week.minimum_pool),
     inflows,
     rows: [],
     values: [],
@@ -275,7 +318,9 @@ fn Draft.add_row(edit self, at: ConditionalState, accepted: [Offer]) fails Probl
   proved require every offer in accepted { offer.earnings.is_finite() }
 
   claim if succeeds { @has_grown_from(old self, accepted) }
-  claim if fails fault { is_true_of_row(fault, at.week, at.storage, accepted) }
+  claim if fails fault {
+    is_true_of_row(fault, at.week, at.storage, (old self).week, accepted)
+  }
 
   row = choose_row(
     accepted, at.storage, @stage.inflows, @week.required_flow, @week.minimum_pool, @later,
@@ -330,8 +375,15 @@ fn choose_row(
 ) -> List<Offer>? {
   require not later.is_empty()
 
-  claim if result is none { accepted.all(offer => offer.release > storage) }
+  claim if result is none {
+    accepted.all(offer => not has_water(offer.release, storage, required_flow, minimum_pool))
+  }
+
   claim if result is some(row) { can_be_followed(row, storage, inflows) }
+  claim if result is some(row) {
+    row_keeps_pool(row, storage, inflows, required_flow, minimum_pool)
+  }
+
   claim if result is some(row) {
     every chosen in row {
       any offer in accepted { identical(offer, chosen) }
@@ -339,7 +391,7 @@ fn choose_row(
   }
 
   claim if result is some(row) and offers.are_smallest_first(accepted) {
-    is_best_row(row, accepted, storage, inflows, required_flow, later)
+    is_best_row(row, accepted, storage, inflows, required_flow, minimum_pool, later)
   }
 
   var row = List<Offer>()
@@ -439,6 +491,7 @@ pub fn Stage.entry(self, storage: Units, inflow: Units) -> Offer {
   require storage < @rows.size
 
   claim result.release <= storage + inflow
+  claim keeps_pool(result.release, storage + inflow, @required_flow, @minimum_pool)
   claim any column, offer in @rows[storage] {
     is_column_for(@inflows, column, inflow) and identical(offer, result)
   }

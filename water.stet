@@ -1,5 +1,7 @@
 // Where one week's water goes. Planning and replaying both move water only through `route`.
 
+import ./optimal
+
 // An amount of water, in whole storage units of the caller's choosing. A flow is in units per week.
 //
 // An export takes each amount as an Int and checks it, since a Units that's out of range would
@@ -42,5 +44,9 @@ pub fn route(available: Int, release: Units, required_flow: Units, capacity: Uni
 // The most that the turbines may take of the available water. They may always carry the river's
 // required flow, even from below the pool, since that water leaves anyway.
 pub fn largest_release(available: Int, required_flow: Units, minimum_pool: Units) -> Int {
+  claim every release: Units {
+    (release <= result) == optimal.has_water(release, available, required_flow, minimum_pool)
+  }
+
   if available <= required_flow { available } else { max(available - minimum_pool, required_flow) }
 }
