@@ -3,7 +3,8 @@ A library, called from C, that chooses a hydroelectric dam's weekly releases. It
 through a year of uncertain inflows, by stochastic dynamic programming over whole storage units, and
 asks your model what each release earns at each water level. It gives you a release table and the
 value of extra stored water, and replays sample years to find the weeks when the river goes short. If
-dry and wet spells last on your river, [conditions](#dry-and-wet-spells) let it plan for them.
+dry and wet spells last on your river, [conditions](#dry-and-wet-spells) let it plan for them. If
+your licence sets a lowest lake level, give each week a [minimum pool](#minimum-pools).
 
 ## Using it
 Save this as example.c.
@@ -86,7 +87,7 @@ out/reservoir.h describes each field. Weeks, conditions, scenarios and sample ye
   rounding. If the earnings themselves are that large, count all money in a larger unit. Near the
   limit, values go in steps of 0.125, so stay well inside it if smaller differences matter to you.
 - **`earn`** has to accept, at each storage, some release that needs no inflow, which is usually 0.
-  Otherwise planning fails, and says where.
+  It also has to keep to the week's pool. Otherwise planning fails, and says where.
 - **An inflow that isn't one of the week's** gets the release for the next drier one, or for no
   inflow. That's always possible, but may not be the best. To give an inflow its own entry in the
   table, list it with a weight of 0.
@@ -99,6 +100,26 @@ out/reservoir.h describes each field. Weeks, conditions, scenarios and sample ye
 - **Time** grows with weeks × storages × distinct inflows × releases. With 52 weeks, a capacity of
   2,000, 20 inflows and releases up to 150, a plan takes under a second and 50 MB. With 6,000, 40 and
   400, it takes about 10 seconds and 200 MB.
+
+## Minimum pools
+Set `minimum_pool` in a `Week` or a `ConditionalWeek`, from 0 to the capacity. The plan then holds
+water back to end that week with at least so much, counting the week's inflow, however much selling
+it would earn. Values and water values allow for that. A pool of 0 changes nothing.
+- **A pool binds only its own week. To fill the lake ahead of time, raise the earlier weeks' pools.**
+  Otherwise the plan may empty the lake the week before, since water that a pool holds back can't be
+  sold then.
+- **The river still comes first.** Its required flow is met even from below the pool, and the turbines
+  may carry that flow, but no more.
+- **A lake that's too low** keeps all that the river leaves. That isn't a shortage, has no cost and
+  isn't among a replay's threats. To find such weeks, compare each step's `ending` with its pool.
+- **At or below the pool, `earn` has to accept** 0, or some release that the storage can supply and
+  that's within the required flow. If the pool rules out all that it accepts for a week with no
+  inflow, planning fails with `no_release_keeps_pool`, which names the week and the storage.
+- **An unlisted inflow** still gets the release for the next drier one. That keeps to the pool too,
+  but may hold back more than it needs to.
+- **A pool that's out of range** is refused with `bad_minimum_pool`, which names the week.
+- **An older caller** needs only to be recompiled, since an initializer that leaves the field out sets
+  it to 0. But a week that's filled in field by field has to be zeroed first.
 
 ## Dry and wet spells
 A plan without conditions expects every drought to end next week. To do better, give it a
@@ -147,15 +168,18 @@ For any plan that's made, in each of its conditions, and any replay of it:
   its capacity.
 - The river gets its required flow whenever there's enough water. Otherwise nothing is saved. Water
   is spilled only for that flow, or because the reservoir is full.
+- No release that you look up draws on a week's pool for more than the river's required flow, whether
+  or not the inflow is a listed one. A replayed week ends with at least its pool, unless the river got
+  no more than that flow.
 - Your model accepted every release in the table, for that week and storage. None is over the week's
   limit, or needs water that isn't there.
 - Your model is never asked about a week that the year doesn't have, a storage over the capacity or
   a release over the week's limit. With conditions, it's asked only about releases that some
   condition's wettest inflow could supply.
 - Your model is asked about every release that's within the limit and that one of the week's inflows
-  could supply. Of those that it accepts and that there's water for, none is worth more than the
-  table's, and none leaves the same water and earns more. If that leaves a tie, the smallest is
-  chosen.
+  could supply. Of those that it accepts, that there's water for and that keep to the pool, none is
+  worth more than the table's, and none leaves the same water and earns more. If that leaves a tie,
+  the smallest is chosen.
 - No other table of such releases is expected to earn more, from any week, storage and condition to
   the end of the year, after the cost of shortages and counting the water that's left. Neither table
   knows the next condition.
@@ -172,11 +196,12 @@ For any plan that's made, in each of its conditions, and any replay of it:
 - No index is out of range, and no amount of water overflows.
 
 And about refusals:
-- A dam with bad amounts of water, ending values, weights or shortage costs gets no plan, and your
-  model isn't asked anything. Nor does a `ConditionalDam` with 0 conditions, or the wrong number of
-  outlooks, next weights or sets of ending values.
+- A dam with bad amounts of water, pools, ending values, weights or shortage costs gets no plan, and
+  your model isn't asked anything. Nor does a `ConditionalDam` with 0 conditions, or the wrong number
+  of outlooks, next weights or sets of ending values.
 - When planning fails for any reason but `overflow` or `overflow_in`, that reason is true of your dam
-  or your model's answers, at the place that it names.
+  or your model's answers, at the place that it names. A pool is blamed only where your model
+  accepted a release that the storage could supply.
 - A replay is refused exactly when it starts below 0 or over the capacity, or a year has the wrong
   number of weeks, an inflow that's out of range or a condition that doesn't exist, or it gives no
   conditions for a plan that has several. The reason is true, at the place that it names.
@@ -184,8 +209,8 @@ And about refusals:
   table, the inflow is out of range, or the plan has several conditions and you gave none.
 - Nothing inside the library panics, whatever numbers you pass. It can still run out of memory.
 
-optimal.stet defines "worth" and "expected", and proved.stet compares whole tables. Those proofs stop
-here:
+optimal.stet defines "worth", "expected" and keeping to a pool, and proved.stet compares whole tables.
+Those proofs stop here:
 - **Expected values are as doubles add them up,** rounding included. No proof bounds how far that is
   from exact arithmetic. The limit is on values alone, so huge earnings and a huge cost that cancel
   out in the same week can still hide smaller amounts.
@@ -196,9 +221,11 @@ here:
 ## What's only tested
 - That those definitions match the spec. Plans are compared with a search of every future on small
   dams, and with a plain solver in C on ones of 52 weeks and 2,000 units, with and without conditions.
+  The small dams have pools in both kinds, and a large one has them without conditions.
 - That a plan with one condition has exactly the releases, values and replays of one without.
 - That planning fails with `overflow` or `overflow_in` only when a value is beyond the limit, and the
   place it names.
+- That if several storages have no release, the one that's named is the latest week's lowest.
 - That a penalty which is within the limit moves water values only by a little rounding.
 - The words of each message.
 - That the worked example uses no inflow before it has happened.

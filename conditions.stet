@@ -22,6 +22,7 @@ pub data ConditionalWeek {
   required_flow: Int,
   max_release: Int,
   shortage_cost: F64,
+  // The same in every condition.
   minimum_pool: Int = 0,
 }
 
