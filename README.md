@@ -162,43 +162,52 @@ Under such a rule, a week's inflow does bear on the next condition, which the pl
 a rule by the replay, and not by the plan's own values.
 
 ## What's proved
-For any plan that's made, in each of its conditions, and any replay of it:
+These hold for any plan that's made, in each of its conditions, and for any replay of it.
+
+**Water**
 - Starting storage plus inflow equals release, spill and ending storage exactly. Each week starts
   with what the last one left, and end to end so does each year. The reservoir never holds more than
   its capacity.
 - The river gets its required flow whenever there's enough water. Otherwise nothing is saved. Water
   is spilled only for that flow, or because the reservoir is full.
-- No release that you look up draws on a week's pool for more than the river's required flow, whether
-  or not the inflow is a listed one. A replayed week ends with at least its pool, unless the river got
-  no more than that flow.
-- Your model accepted every release in the table, for that week and storage. None is over the week's
-  limit, or needs water that isn't there.
-- Your model is never asked about a week that the year doesn't have, a storage over the capacity or
-  a release over the week's limit. With conditions, it's asked only about releases that some
-  condition's wettest inflow could supply.
-- Your model is asked about every release that's within the limit and that one of the week's inflows
-  could supply. Of those that it accepts, that there's water for and that keep to the pool, none is
-  worth more than the table's, and none leaves the same water and earns more. If that leaves a tie,
-  the smallest is chosen.
-- No other table of such releases is expected to earn more, from any week, storage and condition to
-  the end of the year, after the cost of shortages and counting the water that's left. Neither table
-  knows the next condition.
-- A dam without conditions is planned as a dam with one. A lone condition's next weight, whatever it
-  is, leaves the worth of next week's water as it was.
+- A week ends below its pool only if the river got no more than its required flow. That goes for a
+  replay and for any release that you look up, whether or not you listed the inflow.
+
+**Your model**
+- It accepted every release in the table, for that week and storage. None is over the week's limit,
+  or needs water that isn't there.
+- It's asked about every release that's within the limit, and that the storage and one of the week's
+  inflows could supply. For a `ConditionalDam`, it's asked about no others.
+- It's never asked about a week that the year doesn't have, a storage over the capacity or a release
+  over the week's limit.
+
+**The best releases**
+- A release is *allowed* if your model accepts it, it's within the limit, there's water for it and it
+  keeps to the pool. Its *worth* is what it earns, plus the expected value of the water that it leaves.
+- No allowed release is worth more than the table's, and none leaves the same water and earns more.
+  If that leaves a tie, the smallest is chosen.
+- No other table of allowed releases is expected to earn more, from any week, storage and condition
+  to the end of the year, after the cost of shortages and counting the water that's left. Neither
+  table knows the next condition.
 - A value is what the plan's own table is expected to earn in that sense. A water value is the
   value with one more unit, less the value without it.
-- Every value and ending value is from -1e15 to 1e15.
-- A release that you look up is the entry for that inflow, or else for the next drier of 0 and
-  the week's inflows in that condition. A replay uses that release, and shows the condition, the
-  inflow and what your model said that the release earns.
+- A dam without conditions is planned as a dam with one condition. If there's only one, its next
+  weight makes no difference to what next week's water is worth.
+
+**Lookups and replays**
+- A release that you look up is the table's entry for that inflow. An inflow that isn't listed for
+  that week and condition gets the entry for the next drier one that is, or else for no inflow.
+- A replay uses that release, and shows the condition, the inflow and what your model said that the
+  release earns.
 - A week is reported exactly when the river goes short in it in some sample year, with the right
   count of years and the right worst shortage. Each is reported once, earliest first.
-- No index is out of range, and no amount of water overflows.
 
-And about refusals:
+### Refusals
 - A dam with bad amounts of water, pools, ending values, weights or shortage costs gets no plan, and
-  your model isn't asked anything. Nor does a `ConditionalDam` with 0 conditions, or the wrong number
-  of outlooks, next weights or sets of ending values.
+  your model isn't asked anything. The same goes for a `ConditionalDam` with 0 conditions, or the
+  wrong number of outlooks, next weights or sets of ending values.
+- No plan has a value or an ending value outside -1e15 to 1e15, or earnings that aren't finite. Those
+  are checked on every call that makes a plan.
 - When planning fails for any reason but `overflow` or `overflow_in`, that reason is true of your dam
   or your model's answers, at the place that it names. A pool is blamed only where your model
   accepted a release that the storage could supply.
@@ -207,32 +216,35 @@ And about refusals:
   conditions for a plan that has several. The reason is true, at the place that it names.
 - Looking up a release gives none exactly when the week, the storage or the condition is outside the
   table, the inflow is out of range, or the plan has several conditions and you gave none.
-- Nothing inside the library panics, whatever numbers you pass. It can still run out of memory.
+- Nothing inside the library panics, whatever numbers you pass: no index is out of range, and no
+  amount of water overflows. It can still run out of memory.
 
+### Where the proofs stop
 optimal.stet defines "worth", "expected" and keeping to a pool, and proved.stet compares whole tables.
-Those proofs stop here:
+- **The lake can still end a week below its pool,** even where selling less in an earlier week would
+  have prevented it.
 - **Expected values are as doubles add them up,** rounding included. No proof bounds how far that is
   from exact arithmetic. The limit is on values alone, so huge earnings and a huge cost that cancel
   out in the same week can still hide smaller amounts.
-- **The other tables are of the plan's kind.** They go by week, storage, condition and one of that
-  condition's inflows, and never spill by choice. Weeks' inflows are taken to bear on each other only
-  through the conditions. Nothing says that a release is the best for an inflow that you didn't list.
+- **The plan is compared only with tables of its own kind.** They go by week, storage, condition and
+  one of that condition's inflows, and never spill by choice. Weeks' inflows are taken to bear on each
+  other only through the conditions.
+- **A release may not be the best for an inflow that you didn't list.** The week may keep or spill
+  water that it could have sold.
 
 ## What's only tested
-- That those definitions match the spec. Plans are compared with a search of every future on small
-  dams, and with a plain solver in C on ones of 52 weeks and 2,000 units, with and without conditions.
-  The small dams have pools in both kinds, and a large one has them without conditions.
+- That a good dam gets a plan. The proofs would let planning fail with `overflow` or `overflow_in` for
+  any dam. Tests check that it does so only when a value is beyond the limit, and names the right place.
+- That the proofs' definitions match the spec. Plans are compared with a search of every future on
+  small dams, and with a plain solver in C on ones of 52 weeks and 2,000 units. Both sizes cover
+  conditions and pools, but only the small dams have the two together.
 - That a plan with one condition has exactly the releases, values and replays of one without.
-- That planning fails with `overflow` or `overflow_in` only when a value is beyond the limit, and the
-  place it names.
 - That if several storages have no release, the one that's named is the latest week's lowest.
-- That a penalty which is within the limit moves water values only by a little rounding.
+- That adding the same amount to every ending value, within the limit, moves water values only by a
+  little rounding.
 - The words of each message.
 - That the worked example uses no inflow before it has happened.
 - That each proposal reaches your `earn` intact and at most once, last week first. The proofs are
   about `offers.ask`, the one line that calls it, which is proved never to get a proposal twice.
 - The interface to C, by the programs in hosts/c. test/hosts.sh also checks, from the header, that no
   amount of water can abort a call on its way in.
-
-Whether each of your model's earnings is finite, and whether each value is within the limit, are
-checked on every call.
