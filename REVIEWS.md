@@ -56,3 +56,47 @@ Each rule under README.md's "What's proved" has claims that bear it out. But it 
 no claim promises a good dam a plan: code that always failed with `overflow` would meet them all. Its
 rule on pools could also be read as letting sales take the lake below the pool by the required flow,
 which the claims rule out.
+
+## 2027-01-08, a second review, of e424289
+**No bug found.**
+
+### What I tried
+I looked where the review above didn't, again through C callers of the released library.
+- **Pools and conditions together at full size, with numbers that round.** Four dams had 52 weeks,
+  2,000 units, 3 conditions, rejected releases and some negative prices. By a long double solver of my
+  own, all 8.7 million releases were best, and values were within 1e-9. For each dam, 100,000 drawn
+  years earned the plan's value to within a standard error, and 100,000 years of arbitrary inflows and
+  conditions, end to end, kept the rules on water and pools. Scaling the money and the weights, and
+  reordering the scenarios, changed no release.
+- **Older builds.** One caller got the same questions, releases and values, and the same storages in
+  replays, from a7405f0 (before conditions), cc3394a (before pools) and this build. Planning is about
+  as fast. Replays are as fast as before pools, but took up to 1.7 times as long as before conditions:
+  0.16 seconds against 0.09, for 20,000 years.
+- **Hosts:** a dam in read-only memory that's unmapped once it's planned, lists whose `capacity` is
+  filled in, junk in a rejection's `value`, rounding upward, float traps, flush to zero, a thread with
+  80 KB of stack, and planning again after a `longjmp` out of `earn`. All gave the same plan. Each of
+  the 29 messages puts its numbers in the right places.
+- **A flat price,** and **spells.c on records that have gaps or run dry,** which gave 1 and 2 below.
+
+### For the owner to decide
+None of these breaks a rule in README.md or NOTES.md, but each could hurt a planner.
+1. **At a flat price, rounding breaks the ties, so the unit of money changes the shortages.** Take
+   planner.c's dam and record, with nothing rejected, and plan it once. A unit earns P in every week, a
+   shortage costs 10 × P, and an ending value is P × storage. Replay the 40 years end to end from 170.
+   With P = 55, 15 years go short, by 787 units in all. With P = 55,000, 8 do, by 486. Exact arithmetic,
+   with the smaller release winning ties, gives 9 and 533 for any P. All three plans have the same
+   expected value in units of P, so nothing warns of it. For a small case, take a lake of 10, two weeks
+   with a price of 1 and a release limit of 20, no inflow in week 0, and 0, 1 or 2 equally likely in
+   week 1. Week 0 releases 1 at storage 3, and 0 at every other. NOTES.md judges ties "once rounded".
+   Should releases whose worths differ only by rounding count as tied, or should planners be warned?
+2. **The worked example can mislabel a planner's own record, with no warning.**
+   - On a river that runs dry, where each inflow x becomes 2 × max(x - 10, 0), 1,154 trial weeks follow
+     13 weeks with no inflow at all. It calls 1,064 of them normal, and only 90 dry.
+   - A gap of -9999 is refused in the fitting and trial years, but counts as an inflow in the base
+     years. With years 1 to 5 missing, the dry trial weeks fall from 2,005 to 1,172, and with 1 to 11
+     missing, to 0. The trial's results hardly moved, though.
+3. **A week that can't happen can stop the planning.** Take one week, with a capacity, a pool and a
+   release limit of 4, a certain inflow of 4, and a model that rejects only a release of 0 from a full
+   lake. Releasing 4 would keep the pool, but planning fails with `no_release_keeps_pool`, since with
+   no inflow nothing would. The ticket asks for that, but it means that a flood rule of this kind
+   can't go with a pool at the capacity. A pool of 3 gets a plan.
