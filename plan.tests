@@ -348,6 +348,64 @@ test "a pool below 0 or over the capacity is refused before the caller is asked 
   expect Plan.with_conditions(spells, _ => panic("asked")) fails :bad_minimum_pool(1)
 }
 
+// The second week can sell all the water that there is, so the first gains nothing by selling any.
+fn roomy_dam() -> Dam {
+  dam_of(10, [week_of([0]), week_of([0, 1, 2])].map(week => Week { ..week, max_release: 20 }))
+}
+
+test "water that's worth the same later is kept, whatever the unit of money" {
+  price = each(1.0, 55.0, 55_000.0)
+  plan = Plan.new(roomy_dam(), asked => at_prices(asked, [price, price]))
+  for storage in 0..=10 { expect plan.release(0, storage, 0) == 0 }
+}
+
+test "water that's worth the same later is kept in every condition" {
+  price = each(1.0, 55.0, 55_000.0)
+  plan =
+    Plan.with_conditions(samples.twinned(roomy_dam()), asked => at_prices(asked, [price, price]))
+  for storage in 0..=10 {
+    expect plan.release_in(0, storage, dry, 0) == 0 and plan.release_in(0, storage, wet, 0) == 0
+  }
+}
+
+// A unit earns 1e9, which is 1.75 more than it's worth if it's kept. So each unit that could be
+// sold adds 1 to the margin.
+fn close_call(minimum_pool: Units, added: F64 = 0.0) -> Plan {
+  dam = Dam {
+    ..dam_of(4, [Week { ..week_of([0]), minimum_pool }]),
+    ending_values: List.filled_by(5, storage => 999_999_998.25 * F64(storage) + added),
+  }
+
+  Plan.new(dam, asked => at_prices(asked, [1e9]))
+}
+
+test "the smallest release within the margin is chosen, however large the values are" {
+  expect releases_for(close_call(0, each(0.0, 1e14)), 0, 0) == [0, 1, 1, 2, 2]
+}
+
+test "values go by the best worth, and not by the release that's chosen" {
+  expect values_in(close_call(0), 0, 0) == [0.0, 1e9, 2e9, 3e9, 4e9]
+  expect close_call(0).water_value(0, each(0..4)) == 1e9
+}
+
+test "a release that the pool rules out doesn't widen the margin" {
+  expect releases_for(close_call(1), 0, 0) == [0, 0, 1, 1, 2]
+}
+
+fn releases_at_a_quarter(fixed: F64, required_flow: Units) -> List<Units> {
+  dam = dam_of(4, [Week { ..week_of([0], required_flow), max_release: 2 }])
+  releases_for(Plan.new(dam, asked => fixed + 0.25 * F64(asked.release)), 0, 0)
+}
+
+test "a gain within the margin counts only if it takes no more water" {
+  expect releases_at_a_quarter(1e9, 0) == [0, 0, 0, 0, 0]
+  expect releases_at_a_quarter(1e9, 2) == [0, 1, 2, 2, 2]
+}
+
+test "there's no margin if every release loses money" {
+  expect releases_at_a_quarter(-1e9, 0) == [0, 1, 2, 2, 2]
+}
+
 // The claims only see the questions that go through `offers.ask`, and this sees them all.
 test "the caller is asked about the last week first, and about nothing twice" (small: SmallDam) {
   var asked = List<Proposal>()

@@ -60,6 +60,18 @@ pub fn spells_dam() -> ConditionalDam {
   }
 }
 
+// The same dam with two conditions that are alike, of which the second is twice as likely.
+pub fn twinned(plain: Dam) -> ConditionalDam {
+  var dam = plain.with_one_condition()
+  dam.conditions = 2
+  dam.ending_values = List.filled(2, plain.ending_values)
+  for edit week in dam.weeks {
+    week.outlooks = List.filled(2, Outlook { ..week.outlooks[0], next_weights: [1.0, 2.0] })
+  }
+
+  dam
+}
+
 pub fn five_then_one(proposal: Proposal) -> F64? { at_prices(proposal, [5.0, 1.0]) }
 
 pub fn one_a_unit(proposal: Proposal) -> F64? { F64(proposal.release) }

@@ -20,7 +20,7 @@ END
 
 # conditions.c gives a week's fields by position and leaves out its pool, as an older caller may.
 # -Wextra warns of that.
-for program in tests full_size conditions pools planner spells spells_tests; do
+for program in tests full_size conditions pools flat_price planner spells spells_tests; do
   cc -O2 -Wall -Wextra -iquote dist/c "hosts/c/$program.c" dist/c/reservoir_rt.c \
     dist/c/libreservoir.a -pthread -lm -o "dist/$program"
 done
@@ -29,6 +29,7 @@ dist/tests
 dist/full_size
 dist/conditions
 dist/pools
+dist/flat_price
 
 dist/planner > dist/planner.txt
 grep -q '^Week 51 is short' dist/planner.txt
