@@ -155,6 +155,11 @@ pub fn best(
     beats_smaller(chosen, offers, available, required_flow, later)
   }
 
+  // No water is sold for a gain that's within the margin.
+  claim if result is some(chosen) and are_smallest_first(offers) {
+    optimal.is_the_choice(chosen, chosen, offers, available, required_flow, minimum_pool, later)
+  }
+
   // Water that leaves anyway earns all that it can.
   claim if result is some(chosen) {
     wastes_nothing(chosen, offers, available, required_flow, minimum_pool, later.size - 1)

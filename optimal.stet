@@ -107,6 +107,42 @@ pub spec fn beats_smaller(
   }
 }
 
+// The most that any offer that there's water for earns, or 0 if that's more.
+pub spec fn most_earned(accepted: [Offer], available: Int, required_flow: Int, pool: Int) -> F64 {
+  last = accepted.last() else return 0.0
+  earlier = most_earned(accepted[..accepted.size - 1], available, required_flow, pool)
+  is_more = has_water(last.release, available, required_flow, pool) and last.earnings > earlier
+  if is_more { last.earnings } else { earlier }
+}
+
+// Whether a worth is at most the margin below the best. The margin is a billionth of `earned`.
+pub spec fn is_tied(worth: F64, best_worth: F64, earned: F64) -> Bool {
+  not (best_worth - worth > earned / 1e9)
+}
+
+// Whether `chosen` belongs in the table, if no offer is worth more than `best`. It's tied with
+// that, and any smaller release that's tied leaves the same water and earns less.
+pub spec fn is_the_choice(
+  chosen: Offer,
+  best: Offer,
+  accepted: [Offer],
+  available: Int,
+  required_flow: Int,
+  pool: Int,
+  later: [F64],
+) -> Bool {
+  best_worth = worth_of(best, available, required_flow, later)
+  earned = most_earned(accepted, available, required_flow, pool)
+  is_possible(chosen, accepted, available, required_flow, pool)
+    and is_tied(worth_of(chosen, available, required_flow, later), best_worth, earned)
+    and wastes_nothing(chosen, accepted, available, required_flow, pool, later.size - 1)
+    and every offer in accepted {
+      offer.release >= chosen.release
+        or not is_tied(worth_of(offer, available, required_flow, later), best_worth, earned)
+        or earns_more_for_the_water(chosen, offer, available, required_flow, later.size - 1)
+    }
+}
+
 // Whether the row has the best of the accepted offers for each inflow.
 pub spec fn is_best_row(
   row: [Offer],

@@ -539,6 +539,116 @@ test "no policy that knows only this week's condition is expected to earn more" 
   }
 }
 
+// Sells at one price all year, so that true ties are common. Any other two worths are much more
+// than the margin apart.
+fn plan_at_flat_price(spells: SmallSpells, price: F64) -> Plan {
+  var dam = spells.dam()
+  for edit week in dam.weeks { week.shortage_cost *= price }
+  for edit values in dam.ending_values {
+    for storage, edit value in values { value = price * F64(storage) }
+  }
+
+  Plan.with_conditions(dam, asked => spells.small.earn(asked).map(_ => price * F64(asked.release)))
+}
+
+fn all_releases(plan: Plan) -> List<List<Units>> {
+  rows = plan.stages.flat_map(week => week.flat_map(solved => solved.rows))
+  rows.map(row => row.map(offer => offer.release))
+}
+
+test "the unit of money changes no release" (spells: SmallSpells) {
+  expect all_releases(plan_at_flat_price(spells, each(1e-12, 0.055, 55.0, 55_000.0, 7e11)))
+    == all_releases(plan_at_flat_price(spells, 1.0))
+}
+
+// An allowed release, as the plain model of ties sees it. Money is in whole quarters, so nothing
+// rounds.
+data Tried { release: Int, left: Int, earnings: Int, worth: Int }
+
+fn in_quarters(money: F64) -> Int { (4.0 * money).to_int() else panic("it's within the limit") }
+
+fn try_releases(
+  week: conditions.ConditionalWeek,
+  available: Int,
+  later: [F64],
+  earn: fn(Units) -> F64?,
+) -> List<Tried> {
+  var allowed = List<Tried>()
+  for release in 0..=min(week.max_release, available) {
+    if draws_on_pool(week, available, release) { continue }
+    earnings = in_quarters(earn(release) else continue)
+    left = (available - max(release, week.required_flow)).clamp(0, later.size - 1)
+    allowed.push(Tried { release, left, earnings, worth: earnings + in_quarters(later[left]) })
+  }
+
+  allowed
+}
+
+// Returns the release that the rules on ties call for, and the best worth.
+fn settle(allowed: [Tried]) -> (Int, Int)? {
+  best = try allowed.map(tried => tried.worth).max()
+  most_earned = max(try allowed.map(tried => tried.earnings).max(), 0)
+  chosen = try allowed.first_where(tried => {
+    i128(best - tried.worth) * 1_000_000_000 <= most_earned
+      and not allowed.any(other => other.left == tried.left and other.earnings > tried.earnings)
+  })
+
+  (chosen.release, best)
+}
+
+// A unit is worth about `price` whenever it's sold, give or take a few quarters. Only the first
+// inflow can happen, and each condition lasts, so that no value is rounded.
+fn dam_of_close_calls(spells: SmallSpells, price: F64) -> ConditionalDam {
+  var dam = spells.dam()
+  for edit values in dam.ending_values {
+    for storage, edit value in values { value = price * F64(storage) + value.floor_mod(8.0) / 4.0 }
+  }
+
+  for edit week in dam.weeks {
+    for condition, edit outlook in week.outlooks {
+      for edit inflow in outlook.inflows[1..] { inflow.weight = 0.0 }
+      for next, edit weight in outlook.next_weights {
+        weight = if next == condition { 1.0 } else { 0.0 }
+      }
+    }
+  }
+
+  dam
+}
+
+fn earn_about(fixed: F64, price: F64, small: SmallDam, asked: Proposal) -> F64? {
+  fixed + price * F64(asked.release) + (try small.earn(asked)).floor_mod(16.0) / 4.0
+}
+
+// Worths fall inside the margin, outside it and right on its edge.
+test "each release is the smallest that's tied, and each value is the best worth" (
+  spells: SmallSpells,
+) {
+  (fixed, price) = each((0.0, 1e9), (3e9, 0.0), (-2e9, 1e9), (4e9, -1e9))
+  dam = dam_of_close_calls(spells, price)
+  plan = Plan.with_conditions(dam, asked => earn_about(fixed, price, spells.small, asked))
+  for number, week in dam.weeks {
+    for condition, outlook in week.outlooks {
+      later = plan.stages.get(number + 1).map(next => next[condition].values)
+        else dam.ending_values[condition]
+      for storage in 0..=dam.capacity {
+        for inflow in outlook.inflows {
+          allowed = try_releases(week, storage + inflow.units, later, release => {
+            earn_about(fixed, price, spells.small, Proposal { week: number, storage, release })
+          })
+
+          (chosen, best) = settle(allowed) else panic("some release is always accepted")
+          expect plan.release_in(number, storage, condition, inflow.units) == chosen
+          if inflow.weight > 0.0 {
+            cost = week.shortage_cost * F64(max(week.required_flow - storage - inflow.units, 0))
+            expect plan.value_in(number, storage, condition) == F64(best) / 4.0 - cost
+          }
+        }
+      }
+    }
+  }
+}
+
 test "one condition gives exactly the plan that none does, whatever its weight" (small: SmallDam) {
   var dam = small.dam().with_one_condition()
   weight = each(7.0, 0.1, 1e-320, F64.max_value())
