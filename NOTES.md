@@ -16,9 +16,10 @@ Each rule holds in every condition, even one that can't be reached.
 4. **The table can be followed.** It never asks for water that isn't there or for more than the
    week's limit, and the reservoir never holds more than its capacity.
 5. **The plan never peeks.** A release depends only on its week, storage, condition and inflow. No
-   other policy that keeps to the pools, and knows just those, is expected to earn more, after the
-   cost of shortages and counting the water that's left at the end of the year. This is up to
-   rounding, which rule 7 keeps small.
+   policy that keeps to the pools, and knows just those, is expected to earn more than a value, after
+   the cost of shortages and counting the water that's left at the end of the year. Some allowed
+   table earns just that value, and the plan's own gives up at most the margin in each week. This is
+   up to rounding, which rule 7 keeps small.
 6. **No shortage is hidden.** A week is reported exactly when the river goes short in it in some
    sample year.
 7. **In any plan that's made, every value and ending value is between -1e15 and 1e15,** inclusive.
@@ -31,6 +32,10 @@ Each rule holds in every condition, even one that can't be reached.
 11. **No water is drawn from below a week's minimum pool for the sake of earnings,** in the table or
     in a replay. The week ends with at least its pool, or else with all that the river's required
     flow leaves.
+12. **Each release in the table is within the margin of the best, and is the smallest such release,**
+    except that of releases that leave the same water, the one that earns more wins, however small
+    the difference. The margin is a billionth of the most that any allowed release earns for that
+    entry, or 0 if none earns more than 0. Values and water values go by the best worth.
 
 ## Other rules
 - Water can bypass the turbines at any level. Whatever part of the required flow they don't carry is
@@ -57,8 +62,7 @@ Each rule holds in every condition, even one that can't be reached.
   `no_release` if my model rejected all that the storage can supply, and `no_release_keeps_pool` if
   it accepted some, but the pool rules them out. Neither names a condition, since it's true of them
   all.
-- Of two releases that leave the same water, the one that earns more is chosen, however large the
-  values are. Otherwise, if two are worth the same once rounded, the smaller one is chosen.
+- A release that's rejected, lacks the water or draws on the pool has no bearing on the margin.
 - Earnings are for the storage at the start of the week. They may be negative, and aren't discounted.
 - Earnings that aren't finite end the planning with an error, and don't count as a rejection.
 - Shortage costs and earnings have no limit of their own. An inflow with a weight of 0 is left out

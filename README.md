@@ -101,6 +101,18 @@ out/reservoir.h describes each field. Weeks, conditions, scenarios and sample ye
   2,000, 20 inflows and releases up to 150, a plan takes under a second and 50 MB. With 6,000, 40 and
   400, it takes about 10 seconds and 200 MB.
 
+## Ties
+At a flat price, selling now or later is often worth the same. So that rounding doesn't decide, each
+entry of the table has a **margin**: a billionth of the most that any allowed release earns that week,
+at that storage and inflow. If none earns more than 0, it's 0.
+- **A release is tied** if its worth is at most the margin below the best. The smallest tied release is
+  chosen, which keeps the water for the river.
+- **Of releases that leave the same water,** the one that earns more wins, however small the difference.
+- **Values and water values go by the best worth,** so margins don't build up in them. The table may
+  earn less than a value, by at most the margin in each week.
+- **Rounding can still decide** at the margin's edge, or where values dwarf a week's earnings. That
+  begins once they're about a million times as large, as with a huge shortage cost or ending value.
+
 ## Minimum pools
 Set `minimum_pool` in a `Week` or a `ConditionalWeek`, from 0 to the capacity. The plan then holds
 water back to end that week with at least so much, counting the week's inflow, however much selling
@@ -184,12 +196,12 @@ These hold for any plan that's made, in each of its conditions, and for any repl
 **The best releases**
 - A release is *allowed* if your model accepts it, it's within the limit, there's water for it and it
   keeps to the pool. Its *worth* is what it earns, plus the expected value of the water that it leaves.
-- No allowed release is worth more than the table's, and none leaves the same water and earns more.
-  If that leaves a tie, the smallest is chosen.
-- No other table of allowed releases is expected to earn more, from any week, storage and condition
-  to the end of the year, after the cost of shortages and counting the water that's left. Neither
-  table knows the next condition.
-- A value is what the plan's own table is expected to earn in that sense. A water value is the
+- No allowed release is worth more than the table's by over the [margin](#ties), and none leaves the
+  same water and earns more. The table's is the smallest of which that's true.
+- No table of allowed releases, the plan's own included, is expected to earn more than the plan's
+  value, from any week, storage and condition to the end of the year, after the cost of shortages and
+  counting the water that's left. No table knows the next condition.
+- Some table of allowed releases is expected to earn exactly those values. A water value is the
   value with one more unit, less the value without it.
 - A dam without conditions is planned as a dam with one condition. If there's only one, its next
   weight makes no difference to what next week's water is worth.
@@ -220,12 +232,14 @@ These hold for any plan that's made, in each of its conditions, and for any repl
   amount of water overflows. It can still run out of memory.
 
 ### Where the proofs stop
-optimal.stet defines "worth", "expected" and keeping to a pool, and proved.stet compares whole tables.
+optimal.stet defines "worth", "expected", the margin and keeping to a pool, and proved.stet compares
+whole tables.
 - **The lake can still end a week below its pool,** even where selling less in an earlier week would
   have prevented it.
 - **Expected values are as doubles add them up,** rounding included. No proof bounds how far that is
   from exact arithmetic. The limit is on values alone, so huge earnings and a huge cost that cancel
   out in the same week can still hide smaller amounts.
+- **The margin is proved an entry at a time.** No proof adds up what the table gives up over a year.
 - **The plan is compared only with tables of its own kind.** They go by week, storage, condition and
   one of that condition's inflows, and never spill by choice. Weeks' inflows are taken to bear on each
   other only through the conditions.
@@ -238,6 +252,8 @@ optimal.stet defines "worth", "expected" and keeping to a pool, and proved.stet 
 - That the proofs' definitions match the spec. Plans are compared with a search of every future on
   small dams, and with a plain solver in C on ones of 52 weeks and 2,000 units. Both sizes cover
   conditions and pools, but only the small dams have the two together.
+- That at a flat price, the unit of money changes no release on small dams, and no count of shortages
+  on the fuller example's.
 - That a plan with one condition has exactly the releases, values and replays of one without.
 - That if several storages have no release, the one that's named is the latest week's lowest.
 - That adding the same amount to every ending value, within the limit, moves water values only by a

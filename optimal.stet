@@ -91,33 +91,30 @@ spec fn earns_more_for_the_water(
       == left_by(other, available, required_flow, capacity)
 }
 
-// Each smaller release is worth less than `chosen`, or leaves the same water and earns less.
-pub spec fn beats_smaller(
-  chosen: Offer,
-  accepted: [Offer],
-  available: Int,
-  required_flow: Int,
-  later: [F64],
-) -> Bool {
-  every offer in accepted {
-    offer.release >= chosen.release
-      or earns_more_for_the_water(chosen, offer, available, required_flow, later.size - 1)
-      or not (worth_of(offer, available, required_flow, later)
-        >= worth_of(chosen, available, required_flow, later))
-  }
-}
-
 // The most that any offer that there's water for earns, or 0 if that's more.
 pub spec fn most_earned(accepted: [Offer], available: Int, required_flow: Int, pool: Int) -> F64 {
+  claim result.is_finite() and result >= 0.0
+
   last = accepted.last() else return 0.0
   earlier = most_earned(accepted[..accepted.size - 1], available, required_flow, pool)
   is_more = has_water(last.release, available, required_flow, pool) and last.earnings > earlier
   if is_more { last.earnings } else { earlier }
 }
 
-// Whether a worth is at most the margin below the best. The margin is a billionth of `earned`.
-pub spec fn is_tied(worth: F64, best_worth: F64, earned: F64) -> Bool {
-  not (best_worth - worth > earned / 1e9)
+// An offer is tied if its loss is at most this.
+pub spec fn margin_of(accepted: [Offer], available: Int, required_flow: Int, pool: Int) -> F64 {
+  most_earned(accepted, available, required_flow, pool) / 1e9
+}
+
+// How much less an offer is worth than the best.
+pub spec fn loss(
+  offer: Offer,
+  best: Offer,
+  available: Int,
+  required_flow: Int,
+  later: [F64],
+) -> F64 {
+  worth_of(best, available, required_flow, later) - worth_of(offer, available, required_flow, later)
 }
 
 // Whether `chosen` belongs in the table, if no offer is worth more than `best`. It's tied with
@@ -131,14 +128,13 @@ pub spec fn is_the_choice(
   pool: Int,
   later: [F64],
 ) -> Bool {
-  best_worth = worth_of(best, available, required_flow, later)
-  earned = most_earned(accepted, available, required_flow, pool)
+  margin = margin_of(accepted, available, required_flow, pool)
   is_possible(chosen, accepted, available, required_flow, pool)
-    and is_tied(worth_of(chosen, available, required_flow, later), best_worth, earned)
+    and not loss(chosen, best, available, required_flow, later) > margin
     and wastes_nothing(chosen, accepted, available, required_flow, pool, later.size - 1)
     and every offer in accepted {
       offer.release >= chosen.release
-        or not is_tied(worth_of(offer, available, required_flow, later), best_worth, earned)
+        or not loss(offer, best, available, required_flow, later) <= margin
         or earns_more_for_the_water(chosen, offer, available, required_flow, later.size - 1)
     }
 }
@@ -153,18 +149,26 @@ pub spec fn is_best_row(
   pool: Int,
   later: [F64],
 ) -> Bool {
-  row.size == inflows.size and every column, chosen in row {
-    is_possible(chosen, accepted, storage + inflows[column], required_flow, pool)
-      and is_unbeaten(chosen, accepted, storage + inflows[column], required_flow, pool, later)
-      and wastes_nothing(
-        chosen,
-        accepted,
-        storage + inflows[column],
-        required_flow,
-        pool,
-        later.size - 1,
-      )
-      and beats_smaller(chosen, accepted, storage + inflows[column], required_flow, later)
+  row.size == inflows.size and every column, best in row {
+    is_possible(best, accepted, storage + inflows[column], required_flow, pool)
+      and is_unbeaten(best, accepted, storage + inflows[column], required_flow, pool, later)
+  }
+}
+
+// Whether the row belongs in the table, if `best_row` has the best offer for each inflow.
+pub spec fn is_chosen_row(
+  row: [Offer],
+  best_row: [Offer],
+  accepted: [Offer],
+  storage: Int,
+  inflows: [Units],
+  required_flow: Int,
+  pool: Int,
+  later: [F64],
+) -> Bool {
+  row.size == inflows.size and best_row.size == inflows.size and every column, chosen in row {
+    available = storage + inflows[column]
+    is_the_choice(chosen, best_row[column], accepted, available, required_flow, pool, later)
   }
 }
 

@@ -35,8 +35,9 @@ spec fn Plan.overlooks_nothing(self, dam: ConditionalDam) -> Bool {
     and every number, week in @stages { stage.overlook_nothing(week, number, dam.weeks[number]) }
 }
 
-// None of those is worth more than the table's, by what water is worth in the next week or else at
-// the end of the year. Each value is what the table is expected to earn from there on.
+// The table has the smallest of those that's tied with the best, by what water is worth in the next
+// week or else at the end of the year. Each value is what the best are expected to earn from there
+// on.
 pub spec fn Plan.solves(self, dam: ConditionalDam) -> Bool {
   @stages.size == dam.weeks.size and every number, week in @stages {
     stage.are_best(week, dam.weeks[number], dam.capacity, values_at(@stages, number + 1, dam))
@@ -57,6 +58,9 @@ pub spec fn values_at(stages: [List<Stage>], at: Int, dam: ConditionalDam) -> [L
 }
 
 // Works backward from the last week, and chooses the releases with the highest expected value.
+// A release is tied with the best if it's worth at most the margin less, which is a billionth of
+// the most that any allowed release earns. The smallest tied release is chosen, unless another
+// leaves the same water and earns more. Values go by the best.
 //
 // `earn` returns what a release earns, or none to reject it. It's asked about each proposal at most
 // once. At each storage it has to accept a release that needs no inflow, which is usually 0.

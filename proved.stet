@@ -11,7 +11,7 @@ import ./plan { Plan, values_at }
 import ./stage { Stage }
 import ./water { Units }
 
-// No other table is expected to earn more than the plan's, from any week, storage and condition.
+// No table is expected to earn more than the plan's value, from any week, storage and condition.
 // Planning claims what this requires of the dam and the plan. The rival has a release for each
 // week, condition, storage and column, so like the plan it can't go by the next condition.
 pub proof fn no_table_earns_more(
@@ -57,17 +57,24 @@ pub proof fn no_table_earns_more(
   }
 }
 
-// The plan's own table is one of those rivals, and it earns exactly the plan's values.
-pub proof fn own_table_earns_its_values(plan: Plan, dam: ConditionalDam, number: Int) {
-  spec own = plan.stages.map(week => week.map(solved => solved.rows))
+// The table of the best releases is one of those rivals, and it earns exactly the plan's values.
+pub proof fn some_table_earns_the_values(plan: Plan, dam: ConditionalDam, number: Int) {
+  spec best = plan.stages.map(week => week.map(solved => solved.best_rows))
 
   require plan.solves(dam), 0 <= number <= dam.weeks.size
   decreases dam.weeks.size - number
 
-  claim is_allowed(own, plan, dam)
-  claim identical(values_under(own, plan, dam, number), values_at(plan.stages, number, dam))
+  claim is_allowed(best, plan, dam)
+  claim identical(values_under(best, plan, dam, number), values_at(plan.stages, number, dam))
 
-  if number < dam.weeks.size { own_table_earns_its_values(plan, dam, number + 1) }
+  if number < dam.weeks.size { some_table_earns_the_values(plan, dam, number + 1) }
+}
+
+// The plan's own table is a rival too, so it earns no more than the values.
+pub proof fn own_table_is_allowed(plan: Plan, dam: ConditionalDam) {
+  require plan.solves(dam)
+
+  claim is_allowed(plan.stages.map(week => week.map(solved => solved.rows)), plan, dam)
 }
 
 // A lone condition follows itself for certain, whatever its weight. So each week is solved by the
@@ -277,7 +284,7 @@ proof fn no_stage_earns_more(
   } by {
     no_row_earns_more(
       row,
-      solved.rows[storage],
+      solved.best_rows[storage],
       solved.offered[storage],
       storage,
       solved.inflows,

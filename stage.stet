@@ -4,8 +4,8 @@ import ./conditions { ConditionalWeek }
 import ./dam { Week, value_limit }
 import ./offers { Offer, Proposal }
 import ./optimal {
-  blend_of, blended, chance_of, expected_value, has_water, is_best_row, is_within_limit, keeps_pool,
-  share_of, week_in,
+  blend_of, blended, chance_of, expected_value, has_water, is_best_row, is_chosen_row,
+  is_within_limit, keeps_pool, share_of, week_in,
 }
 import ./problem { ConditionalState, Problem }
 import ./water { Units }
@@ -21,6 +21,8 @@ pub type Stage {
   pub readonly rows: List<List<Offer>>,
   // For each storage, what the rest of the year is expected to be worth as this week begins.
   pub readonly values: List<F64>,
+  // Like `rows`, but with the offers that are worth most, which the values go by.
+  pub readonly best_rows: ProofOnly<List<List<Offer>>>,
   // For each storage, the offers that its row was chosen from.
   pub readonly offered: ProofOnly<List<List<Offer>>>,
 }
@@ -95,19 +97,15 @@ spec fn Stage.overlooks_nothing(self, number: Int, max_release: Int, wettest: In
   }
 }
 
-// Whether each release is the best of those offered, and each value is what its row is expected to
-// be worth, if `later` is what water is worth a week later.
+// Whether each value is what the best of the offers are expected to be worth, and each release is
+// the smallest that's tied with the best, if `later` is what water is worth a week later.
 pub spec fn Stage.is_best(self, week: Week, later: [F64]) -> Bool {
-  @offered.size == @rows.size and every storage, row in @rows {
-    is_best_row(
-      row,
-      @offered[storage],
-      storage,
-      @inflows,
-      week.required_flow,
-      week.minimum_pool,
-      later,
-    ) and identical(@values[storage], expected_value(row, storage, @inflows, week, later))
+  (flow, pool) = (week.required_flow, week.minimum_pool)
+  @offered.size == @rows.size and @best_rows.size == @rows.size and every storage, row in @rows {
+    best_row = @best_rows[storage]
+    is_best_row(best_row, @offered[storage], storage, @inflows, flow, pool, later)
+      and is_chosen_row(row, best_row, @offered[storage], storage, @inflows, flow, pool, later)
+      and identical(@values[storage], expected_value(best_row, storage, @inflows, week, later))
   }
 }
 
@@ -307,6 +305,7 @@ fn Draft.new(take week: Week, take later: List<F64>) -> Draft {
     inflows,
     rows: [],
     values: [],
+    best_rows: proof_only([]),
     offered: proof_only([]),
   }
 
@@ -322,14 +321,15 @@ fn Draft.add_row(edit self, at: ConditionalState, accepted: [Offer]) fails Probl
     is_true_of_row(fault, at.week, at.storage, (old self).week, accepted)
   }
 
-  row = choose_row(
+  (row, best_row) = choose_row(
     accepted, at.storage, @stage.inflows, @week.required_flow, @week.minimum_pool, @later,
   ) else fail why_no_release(problem.State { week: at.week, storage: at.storage }, accepted)
 
-  value = row_value(row, at.storage, @stage.inflows, @chances, @week, @later)
+  value = row_value(best_row, at.storage, @stage.inflows, @chances, @week, @later)
   if not value.abs() <= value_limit { fail :overflow_in(at) }
   @stage.rows.push(row)
   @stage.values.push(value)
+  @stage.best_rows = proof_only(@stage.best_rows + [best_row])
   @stage.offered = proof_only(@stage.offered + [accepted])
 }
 
@@ -364,7 +364,8 @@ fn blend(next_weights: [F64], capacity: Units, later: [List<F64>]) -> List<F64> 
   sums
 }
 
-// Returns the best offer for each inflow, or none if one of them leaves too little water for any.
+// Returns the chosen offer for each inflow and the best offer for each, or none if one of the
+// inflows leaves too little water for any.
 fn choose_row(
   accepted: [Offer],
   storage: Units,
@@ -372,34 +373,42 @@ fn choose_row(
   required_flow: Units,
   minimum_pool: Units,
   later: [F64],
-) -> List<Offer>? {
+) -> (List<Offer>, List<Offer>)? {
   require not later.is_empty()
+  proved require offers.are_smallest_first(accepted)
 
   claim if result is none {
     accepted.all(offer => not has_water(offer.release, storage, required_flow, minimum_pool))
   }
 
-  claim if result is some(row) { can_be_followed(row, storage, inflows) }
-  claim if result is some(row) {
+  claim if result is some((row, _)) { can_be_followed(row, storage, inflows) }
+  claim if result is some((row, _)) {
     row_keeps_pool(row, storage, inflows, required_flow, minimum_pool)
   }
 
-  claim if result is some(row) {
+  claim if result is some((row, _)) {
     every chosen in row {
       any offer in accepted { identical(offer, chosen) }
     }
   }
 
-  claim if result is some(row) and offers.are_smallest_first(accepted) {
-    is_best_row(row, accepted, storage, inflows, required_flow, minimum_pool, later)
+  claim if result is some((row, best_row)) {
+    is_best_row(best_row, accepted, storage, inflows, required_flow, minimum_pool, later)
+      and is_chosen_row(
+        row, best_row, accepted, storage, inflows, required_flow, minimum_pool, later,
+      )
   }
 
-  var row = List<Offer>()
+  var row = List<Offer>(), best_row = List<Offer>()
+  row.reserve(inflows.size)
+  best_row.reserve(inflows.size)
   for inflow in inflows {
-    row.push(try offers.best(accepted, storage + inflow, required_flow, minimum_pool, later))
+    choice = try offers.choose(accepted, storage + inflow, required_flow, minimum_pool, later)
+    row.push(choice.chosen)
+    best_row.push(choice.best)
   }
 
-  row
+  (row, best_row)
 }
 
 // What the rest of the year is expected to be worth, if the week begins with `storage` and follows

@@ -4,6 +4,7 @@
 #include <string.h>
 #include "expect.h"
 #include "reservoir.h"
+#include "ties.h"
 
 enum { DRY, WET };
 
@@ -133,9 +134,9 @@ static reservoir_Plan make_large_plan(void) {
   return made.ok;
 }
 
-// What a release earns, less the cost of a shortage, plus the worth of what it leaves in whichever
-// condition comes next.
-static double worth(int week, int storage, int condition, int inflow, int release) {
+// A release is worth what it earns, less the cost of a shortage, plus the worth of what it leaves in
+// whichever condition comes next.
+static Tried try_release(int week, int storage, int condition, int inflow, int release) {
   int left = storage + inflow - (release > REQUIRED ? release : REQUIRED);
   double now = earnings(storage, release) + (left < 0 ? SHORTAGE_COST * left : 0), later = 0, total = 0;
   int kept = left < 0 ? 0 : left > CAPACITY ? CAPACITY : left;
@@ -143,25 +144,25 @@ static double worth(int week, int storage, int condition, int inflow, int releas
     later += next_weights[week][condition][next] * values[week + 1][next][kept];
     total += next_weights[week][condition][next];
   }
-  return now + later / total;
+  return (Tried){earnings(storage, release), kept, now + later / total};
 }
 
 // Values reach a few million, so this is far above their rounding and far below a unit's worth.
 static bool is_near(double a, double b) { return fabs(a - b) <= 1e-6; }
 
-// Tries every release for each inflow, and expects the table's to be as good as the best.
+// Tries every release for each inflow, and expects the table's to be the smallest that's tied.
 static void check_row(const reservoir_Plan *plan, int week, int storage, int condition) {
   double sum = 0, total = 0;
   for (int i = 0; i < INFLOWS; i++) {
     int inflow = (int)inflows[condition][i].units;
-    double best = -INFINITY;
+    Tried tried[MAX_RELEASE + 1];
+    int count = 0;
     for (int release = 0; release <= MAX_RELEASE && release <= storage + inflow; release++) {
-      double tried = worth(week, storage, condition, inflow, release);
-      if (tried > best) best = tried;
+      tried[count++] = try_release(week, storage, condition, inflow, release);
     }
     int chosen = (int)reservoir_Plan_release_in(plan, week, storage, condition, inflow).value;
-    EXPECT(is_near(worth(week, storage, condition, inflow, chosen), best));
-    sum += inflows[condition][i].weight * best;
+    EXPECT(is_the_choice(chosen, tried, count));
+    sum += inflows[condition][i].weight * best_worth(tried, count);
     total += inflows[condition][i].weight;
   }
   values[week][condition][storage] = sum / total;

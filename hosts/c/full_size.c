@@ -3,6 +3,7 @@
 #include <stdlib.h>
 #include "expect.h"
 #include "reservoir.h"
+#include "ties.h"
 
 enum { WEEKS = 52, CAPACITY = 2000, MAX_RELEASE = 150, INFLOWS = 20, REQUIRED = 60, YEARS = 2000 };
 enum { SHORTAGE_COST = 900 };
@@ -54,18 +55,19 @@ static void check_table(const reservoir_Plan *plan) {
   }
 }
 
-// What a release earns, less the cost of a shortage, plus the worth of the water that it leaves.
-static double worth(double earnings, int available, int release, const double *later) {
+// A release is worth what it earns, less the cost of a shortage, plus the worth of the water that it leaves.
+static Tried try_release(double earnings, int available, int release, const double *later) {
   int left = available - (release > REQUIRED ? release : REQUIRED);
-  if (left < 0) return earnings + SHORTAGE_COST * left + later[0];
-  return earnings + later[left > CAPACITY ? CAPACITY : left];
+  if (left < 0) return (Tried){earnings, 0, earnings + SHORTAGE_COST * left + later[0]};
+  if (left > CAPACITY) left = CAPACITY;
+  return (Tried){earnings, left, earnings + later[left]};
 }
 
 // Values reach a few million, so this is far above their rounding and far below a unit's worth.
 static bool is_near(double a, double b) { return fabs(a - b) <= 1e-6; }
 
-// Tries every release for each inflow, expects the table's to be as good as the best, and returns
-// the expected value.
+// Tries every release for each inflow, expects the table's to be the smallest that's tied, and
+// returns the expected value.
 static double check_row(const reservoir_Plan *plan, int week, int storage, const double *later) {
   reservoir_F64OrNone answers[MAX_RELEASE + 1];
   for (int release = 0; release <= MAX_RELEASE; release++) {
@@ -76,15 +78,15 @@ static double check_row(const reservoir_Plan *plan, int week, int storage, const
   for (int i = 0; i < INFLOWS; i++) {
     reservoir_Inflow inflow = scenario(i);
     int available = storage + (int)inflow.units;
-    double best = -INFINITY;
+    Tried tried[MAX_RELEASE + 1];
+    int count = 0;
     for (int release = 0; release <= MAX_RELEASE && release <= available; release++) {
-      if (!answers[release].is_some) continue;
-      double total = worth(answers[release].value, available, release, later);
-      if (total > best) best = total;
+      tried[count++] = try_release(answers[release].value, available, release, later);
+      if (!answers[release].is_some) tried[release].worth = -INFINITY;
     }
     int chosen = (int)reservoir_Plan_release(plan, week, storage, inflow.units).value;
-    EXPECT(is_near(worth(answers[chosen].value, available, chosen, later), best));
-    sum += inflow.weight * best;
+    EXPECT(is_the_choice(chosen, tried, count));
+    sum += inflow.weight * best_worth(tried, count);
     weights += inflow.weight;
   }
   return sum / weights;

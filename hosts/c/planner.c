@@ -125,4 +125,5 @@ int main(void) {
   print_table(&plan, &model);
   print_replay(&plan, &model);
   reservoir_drop_Plan(&plan);
+  return 0;
 }

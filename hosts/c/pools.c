@@ -4,6 +4,7 @@
 #include <string.h>
 #include "expect.h"
 #include "reservoir.h"
+#include "ties.h"
 
 static int questions;
 
@@ -113,14 +114,15 @@ static void check_values(const reservoir_Plan *plan) {
     for (int storage = 0; storage <= CAPACITY; storage++) {
       for (int i = 0; i < INFLOWS; i++) {
         int available = storage + scenario(i);
-        double best = -INFINITY;
+        Tried tried[MAX_RELEASE + 1];
+        int count = 0;
         for (int release = 0; release <= MAX_RELEASE && release <= available; release++) {
-          double tried = worth(week, available, release, values[week + 1]);
-          if (tried > best) best = tried;
+          double total = worth(week, available, release, values[week + 1]);
+          tried[count++] = (Tried){earnings(release), left_by(available, release), total};
         }
         int chosen = (int)reservoir_Plan_release(plan, week, storage, scenario(i)).value;
-        EXPECT(is_near(worth(week, available, chosen, values[week + 1]), best));
-        values[week][storage] += best / INFLOWS;
+        EXPECT(is_the_choice(chosen, tried, count));
+        values[week][storage] += best_worth(tried, count) / INFLOWS;
       }
       EXPECT(is_near(reservoir_Plan_value(plan, week, storage).value, values[week][storage]));
     }
