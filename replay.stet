@@ -28,11 +28,16 @@ pub data Step {
 // A week in which the river went short in at least one sample year.
 pub data Threat { week: Size, years_short: Size, worst_shortage: Units }
 
+// A week that ended below its minimum pool in at least one sample year. That isn't a shortage.
+pub data UnderPool { week: Size, years_under: Size, worst_depth: Units }
+
 pub data Replay {
   // For each sample year, a step for each week.
   years: List<List<Step>>,
   // Earliest week first.
   threats: List<Threat>,
+  // Earliest week first. Use it to see which earlier pools to raise.
+  under_pool: List<UnderPool>,
 }
 
 // Replays each sample year, which has an inflow for each of the plan's weeks. Every year begins
@@ -148,7 +153,7 @@ fn replay_years<T: Recorded>(plan: Plan, start: Int, years: [List<T>], run: Run)
   }
 
   threats = find_threats(replayed, plan.stages.size)
-  Replay { years: replayed, threats }
+  Replay { years: replayed, threats, under_pool: [] }
 }
 
 spec fn in_condition_0(years: [List<Int>]) -> [List<Sample>] {

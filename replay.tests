@@ -54,7 +54,7 @@ test "a river that gets exactly its flow isn't threatened" {
 }
 
 test "no sample years show no threats" {
-  expect replay(three_weeks(), 0, []) == Replay { years: [], threats: [] }
+  expect replay(three_weeks(), 0, []) == Replay { years: [], threats: [], under_pool: [] }
 }
 
 test "a replay that doesn't fit the plan is refused" {
@@ -98,7 +98,8 @@ test "end to end, each year begins with what the year before left" {
 
 test "years with no weeks can be run end to end" {
   plan = Plan.new(dam_of(2, []), _ => none)
-  expect replay_end_to_end(plan, 1, [[], []]) == Replay { years: [[], []], threats: [] }
+  expect replay_end_to_end(plan, 1, [[], []])
+    == Replay { years: [[], []], threats: [], under_pool: [] }
 }
 
 test "years that are run end to end are refused like any others" {
@@ -141,6 +142,55 @@ test "the river comes before the pool, and the turbines take no more than its fl
   shown = replay(plan, 5, [[0, 0, 0]])
   expect shown.years[0].map(amounts) == [[5, 0, 2, 0, 3, 0], [3, 0, 2, 0, 1, 0], [1, 0, 1, 0, 0, 1]]
   expect shown.threats == [Threat { week: 2, years_short: 1, worst_shortage: 1 }]
+}
+
+// Two weeks with no inflow, whose river needs 2 units. The first pays more, so it sells all that's
+// above its pool.
+fn licensed_dam(minimum_pool: Units) -> Dam {
+  dam_of(10, List.filled(2, Week { ..week_of([0], 2, 1000.0), max_release: 10, minimum_pool }))
+}
+
+fn endings(shown: Replay) -> List<List<Units>> {
+  shown.years.map(steps => steps.map(step => step.ending))
+}
+
+test "a week that ends under its pool is listed, and isn't a threat" {
+  shown = replay(Plan.new(licensed_dam(5), five_then_one), 10, [[0, 0]])
+  expect endings(shown) == [[5, 3]] and shown.threats == []
+  expect shown.under_pool == [UnderPool { week: 1, years_under: 1, worst_depth: 2 }]
+}
+
+const lean_years: List<List<Int>> = [[0, 0], [0, 1], [0, 2]]
+
+fn expect_of_lean_years(apart: Replay, joined: Replay) {
+  expect apart.under_pool == [UnderPool { week: 1, years_under: 2, worst_depth: 2 }]
+  expect apart.threats == []
+  expect endings(joined) == [[5, 3], [1, 0], [0, 0]]
+  expect joined.under_pool == [
+    UnderPool { week: 0, years_under: 2, worst_depth: 5 },
+    UnderPool { week: 1, years_under: 3, worst_depth: 5 },
+  ]
+
+  expect joined.threats == [Threat { week: 0, years_short: 1, worst_shortage: 2 }]
+}
+
+test "each week that's under its pool has how many years were, and the deepest of them" {
+  plan = Plan.new(licensed_dam(5), five_then_one)
+  expect_of_lean_years(replay(plan, 10, lean_years), replay_end_to_end(plan, 10, lean_years))
+}
+
+test "the same weeks are under their pools in conditions that are alike" {
+  plan = Plan.with_conditions(samples.twinned(licensed_dam(5)), five_then_one)
+  years = lean_years.map(year => year.map(inflow => Sample { condition: each(dry, wet), inflow }))
+  expect_of_lean_years(
+    replay_with_conditions(plan, 10, years),
+    replay_end_to_end_with_conditions(plan, 10, years),
+  )
+}
+
+test "with no pools, no week is under one, even if it goes short" {
+  shown = replay_end_to_end(Plan.new(licensed_dam(0), five_then_one), 10, lean_years)
+  expect shown.under_pool == [] and shown.threats != []
 }
 
 test "a replay that gives no conditions doesn't guess them" {
