@@ -179,7 +179,10 @@ spec fn is_true_replay(
   are_true_threats = reports_every_shortage(shown.threats, shown.years, plan.stages.size)
     and every threat in shown.threats { is_accurate(threat, shown.years) }
 
-  are_true_accounts and are_true_threats and are_in_order(shown.threats)
+  are_true_accounts
+    and are_true_threats
+    and are_in_order(shown.threats)
+    and are_the_weeks_under(shown.under_pool, plan, shown.years)
 }
 
 // End to end, no water appears or vanishes between one year and the next.
@@ -338,4 +341,28 @@ fn find_threats(years: [List<Step>], weeks: Size) -> List<Threat> {
   }
 
   threats
+}
+
+// A week is listed exactly when it ends below its pool in some year, once and earliest first.
+spec fn are_the_weeks_under(listed: [UnderPool], plan: Plan, years: [List<Step>]) -> Bool {
+  (every week in 0..plan.stages.size {
+    listed.any(under => under.week == week) == years.any(steps => depth_in(plan, steps, week) > 0)
+  })
+    and (every under in listed { is_truly_under(under, plan, years) })
+    and every at in 1..listed.size { listed[at - 1].week < listed[at].week }
+}
+
+spec fn is_truly_under(under: UnderPool, plan: Plan, years: [List<Step>]) -> Bool {
+  under.years_under > 0
+    and under.years_under == years.count(steps => depth_in(plan, steps, under.week) > 0)
+    and years.all(steps => depth_in(plan, steps, under.week) <= under.worst_depth)
+    and years.any(steps => depth_in(plan, steps, under.week) == under.worst_depth)
+}
+
+// How far the week ended below its pool, which is negative if it ended above.
+spec fn depth_in(plan: Plan, steps: [Step], week: Int) -> Int {
+  step = steps.get(week) else return 0
+  stages = plan.stages.get(week) else return 0
+  solved = stages.get(step.condition) else return 0
+  solved.minimum_pool - step.ending
 }

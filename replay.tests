@@ -292,6 +292,39 @@ test "a week ends below its pool only if the river got no more than its required
   }
 }
 
+// This goes by the pools that the caller gave, where the claims go by the plan's copy of them.
+test "the weeks that are listed are just those that end below their pools" (
+  spells: SmallSpells,
+  start: Few,
+  drawn: List<[(Few, Few); 3]>,
+) {
+  dam = SmallSpells { ..spells, small: SmallDam { ..spells.small, has_pools: true } }.dam()
+  plan = Plan.with_conditions(dam, proposal => spells.small.earn(proposal))
+  years = drawn.map(year => year[..].map(((pick, inflow)) => Sample {
+    condition: pick % dam.conditions,
+    inflow,
+  }))
+
+  first = min(start, dam.capacity)
+  shown = each(
+    replay_with_conditions(plan, first, years),
+    replay_end_to_end_with_conditions(plan, first, years),
+  )
+
+  var expected = List<UnderPool>()
+  for week, given in dam.weeks {
+    low = shown.years.map(steps => steps[week].ending).filter(ending => ending < given.minimum_pool)
+    lowest = low.min() else continue
+    expected.push(UnderPool {
+      week,
+      years_under: low.size,
+      worst_depth: given.minimum_pool - lowest,
+    })
+  }
+
+  expect shown.under_pool == expected
+}
+
 test "replaying every possible year averages to the plan's value" (small: SmallDam, start: Few) {
   dam = small.dam()
   plan = Plan.new(dam, proposal => small.earn(proposal))

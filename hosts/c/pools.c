@@ -129,6 +129,23 @@ static void check_values(const reservoir_Plan *plan) {
   }
 }
 
+static void check_weeks_under(const reservoir_Replay *shown) {
+  size_t listed = 0;
+  for (int week = 0; week < WEEKS; week++) {
+    int64_t years_under = 0, worst_depth = 0;
+    for (int year = 0; year < YEARS; year++) {
+      int64_t depth = pool_in(week) - shown->years.data[year].data[week].ending;
+      years_under += depth > 0;
+      if (depth > worst_depth) worst_depth = depth;
+    }
+    if (years_under == 0) continue;
+    EXPECT(listed < shown->under_pool.size);
+    reservoir_UnderPool under = shown->under_pool.data[listed++];
+    EXPECT(under.week == week && under.years_under == years_under && under.worst_depth == worst_depth);
+  }
+  EXPECT(listed == shown->under_pool.size);
+}
+
 // The years run from no water at all to floods, and few of their inflows are listed ones.
 static void check_replay(const reservoir_Plan *plan) {
   static int64_t inflows[YEARS][WEEKS];
@@ -151,6 +168,7 @@ static void check_replay(const reservoir_Plan *plan) {
     }
   }
   EXPECT(0 < weeks_below && weeks_below < YEARS * WEEKS);
+  check_weeks_under(&run.ok);
   reservoir_drop_Replay(&run.ok);
 }
 
