@@ -36,6 +36,8 @@ Each rule holds in every condition, even one that can't be reached.
     except that of releases that leave the same water, the one that earns more wins, however small
     the difference. The margin is a billionth of the most that any allowed release earns for that
     entry, or 0 if none earns more than 0. Values and water values go by the best worth.
+13. **No week under its pool is hidden.** Every kind of replay lists a week exactly when it ends below
+    its pool in some sample year, with the right count and depth, and apart from the threats.
 
 ## Other rules
 - Water can bypass the turbines at any level. Whatever part of the required flow they don't carry is

@@ -71,7 +71,7 @@ it in the same way.
 | `reservoir_Plan_release` | The table's release for a week, a starting storage and that week's inflow |
 | `reservoir_Plan_value` | What the rest of the year is expected to be worth, for a week and a storage |
 | `reservoir_Plan_water_value` | What one more stored unit adds to that |
-| `reservoir_replay` | Each week of each sample year, and the weeks in which any of them went short |
+| `reservoir_replay` | Each week of each sample year, and the weeks in which any of them went short or ended under its pool |
 | `reservoir_replay_end_to_end` | The same, but each year after the first begins with what the one before left |
 
 out/reservoir.h describes each field. Weeks, conditions, scenarios and sample years are counted from 0.
@@ -123,7 +123,11 @@ it would earn. Values and water values allow for that. A pool of 0 changes nothi
 - **The river still comes first.** Its required flow is met even from below the pool, and the turbines
   may carry that flow, but no more.
 - **A lake that's too low** keeps all that the river leaves. That isn't a shortage, has no cost and
-  isn't among a replay's threats. To find such weeks, compare each step's `ending` with its pool.
+  isn't among a replay's threats.
+- **Use a replay's `under_pool` to see which earlier pools to raise,** since entering your licence's
+  levels isn't enough to keep to them. It lists each week that ended below its pool in some sample
+  year, earliest first, with `years_under` and `worst_depth`. Ending exactly at the pool doesn't count.
+  Raise the pools of the weeks before a listed one, and then plan and replay again.
 - **At or below the pool, `earn` has to accept** 0, or some release that the storage can supply and
   that's within the required flow. If the pool rules out all that it accepts for a week with no
   inflow, planning fails with `no_release_keeps_pool`, which names the week and the storage.
@@ -211,8 +215,10 @@ These hold for any plan that's made, in each of its conditions, and for any repl
   that week and condition gets the entry for the next drier one that is, or else for no inflow.
 - A replay uses that release, and shows the condition, the inflow and what your model said that the
   release earns.
-- A week is reported exactly when the river goes short in it in some sample year, with the right
+- A week is a threat exactly when the river goes short in it in some sample year, with the right
   count of years and the right worst shortage. Each is reported once, earliest first.
+- A week is listed as under its pool exactly when it ends below that in some sample year, with the
+  right count of years and the right worst depth. Each is listed once, earliest first.
 
 ### Refusals
 - A dam with bad amounts of water, pools, ending values, weights or shortage costs gets no plan, and

@@ -28,7 +28,7 @@ pub data Week {
   shortage_cost: F64,
   // The least storage to end the week with, from 0 to the capacity. Only the river's required flow
   // may draw on it. It binds this week alone, so to fill the lake ahead of time, raise the earlier
-  // weeks' pools too.
+  // weeks' pools too. A replay's `under_pool` shows where that's needed.
   minimum_pool: Int = 0,
 }
 

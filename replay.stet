@@ -153,7 +153,8 @@ fn replay_years<T: Recorded>(plan: Plan, start: Int, years: [List<T>], run: Run)
   }
 
   threats = find_threats(replayed, plan.stages.size)
-  Replay { years: replayed, threats, under_pool: [] }
+  under_pool = find_weeks_under(plan, replayed)
+  Replay { years: replayed, threats, under_pool }
 }
 
 spec fn in_condition_0(years: [List<Int>]) -> [List<Sample>] {
@@ -365,4 +366,27 @@ spec fn depth_in(plan: Plan, steps: [Step], week: Int) -> Int {
   stages = plan.stages.get(week) else return 0
   solved = stages.get(step.condition) else return 0
   solved.minimum_pool - step.ending
+}
+
+fn find_weeks_under(plan: Plan, years: [List<Step>]) -> List<UnderPool> {
+  require years.all(steps => steps.size == plan.stages.size)
+  proved require every steps in years {
+    every step in steps { step.condition < plan.conditions }
+  }
+
+  claim are_the_weeks_under(result, plan, years)
+
+  var listed = List<UnderPool>()
+  for week, stages in plan.stages {
+    invariant every under in listed { under.week < week and is_truly_under(under, plan, years) }
+
+    // A week that has no pool needs no pass over the years.
+    if stages.all(solved => solved.minimum_pool == 0) { continue }
+    depths = years.map(steps => stages[steps[week].condition].minimum_pool - steps[week].ending)
+    if depths.max() is some(worst_depth) and worst_depth > 0 {
+      listed.push(UnderPool { week, years_under: depths.count(depth => depth > 0), worst_depth })
+    }
+  }
+
+  listed
 }

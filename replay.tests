@@ -298,8 +298,9 @@ test "the weeks that are listed are just those that end below their pools" (
   start: Few,
   drawn: List<[(Few, Few); 3]>,
 ) {
-  dam = SmallSpells { ..spells, small: SmallDam { ..spells.small, has_pools: true } }.dam()
-  plan = Plan.with_conditions(dam, proposal => spells.small.earn(proposal))
+  small = SmallDam { ..spells.small, has_pools: true }
+  dam = SmallSpells { ..spells, small }.dam()
+  plan = Plan.with_conditions(dam, proposal => small.earn(proposal))
   years = drawn.map(year => year[..].map(((pick, inflow)) => Sample {
     condition: pick % dam.conditions,
     inflow,

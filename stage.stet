@@ -13,8 +13,7 @@ import ./water { Units }
 // A week's table for one condition.
 pub type Stage {
   pub readonly required_flow: Units,
-  // The rows already keep to this, so only claims read it.
-  pub readonly minimum_pool: ProofOnly<Int>,
+  pub readonly minimum_pool: Units,
   // The inflow that each column is for, driest first.
   pub readonly inflows: List<Units>,
   // A row for each storage, which has the chosen release for each column.
@@ -301,7 +300,7 @@ fn Draft.new(take week: Week, take later: List<F64>) -> Draft {
   chances = column_chances(week, inflows)
   stage = Stage {
     required_flow: week.required_flow,
-    minimum_pool: proof_only(week.minimum_pool),
+    minimum_pool: week.minimum_pool,
     inflows,
     rows: [],
     values: [],
