@@ -34,8 +34,10 @@ dist/flat_price
 dist/planner > dist/planner.txt
 grep -q '^Week 51 is short' dist/planner.txt
 
-# In the worked example, conditions leave fewer years short, and earn more.
+# In the worked example, conditions leave fewer years short, and earn more. README.md shows this too.
 dist/spells_tests
-dist/spells | cut -d: -f2 > dist/spells.txt
-awk '{ short[NR] = $1; earned[NR] = $NF + 0 }
-  END { exit !(NR == 2 && short[2] < short[1] && earned[2] > earned[1]) }' dist/spells.txt
+dist/spells > dist/spells.txt
+diff - dist/spells.txt << 'END'
+One condition: 14 of 100 years go short, and a year earns 165932.
+Dry, normal and wet: 8 of 100 years go short, and a year earns 170692.
+END

@@ -1,10 +1,13 @@
-// Tests that the worked example uses no inflow before it has happened.
+// Tests how the worked example judges a week, and that it uses no inflow before it has happened.
 #define main run_example
 #include "spells.c"
 #undef main
 
 #include <string.h>
 #include "expect.h"
+
+// Each call of fill_record draws another river, and this is the one that the example runs on.
+static int64_t own_record[YEARS * WEEKS];
 
 // Works backward, so that each week is judged once all that follows it has been turned to a flood.
 static void test_a_condition_is_known_as_its_week_begins(void) {
@@ -35,14 +38,38 @@ static void test_a_condition_that_never_came_is_planned(void) {
   reservoir_drop_Plan(&plan);
 }
 
+static bool has_trial_weeks(int dry, int normal, int wet) {
+  int counts[CONDITIONS] = {0};
+  for (int time = TRIAL * WEEKS; time < YEARS * WEEKS; time++) counts[condition_at(time, CONDITIONS)]++;
+  return counts[DRY] == dry && counts[NORMAL] == normal && counts[WET] == wet;
+}
+
+static void test_its_own_river(void) { EXPECT(has_trial_weeks(2005, 938, 2257)); }
+
+static void test_a_dry_riverbed_is_dry(void) {
+  for (int time = 0; time < YEARS * WEEKS; time++) record[time] = record[time] > 10 ? 2 * (record[time] - 10) : 0;
+  find_thresholds();
+  int parched = 0;
+  for (int time = TRIAL * WEEKS; time < YEARS * WEEKS; time++) {
+    if (recent_inflow(time) > 0) continue;
+    EXPECT(condition_at(time, CONDITIONS) == DRY);
+    parched++;
+  }
+  EXPECT(parched == 1154 && has_trial_weeks(2073, 779, 2348));
+}
+
 static void run(void (*test)(void)) {
-  fill_record();
+  memcpy(record, own_record, sizeof record);
   find_thresholds();
   test();
 }
 
 int main(void) {
+  fill_record();
+  memcpy(own_record, record, sizeof record);
   run(test_a_condition_is_known_as_its_week_begins);
   run(test_the_fit_ignores_the_trial_years);
   run(test_a_condition_that_never_came_is_planned);
+  run(test_its_own_river);
+  run(test_a_dry_riverbed_is_dry);
 }
