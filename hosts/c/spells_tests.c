@@ -58,6 +58,34 @@ static void test_a_dry_riverbed_is_dry(void) {
   EXPECT(parched == 1154 && has_trial_weeks(2073, 779, 2348));
 }
 
+// README.md's rule, with no thresholds. It ranks the week among the base years.
+static int condition_by_rank(int time) {
+  int drier = 0, no_wetter = 0;
+  for (int year = BASE; year < FITTING; year++) {
+    int64_t then = recent_inflow(year * WEEKS + time % WEEKS);
+    drier += then < recent_inflow(time);
+    no_wetter += then <= recent_inflow(time);
+  }
+  if (drier == 0 || 3 * no_wetter <= FITTING - BASE) return DRY;
+  return 3 * no_wetter <= 2 * (FITTING - BASE) ? NORMAL : WET;
+}
+
+// Many years are alike on a river that runs dry, falls to a steady trickle or has a coarse gauge.
+static void test_rivers_with_years_that_are_alike(void) {
+  for (int river = 0; river < 100; river++) {
+    int64_t lost = llround(60 * draw()), step = 1 + llround(9 * draw()), trickle = llround(3 * draw());
+    fill_record();
+    for (int time = 0; time < YEARS * WEEKS; time++) {
+      record[time] = trickle + (record[time] > lost ? (record[time] - lost) / step * step : 0);
+    }
+    find_thresholds();
+    for (int time = FITTING * WEEKS; time < YEARS * WEEKS; time++) {
+      EXPECT(condition_at(time, CONDITIONS) == condition_by_rank(time));
+      if (recent_inflow(time) == MEMORY * trickle) EXPECT(condition_at(time, CONDITIONS) == DRY);
+    }
+  }
+}
+
 static void run(void (*test)(void)) {
   memcpy(record, own_record, sizeof record);
   find_thresholds();
@@ -71,5 +99,6 @@ int main(void) {
   run(test_the_fit_ignores_the_trial_years);
   run(test_a_condition_that_never_came_is_planned);
   run(test_its_own_river);
+  run(test_rivers_with_years_that_are_alike);
   run(test_a_dry_riverbed_is_dry);
 }
