@@ -164,6 +164,8 @@ hosts/c/spells.c is a worked example, which you build like the first. It uses on
 each week began, since a condition that goes by the whole year's inflow would flatter the plan.
 1. **Choose a rule that looks back.** Here a week is dry, normal or wet by the inflow of the 13 weeks
    before it. The thresholds are the thirds of an early part of the record, for that time of year.
+   But a week is always dry if its 13 weeks brought no more than they did in the driest of those base
+   years. On a river that runs dry, dry weeks may then be well over a third.
 2. **Count.** Go through the next part of the record. Each week adds its inflow to the scenarios of the
    condition that it began in, and 1 to the next weight of the condition that followed. A condition
    that never came in some week still needs an outlook, and the example shows one way to fill it.

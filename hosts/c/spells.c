@@ -58,15 +58,18 @@ static int by_size(const void *a, const void *b) {
   return (first > second) - (first < second);
 }
 
-// In each week, about a third of the base years are dry and a third are wet.
+static int64_t larger(int64_t a, int64_t b) { return a > b ? a : b; }
+
+// In each week, about a third of the base years are dry and a third are wet. But a week that's no wetter
+// than the driest base year is always dry, so on a river that runs dry, well over a third may be.
 static void find_thresholds(void) {
   enum { COUNT = FITTING - BASE };
   for (int week = 0; week < WEEKS; week++) {
     int64_t recent[COUNT];
     for (int i = 0; i < COUNT; i++) recent[i] = recent_inflow((BASE + i) * WEEKS + week);
     qsort(recent, COUNT, sizeof *recent, by_size);
-    least_normal[week] = recent[COUNT / 3];
-    least_wet[week] = recent[2 * COUNT / 3];
+    least_normal[week] = larger(recent[COUNT / 3], recent[0] + 1);
+    least_wet[week] = larger(recent[2 * COUNT / 3], recent[0] + 1);
   }
 }
 
