@@ -209,10 +209,14 @@ static void print_trial(const char *title, int conditions) {
   reservoir_drop_Replay(&run.ok);
 }
 
-int main(void) {
-  fill_record();
+static void study_record(void) {
   find_thresholds();
   print_trial("One condition", 1);
   print_trial("Dry, normal and wet", CONDITIONS);
+}
+
+int main(void) {
+  fill_record();
+  study_record();
   return 0;
 }

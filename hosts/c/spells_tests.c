@@ -1,9 +1,11 @@
-// Tests how the worked example judges a week, and that it uses no inflow before it has happened.
+// Tests how the worked example judges a week, and that it uses no inflow that's bad or yet to happen.
 #define main run_example
 #include "spells.c"
 #undef main
 
 #include <string.h>
+#include <sys/wait.h>
+#include <unistd.h>
 #include "expect.h"
 
 // Each call of fill_record draws another river, and this is the one that the example runs on.
@@ -86,6 +88,65 @@ static void test_rivers_with_years_that_are_alike(void) {
   }
 }
 
+typedef struct {
+  int code;
+  char results[256], errors[256];
+} Outcome;
+
+static void read_back(FILE *file, char *text, size_t size) {
+  rewind(file);
+  text[fread(text, 1, size - 1, file)] = 0;
+  fclose(file);
+}
+
+// Runs the example on the record as it stands, in a process of its own, since it may exit.
+static Outcome study_apart(void) {
+  FILE *results = tmpfile(), *errors = tmpfile();
+  EXPECT(results && errors);
+  pid_t child = fork();
+  if (child == 0) {
+    dup2(fileno(results), STDOUT_FILENO);
+    dup2(fileno(errors), STDERR_FILENO);
+    study_record();
+    exit(0);
+  }
+
+  int status;
+  EXPECT(child > 0 && waitpid(child, &status, 0) == child && WIFEXITED(status));
+  Outcome outcome = {.code = WEXITSTATUS(status)};
+  read_back(results, outcome.results, sizeof outcome.results);
+  read_back(errors, outcome.errors, sizeof outcome.errors);
+  return outcome;
+}
+
+static bool is_refused_at(int year, int week) {
+  char message[256];
+  snprintf(message, sizeof message, "spells: the record's inflow in year %d, week %d must be from 0 to 2^56\n", year, week);
+  Outcome outcome = study_apart();
+  return outcome.code == 1 && outcome.results[0] == 0 && strcmp(outcome.errors, message) == 0;
+}
+
+static bool refuses(int64_t inflow, int year, int week) {
+  memcpy(record, own_record, sizeof record);
+  record[year * WEEKS + week] = inflow;
+  return is_refused_at(year, week);
+}
+
+static const int64_t LIMIT = INT64_C(1) << 56;
+
+static void test_one_bad_inflow_is_refused(void) {
+  EXPECT(refuses(-9999, 0, 0));
+  EXPECT(refuses(-9999, 3, 20));
+  EXPECT(refuses(-1, 30, 51));
+  EXPECT(refuses(-9999, 40, 20));
+  EXPECT(refuses(LIMIT + 1, 140, 20));
+}
+
+static void test_a_long_gap_is_named_by_its_start(void) {
+  for (int time = 1 * WEEKS; time < 12 * WEEKS; time++) record[time] = -9999;
+  EXPECT(is_refused_at(1, 0));
+}
+
 static void run(void (*test)(void)) {
   memcpy(record, own_record, sizeof record);
   find_thresholds();
@@ -101,4 +162,6 @@ int main(void) {
   run(test_its_own_river);
   run(test_rivers_with_years_that_are_alike);
   run(test_a_dry_riverbed_is_dry);
+  run(test_one_bad_inflow_is_refused);
+  run(test_a_long_gap_is_named_by_its_start);
 }
