@@ -147,6 +147,24 @@ static void test_a_long_gap_is_named_by_its_start(void) {
   EXPECT(is_refused_at(1, 0));
 }
 
+// Works backward from the last week and leaves each bad inflow in, so the newest is the one to name.
+static void test_the_earliest_bad_inflow_is_named_wherever_it_is(void) {
+  int64_t bad[] = {INT64_MIN, -9999, -1, LIMIT + 1, INT64_MAX};
+  for (int time = YEARS * WEEKS - 1; time >= 0; time -= 1 + (int)(WEEKS * draw())) {
+    record[time] = bad[(int)(5 * draw())];
+    EXPECT(is_refused_at(time / WEEKS, time % WEEKS));
+  }
+}
+
+static void test_inflows_at_the_limits_are_accepted(void) {
+  int years[] = {0, BASE + 5, FITTING + 5, TRIAL + 5};
+  for (int i = 0; i < 4; i++) {
+    for (int week = 0; week < WEEKS; week++) record[years[i] * WEEKS + week] = week < WEEKS / 2 ? 0 : LIMIT;
+  }
+  Outcome outcome = study_apart();
+  EXPECT(outcome.code == 0 && strstr(outcome.results, "Dry, normal and wet: ") && outcome.errors[0] == 0);
+}
+
 static void run(void (*test)(void)) {
   memcpy(record, own_record, sizeof record);
   find_thresholds();
@@ -162,6 +180,8 @@ int main(void) {
   run(test_its_own_river);
   run(test_rivers_with_years_that_are_alike);
   run(test_a_dry_riverbed_is_dry);
+  run(test_inflows_at_the_limits_are_accepted);
+  run(test_the_earliest_bad_inflow_is_named_wherever_it_is);
   run(test_one_bad_inflow_is_refused);
   run(test_a_long_gap_is_named_by_its_start);
 }
