@@ -38,6 +38,7 @@ Each rule holds in every condition, even one that can't be reached.
     entry, or 0 if none earns more than 0. Values and water values go by the best worth.
 13. **No week under its pool is hidden.** Every kind of replay lists a week exactly when it ends below
     its pool in some sample year, with the right count and depth, and apart from the threats.
+14. **The worked example never uses a bad inflow, or one that hasn't happened yet.**
 
 ## Other rules
 - Water can bypass the turbines at any level. Whatever part of the required flow they don't carry is
@@ -83,5 +84,6 @@ Each rule holds in every condition, even one that can't be reached.
   years are run end to end.
 - A replay takes each week's condition as it's given, even after a change that had a weight of 0.
 - A shortage isn't carried over, so the next week's required flow stays the same.
-- If several inputs are bad, any one of them may be named.
+- If several inputs are bad, the library may name any one of them.
 - A replay's start that's over 2^56 is `bad_start`, though it's over the capacity too.
+- The worked example refuses a bad record on standard error, and exits with 1.

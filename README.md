@@ -161,7 +161,9 @@ condition also has its own ending values, and the last week's next weights choos
 
 ### Getting conditions from a record
 hosts/c/spells.c is a worked example, which you build like the first. It uses only what was known as
-each week began, since a condition that goes by the whole year's inflow would flatter the plan.
+each week began, since a condition that goes by the whole year's inflow would flatter the plan. It
+refuses a record that has any inflow outside 0 to 2^56, such as a gap of -9999. It then names the
+earliest by the record's own year and week, and prints no results.
 1. **Choose a rule that looks back.** Here a week is dry, normal or wet by the inflow of the 13 weeks
    before it. The thresholds are the thirds of an early part of the record, for that time of year.
    But a week is always dry if its 13 weeks brought no more than they did in the driest of those base
@@ -267,7 +269,8 @@ whole tables.
 - That adding the same amount to every ending value, within the limit, moves water values only by a
   little rounding.
 - The words of each message.
-- That the worked example uses no inflow before it has happened.
+- That the worked example judges each week by the rule above, refuses a bad inflow, and uses none
+  before it has happened.
 - That each proposal reaches your `earn` intact and at most once, last week first. The proofs are
   about `offers.ask`, the one line that calls it, which is proved never to get a proposal twice.
 - The interface to C, by the programs in hosts/c. test/hosts.sh also checks, from the header, that no

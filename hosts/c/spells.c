@@ -46,6 +46,17 @@ static void fill_record(void) {
   }
 }
 
+// A gauge may mark a gap with a number such as -9999. The library would refuse that, but it never sees
+// the base years, and doesn't know the record's own numbering.
+static void check_record(void) {
+  for (int time = 0; time < YEARS * WEEKS; time++) {
+    if (record[time] >= 0 && record[time] <= INT64_C(1) << 56) continue;
+    fprintf(stderr, "spells: the record's inflow in year %d, week %d must be from 0 to 2^56\n", time / WEEKS,
+            time % WEEKS);
+    exit(1);
+  }
+}
+
 // What had lately come in as this week began. The week's own inflow isn't part of it.
 static int64_t recent_inflow(int time) {
   int64_t total = 0;
@@ -210,6 +221,7 @@ static void print_trial(const char *title, int conditions) {
 }
 
 static void study_record(void) {
+  check_record();
   find_thresholds();
   print_trial("One condition", 1);
   print_trial("Dry, normal and wet", CONDITIONS);
