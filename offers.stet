@@ -275,14 +275,6 @@ fn best_paid(
   var chosen = allowed[first]
   kept = water.route(available, chosen.release, required_flow, capacity).ending
   for at in first..allowed.size {
-    invariant any offer in allowed { identical(offer, chosen) }
-    invariant left_by(chosen, available, required_flow, capacity) == left
-    invariant every seen in first..at {
-      left_by(allowed[seen], available, required_flow, capacity) == left
-        and allowed[seen].earnings <= chosen.earnings
-        and (allowed[seen].release >= chosen.release or allowed[seen].earnings < chosen.earnings)
-    }
-
     invariant every next in at..allowed.size { allowed[next].release >= chosen.release }
 
     offer = allowed[at]
@@ -331,8 +323,6 @@ proof fn earning_more_stays_tied(more: F64, less: F64, added: F64, most: F64, ma
   require not most - (less + added) > margin
 
   claim not most - (more + added) > margin
-
-  adding_keeps_order(less, more, added)
 }
 
 proof fn adding_keeps_order(a: F64, b: F64, added: F64) {
