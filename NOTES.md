@@ -20,7 +20,7 @@ Each rule holds in every condition, even one that can't be reached.
    the cost of shortages and counting the water that's left at the end of the year. Some allowed
    table earns just that value, and the plan's own gives up at most the margin in each week. This is
    up to rounding, which rule 7 keeps small.
-6. **No shortage is hidden.** A week is reported exactly when the river goes short in it in some
+6. **No shortage is hidden.** A week is a threat exactly when the river goes short in it in some
    sample year.
 7. **In any plan that's made, every value and ending value is between -1e15 and 1e15,** inclusive.
 8. **No amount of water that I pass is a reason to abort,** short of running out of memory. One that
