@@ -1,7 +1,7 @@
 import ./dam { Week }
 import ./problem { ConditionalState }
 import ./samples {
-  SmallDam, SmallSpells, at_prices, bad_amounts, dam_of, dry, five_then_one, flooded_dam,
+  SmallDam, SmallSpells, at_prices, bad_amounts, dam_of, dam_worth, dry, five_then_one, flooded_dam,
   one_a_unit, pooled_dam, spells_dam, week_of, wet,
 }
 
@@ -324,6 +324,21 @@ test "a pool isn't blamed if the caller rejects all that the storage can supply"
   ) fails :no_release(problem.State { week: 0, storage: 2 })
 }
 
+fn plan_with_flood_rule(minimum_pool: Units) -> Plan {
+  dam = dam_of(4, [Week { ..week_of([4]), minimum_pool }])
+  Plan.new(dam, asked => {
+    if asked.storage == 4 and asked.release == 0 { none } else { one_a_unit(asked) }
+  })
+}
+
+// The certain inflow would keep a pool of 4, but a week with no inflow needs a release too.
+test "a full lake that must release can't have a pool at the capacity" {
+  expect plan_with_flood_rule(4) fails :no_release_keeps_pool(problem.State { week: 0, storage: 4 })
+
+  plan = plan_with_flood_rule(3)
+  expect releases_for(plan, 0, 0) == [0, 0, 0, 0, 1] and releases_for(plan, 0, 4) == [1, 2, 3, 4, 4]
+}
+
 test "turbines that must run may carry the river's flow from below the pool" {
   var dam = pooled_dam(4, 0)
   dam.weeks[0].required_flow = 1
@@ -390,6 +405,33 @@ test "values go by the best worth, and not by the release that's chosen" {
 
 test "a release that the pool rules out doesn't widen the margin" {
   expect releases_for(close_call(1), 0, 0) == [0, 0, 1, 1, 2]
+}
+
+test "each inflow has its own margin" {
+  dam = dam_worth(999_999_998.25, week_of([0, 2]))
+  plan = Plan.new(dam, asked => at_prices(asked, [1e9]))
+  expect releases_for(plan, 0, each(0, 1)) == [0, 1, 1, 2, 2]
+  expect releases_for(plan, 0, each(2, 3)) == [1, 2, 2, 2, 2]
+}
+
+test "a release that gives up just the margin is tied, and one that gives up more isn't" {
+  (kept, releases) = each((999_999_999.0, [0, 0, 0, 0, 0]), (999_999_998.75, [0, 1, 1, 1, 1]))
+  plan = Plan.new(dam_worth(kept, week_of([0])), asked => at_prices(asked, [1e9]))
+  expect releases_for(plan, 0, 0) == releases
+}
+
+test "a rejected release doesn't widen the margin" {
+  dam = dam_worth(999_999_998.25, week_of([0]))
+  plan = Plan.new(dam, asked => if asked.release >= 3 { none } else { at_prices(asked, [1e9]) })
+  expect releases_for(plan, 0, 0) == [0, 1, 1, 1, 1] and plan.value(0, 4) == 3_999_999_996.5
+}
+
+test "a large fixed payment widens the margin" {
+  dam = dam_of(4, [week_of([0])])
+  expect releases_for(Plan.new(dam, asked => at_prices(asked, [0.25])), 0, 0) == [0, 1, 2, 3, 4]
+
+  paid = Plan.new(dam, asked => 3e8 + 0.25 * F64(asked.release))
+  expect releases_for(paid, 0, 0) == [0, 0, 1, 2, 3] and paid.value(0, 4) == 300_000_001.0
 }
 
 fn releases_at_a_quarter(fixed: F64, required_flow: Units) -> List<Units> {

@@ -1,8 +1,8 @@
-import ./dam { Dam, Week }
+import ./dam { Dam, Inflow, Week }
 import ./offers { Proposal }
 import ./samples {
-  Few, SmallDam, SmallSpells, at_prices, bad_amounts, dam_of, dry, five_then_one, pooled_dam,
-  spells_dam, week_of, wet,
+  Few, SmallDam, SmallSpells, at_prices, bad_amounts, dam_of, dam_worth, dry, five_then_one,
+  one_a_unit, pooled_dam, spells_dam, week_of, wet,
 }
 
 // Three weeks whose river needs 2 units, and of which only the last pays well.
@@ -26,6 +26,22 @@ test "a flood that's wetter than every scenario is spilled" {
   steps = replay(three_weeks(), 5, [[most, 20, 3]]).years[0]
   expect steps.map(amounts)
     == [[5, most, 3, most - 3, 5, 0], [5, 20, 4, 16, 5, 0], [5, 3, 4, 0, 4, 0]]
+}
+
+test "an inflow just under the driest scenario is spilled, unless it's listed too" {
+  var dam = dam_of(100, [Week { ..week_of([50, 80]), max_release: 100, minimum_pool: 100 }])
+  unlisted = Plan.new(dam, one_a_unit)
+  dam.weeks[0].inflows.push(Inflow { units: 49, weight: 0.0 })
+  listed = Plan.new(dam, one_a_unit)
+  expect replay(unlisted, 100, [[49]]).years[0].map(amounts) == [[100, 49, 0, 49, 100, 0]]
+  expect replay(listed, 100, [[49]]).years[0].map(amounts) == [[100, 49, 49, 0, 100, 0]]
+  expect unlisted.value(0, 100) == 65.0 and listed.value(0, 100) == 65.0
+}
+
+test "a step shows the earnings of the chosen release, and not of the best" {
+  plan = Plan.new(dam_worth(999_999_998.25, week_of([0, 2])), asked => at_prices(asked, [1e9]))
+  step = replay(plan, 4, [[0]]).years[0][0]
+  expect step.release == 2 and step.ending == 2 and step.earnings == 2e9
 }
 
 test "the river gets its flow even if the turbines can't run" {
@@ -160,6 +176,28 @@ test "a week that ends under its pool is listed, and isn't a threat" {
   expect shown.under_pool == [UnderPool { week: 1, years_under: 1, worst_depth: 2 }]
 }
 
+// Water earns more from a fuller lake, and most in the second week, whose turbines take only 1.
+fn drought_with_pools(first: Units, second: Units) -> Replay {
+  week = week_of([0])
+  weeks = [
+    Week { ..week, minimum_pool: first },
+    Week { ..week, max_release: 1, minimum_pool: second },
+  ]
+  plan =
+    Plan.new(dam_of(4, weeks), asked => F64(asked.storage) * (try at_prices(asked, [1.0, 5.0])))
+  replay(plan, 4, [[0, 0]])
+}
+
+test "the lake is emptied ahead of a pool, unless the earlier week has one too" {
+  (neither, second, both) =
+    (drought_with_pools(0, 0), drought_with_pools(0, 4), drought_with_pools(4, 4))
+  expect releases(neither) == [[0, 1]] and neither.under_pool == []
+  expect releases(second) == [[4, 0]]
+  expect second.under_pool == [UnderPool { week: 1, years_under: 1, worst_depth: 4 }]
+  expect releases(both) == [[0, 0]] and both.under_pool == []
+  expect neither.threats == [] and second.threats == [] and both.threats == []
+}
+
 const lean_years: List<List<Int>> = [[0, 0], [0, 1], [0, 2]]
 
 fn expect_of_lean_years(apart: Replay, joined: Replay) {
@@ -226,6 +264,38 @@ test "a drought that's run end to end goes short in its second year" {
   expect shown.years.map(steps => steps[0].starting) == [2, 3, 0]
   expect releases(shown) == [[4, 4], [1, 2], [0, 0]]
   expect shown.threats == [Threat { week: 1, years_short: 1, worst_shortage: 2 }]
+}
+
+test "conditions, pools and the river's flow are planned for and replayed together" {
+  var dam = spells_dam()
+  for number, edit week in dam.weeks {
+    week.minimum_pool = [3, 2][number]
+    week.required_flow = 1
+    week.shortage_cost = 10.0
+  }
+
+  plan = Plan.with_conditions(dam, five_then_one)
+  expect List.filled_by(5, storage => plan.value_in(0, storage, dry))
+    == [-17.0, -2.0, 6.5, 6.75, 6.75]
+  expect List.filled_by(5, storage => plan.value_in(0, storage, wet))
+    == [8.25, 13.25, 18.25, 23.25, 23.5]
+
+  years = [
+    year_of([(wet, 4), (dry, 0)]),
+    year_of([(dry, 0), (dry, 0)]),
+    year_of([(dry, 0), (wet, 4)]),
+  ]
+  joined = replay_end_to_end_with_conditions(plan, 4, years)
+  expect releases(joined) == [[4, 2], [1, 1], [0, 2]]
+    and endings(joined) == [[4, 2], [1, 0], [0, 2]]
+  expect joined.threats == [Threat { week: 0, years_short: 1, worst_shortage: 1 }]
+  expect joined.under_pool == [
+    UnderPool { week: 0, years_under: 2, worst_depth: 3 },
+    UnderPool { week: 1, years_under: 1, worst_depth: 2 },
+  ]
+
+  apart = replay_with_conditions(plan, 4, years)
+  expect apart.threats == [] and apart.under_pool == []
 }
 
 test "a change that had a weight of 0 is replayed like any other" {

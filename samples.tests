@@ -24,6 +24,11 @@ pub fn dam_of(capacity: Units, weeks: [Week]) -> Dam {
   Dam { capacity, weeks, ending_values: List.filled(capacity + 1, 0.0) }
 }
 
+// A year of one week and a capacity of 4, after which each unit that's left is worth `kept`.
+pub fn dam_worth(kept: F64, week: Week) -> Dam {
+  Dam { ..dam_of(4, [week]), ending_values: List.filled_by(5, storage => kept * F64(storage)) }
+}
+
 // A dry week, a flood that fills the reservoir whatever is done, and a dry week whose river may
 // need more than the reservoir holds.
 pub fn flooded_dam(last_required_flow: Units = 0, shortage_cost: F64 = 0.0) -> Dam {

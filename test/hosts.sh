@@ -32,7 +32,20 @@ dist/pools
 dist/flat_price
 
 dist/planner > dist/planner.txt
-grep -q '^Week 51 is short' dist/planner.txt
+sed -n '/^Starting from/,$p' dist/planner.txt > dist/planner_replay.txt
+diff - dist/planner_replay.txt << 'END'
+Starting from 170 units, the 40 years earn 110555 on average.
+Week 42 is short in 1 of them, by up to 3.
+Week 43 is short in 1 of them, by up to 7.
+Week 44 is short in 1 of them, by up to 7.
+Week 45 is short in 2 of them, by up to 8.
+Week 46 is short in 3 of them, by up to 9.
+Week 47 is short in 3 of them, by up to 8.
+Week 48 is short in 6 of them, by up to 8.
+Week 49 is short in 6 of them, by up to 8.
+Week 50 is short in 6 of them, by up to 8.
+Week 51 is short in 6 of them, by up to 8.
+END
 
 # In the worked example, conditions leave fewer years short, and earn more. README.md shows this too.
 dist/spells_tests
