@@ -1,7 +1,10 @@
 // What the caller says about a dam whose dry and wet spells last, and the checks on it.
 
-import ./dam { Inflow, Week, gives_chances, is_a_cost, value_limit }
-import ./optimal { is_amount, is_within_limit }
+import ./dam { Week }
+import ./inputs {
+  Inflow, are_weights, gives_chances, is_a_cost, is_amount, is_within_limit, value_limit,
+}
+import ./optimal
 import ./problem { Problem, WeekCondition }
 import ./water
 
@@ -63,10 +66,6 @@ spec fn Outlook.is_valid(self, conditions: Int) -> Bool {
     and gives_chances(@inflows)
     and @next_weights.size == conditions
     and are_weights(@next_weights)
-}
-
-pub spec fn are_weights(weights: [F64]) -> Bool {
-  weights.sum().is_finite() and weights.sum() > 0.0 and every weight in weights { weight >= 0.0 }
 }
 
 // Whether the dam really has this problem, in the place that it names.

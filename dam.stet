@@ -1,19 +1,9 @@
 // What the caller says about a dam that has no conditions, and its year.
 
 import ./conditions { ConditionalDam, ConditionalWeek, Outlook }
-import ./optimal { is_amount, is_within_limit }
+import ./inputs { Inflow, gives_chances, is_a_cost, is_amount, is_within_limit }
+import ./optimal
 import ./problem { Problem }
-
-// How far from 0 a value or an ending value may be. A double has 16 digits, so much beyond this,
-// adding a release's earnings to a value would round them away.
-pub const value_limit = 1e15
-
-// One inflow that a week might bring.
-pub data Inflow {
-  units: Int,
-  // How likely it is beside the week's other inflows. Weights needn't add up to 1.
-  weight: F64,
-}
 
 pub data Week {
   // In any order, and repeats are allowed, so a column of a historical record will do.
@@ -78,13 +68,6 @@ pub spec fn Week.has_good_amounts(self) -> Bool {
     and is_amount(@minimum_pool)
     and every inflow in @inflows { is_amount(inflow.units) }
 }
-
-pub spec fn gives_chances(inflows: [Inflow]) -> Bool {
-  total = inflows.sum(inflow => inflow.weight)
-  total.is_finite() and total > 0.0 and every inflow in inflows { inflow.weight >= 0.0 }
-}
-
-pub spec fn is_a_cost(cost: F64) -> Bool { cost.is_finite() and cost >= 0.0 }
 
 // The same dam, with one condition that always follows itself.
 pub fn Dam.with_one_condition(self) -> ConditionalDam {

@@ -3,15 +3,10 @@
 // It calls none of the code that it judges, so that one slip can't change both.
 
 import ./conditions { ConditionalWeek, Outlook }
-import ./dam { Inflow, Week }
+import ./dam { Week }
+import ./inputs { Inflow }
 import ./offers { Offer }
 import ./water { Units }
-
-// Whether an amount of money is small enough that adding earnings to it doesn't round them away.
-pub spec fn is_within_limit(value: F64) -> Bool { -1e15 <= value <= 1e15 }
-
-// Whether a number that the caller gave is an amount of water.
-pub spec fn is_amount(number: Int) -> Bool { 0 <= number <= 1 << 56 }
 
 // What the turbines, the river and the spillway leave in the reservoir.
 pub spec fn left_by(offer: Offer, available: Int, required_flow: Int, capacity: Int) -> Int {

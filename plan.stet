@@ -2,8 +2,8 @@
 
 import ./conditions { ConditionalDam }
 import ./dam { Dam }
+import ./inputs
 import ./offers { Proposal }
-import ./optimal
 import ./problem { Problem }
 import ./stage { Stage }
 import ./water { Units }
@@ -209,7 +209,7 @@ fn Plan.only_condition(self) -> Size? {
 // Like `release`, for a week that's in this condition, and by that condition's own inflows. It's
 // none if the plan has no such condition.
 export fn Plan.release_in(self, week: Int, storage: Int, condition: Int, inflow: Int) -> Units? {
-  claim (result is not none) == (@has(week, storage, condition) and optimal.is_amount(inflow))
+  claim (result is not none) == (@has(week, storage, condition) and inputs.is_amount(inflow))
   claim if result is some(release) {
     solved = @stages[week][condition]
     release <= storage + inflow and any column, offer in solved.rows[storage] {
@@ -231,7 +231,7 @@ export fn Plan.release_in(self, week: Int, storage: Int, condition: Int, inflow:
 export fn Plan.value_in(self, week: Int, storage: Int, condition: Int) -> F64? {
   claim (result is not none) == @has(week, storage, condition)
   claim if result is some(value) { identical(value, @stages[week][condition].values[storage]) }
-  claim if result is some(value) { optimal.is_within_limit(value) }
+  claim if result is some(value) { inputs.is_within_limit(value) }
 
   if not @has(week, storage, condition) { return none }
   @stages[week][condition].values[storage]

@@ -1,11 +1,12 @@
 // Choosing the best release a week at a time gives the best table for the whole year.
 
-import ./conditions { ConditionalDam, are_weights }
+import ./conditions { ConditionalDam }
 import ./dam { Week }
+import ./inputs { are_weights, is_within_limit }
 import ./offers { Offer }
 import ./optimal {
-  blend_of, blended, chance_of, expected_value, is_best_row, is_possible, is_within_limit, penalty,
-  week_in, worth_of,
+  blend_of, blended, chance_of, expected_value, is_best_row, is_possible, penalty, week_in,
+  worth_of,
 }
 import ./plan { Plan, values_at }
 import ./stage { Stage }

@@ -1,6 +1,6 @@
 // Runs sample years under a plan's release table.
 
-import ./optimal { is_amount }
+import ./inputs { is_amount }
 import ./plan { Plan }
 import ./problem { Problem, SampleWeek }
 import ./stage { Stage }

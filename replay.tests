@@ -1,4 +1,5 @@
-import ./dam { Dam, Inflow, Week }
+import ./dam { Dam, Week }
+import ./inputs { Inflow }
 import ./offers { Proposal }
 import ./samples {
   Few, SmallDam, SmallSpells, at_prices, bad_amounts, dam_of, dam_worth, dry, five_then_one,

@@ -2,7 +2,8 @@
 
 import random
 import ./conditions { ConditionalDam, ConditionalWeek, Outlook }
-import ./dam { Dam, Inflow, Week }
+import ./dam { Dam, Week }
+import ./inputs { Inflow }
 import ./offers { Proposal }
 import ./water { Units }
 

@@ -1,11 +1,12 @@
 // One week of the release table, worked out from what water is worth a week later.
 
 import ./conditions { ConditionalWeek }
-import ./dam { Week, value_limit }
+import ./dam { Week }
+import ./inputs { is_within_limit, value_limit }
 import ./offers { Offer, Proposal }
 import ./optimal {
-  blend_of, blended, chance_of, expected_value, has_water, is_best_row, is_chosen_row,
-  is_within_limit, keeps_pool, share_of, week_in,
+  blend_of, blended, chance_of, expected_value, has_water, is_best_row, is_chosen_row, keeps_pool,
+  share_of, week_in,
 }
 import ./problem { ConditionalState, Problem }
 import ./water { Units }
