@@ -1,5 +1,6 @@
 // One week of the release table, worked out from what water is worth a week later.
 
+import ./choice { choose, worth }
 import ./conditions { ConditionalWeek }
 import ./dam { Week }
 import ./inputs { is_within_limit, value_limit }
@@ -403,7 +404,7 @@ fn choose_row(
   row.reserve(inflows.size)
   best_row.reserve(inflows.size)
   for inflow in inflows {
-    choice = try offers.choose(accepted, storage + inflow, required_flow, minimum_pool, later)
+    choice = try choose(accepted, storage + inflow, required_flow, minimum_pool, later)
     row.push(choice.chosen)
     best_row.push(choice.best)
   }
@@ -433,8 +434,7 @@ fn row_value(
     if chances[column] > 0.0 {
       available = storage + inflows[column]
       penalty = week.shortage_cost * F64(max(week.required_flow - available, 0))
-      value += chances[column]
-        * (offers.worth(offer, available, week.required_flow, later) - penalty)
+      value += chances[column] * (worth(offer, available, week.required_flow, later) - penalty)
     }
   }
 
