@@ -6,6 +6,9 @@ import ./optimal {
 }
 import ./water { Units }
 
+// An entry's margin is the most that any allowed release earns, divided by this.
+const margin_divisor = 1e9
+
 // What an offer earns now, plus the worth of the water that it leaves. `later` has that worth for
 // each storage up to the capacity. A shortage isn't counted, since no release changes this week's.
 pub fn worth(offer: Offer, available: Int, required_flow: Units, later: [F64]) -> F64 {
@@ -52,8 +55,8 @@ pub fn choose(
   allowed = offers[..offers.partition_point(offer => offer.release <= largest)]
   if allowed.is_empty() { return none }
 
-  (best, tied) = find_best_and_tied(allowed, available, required_flow, later)
-  chosen = best_paid(allowed, tied, available, required_flow, later.size - 1)
+  Places { best, tied } = find_best_and_tied(allowed, available, required_flow, later)
+  chosen = highest_earner(allowed, tied, available, required_flow, later.size - 1)
 
   spec left = left_by(chosen, available, required_flow, later.size - 1)
   spec most = worth_of(allowed[best], available, required_flow, later)
@@ -70,24 +73,27 @@ pub fn choose(
   Choice { best: allowed[best], chosen }
 }
 
-// Returns the place of the offer that's worth most, and of the first that's within the margin of
-// it. The offers already keep to the pool, so the claims take that to be 0.
+// The place of the offer that's worth most, and of the first that's within the margin of it.
+data Places { best: Size, tied: Size }
+
+// The offers already keep to the pool, so the claims take that to be 0.
 fn find_best_and_tied(
   allowed: [Offer],
   available: Int,
   required_flow: Units,
   later: [F64],
-) -> (Size, Size) {
+) -> Places {
   require not allowed.is_empty(), not later.is_empty()
   proved require every offer in allowed { offer.release <= available }
   spec worths = allowed.map(offer => worth_of(offer, available, required_flow, later))
   spec right_margin = margin_of(allowed, available, required_flow, 0)
 
-  claim result.1 <= result.0 < allowed.size
-  claim is_unbeaten(allowed[result.0], allowed, available, required_flow, 0, later)
-  claim not worths[result.0] - worths[result.1] > right_margin
-  claim every at in 0..result.1 {
-    not worths[result.0] - worths[at] <= right_margin and falls_short(worths[at], worths[result.1])
+  claim result.tied <= result.best < allowed.size
+  claim is_unbeaten(allowed[result.best], allowed, available, required_flow, 0, later)
+  claim not worths[result.best] - worths[result.tied] > right_margin
+  claim every at in 0..result.tied {
+    not worths[result.best] - worths[at] <= right_margin
+      and falls_short(worths[at], worths[result.tied])
   }
 
   // `runner_up` is the most that an offer before the best is worth.
@@ -107,7 +113,7 @@ fn find_best_and_tied(
     if offer.earnings > earned { earned = offer.earnings }
   }
 
-  margin = earned / 1e9
+  margin = earned / margin_divisor
   prove margin.is_finite() and margin >= 0.0 and not most - most > margin
 
   // Most entries have no tie, and this saves them a second pass.
@@ -116,18 +122,18 @@ fn find_best_and_tied(
       losses_keep_order(worths[at], runner_up, most, margin)
     }
 
-    return (best, best)
+    return Places { best, tied: best }
   }
 
   tied = allowed[..best].find_where(offer => {
     most - worth(offer, available, required_flow, later) <= margin
-  }) else return (best, best)
+  }) else return Places { best, tied: best }
 
   prove every at in 0..tied { falls_short(worths[at], worths[tied]) } by {
     losses_keep_order(worths[at], worths[tied], most, margin)
   }
 
-  (best, tied)
+  Places { best, tied }
 }
 
 // This is `less < more`, but it lets `less` be NaN, which nothing here rules out.
@@ -135,7 +141,7 @@ spec fn falls_short(less: F64, more: F64) -> Bool { not more.is_nan() and not le
 
 // Of the offers from `first` on that leave the same water as it does, returns the smallest that
 // earns most. A huge later value can round away the earnings, so here they decide alone.
-fn best_paid(
+fn highest_earner(
   allowed: [Offer],
   first: Size,
   available: Int,

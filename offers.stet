@@ -92,10 +92,7 @@ pub spec fn are_smallest_first(offers: [Offer]) -> Bool {
 pub fn collect(week: Size, storage: Units, most: Units, earn: fn(Proposal) -> F64?) -> List<Offer>
     fails Problem {
   claim if succeeds { are_the_accepted(result, week, storage, most) }
-  claim if succeeds {
-    are_smallest_first(result) and every offer in result { offer.earnings.is_finite() }
-  }
-
+  claim if succeeds { are_smallest_first(result) }
   claim if fails fault {
     fault is :bad_earnings(proposal) and proposal.week == week and had_bad_earnings(proposal)
   }

@@ -96,7 +96,8 @@ pub spec fn most_earned(accepted: [Offer], available: Int, required_flow: Int, p
   if is_more { last.earnings } else { earlier }
 }
 
-// An offer is tied if its loss is at most this.
+// An offer is tied if its loss is at most this, which is a billionth of the most that can be
+// earned.
 pub spec fn margin_of(accepted: [Offer], available: Int, required_flow: Int, pool: Int) -> F64 {
   most_earned(accepted, available, required_flow, pool) / 1e9
 }

@@ -40,7 +40,7 @@ spec fn Plan.overlooks_nothing(self, dam: ConditionalDam) -> Bool {
 // on.
 pub spec fn Plan.solves(self, dam: ConditionalDam) -> Bool {
   @stages.size == dam.weeks.size and every number, week in @stages {
-    stage.are_best(week, dam.weeks[number], dam.capacity, values_at(@stages, number + 1, dam))
+    stage.are_solved(week, dam.weeks[number], dam.capacity, values_at(@stages, number + 1, dam))
   }
 }
 
@@ -157,7 +157,7 @@ export fn Plan.with_conditions(dam: ConditionalDam, earn: fn(Proposal) -> F64?) 
     // The stages are last week first here, so each is solved by the values of the one before it.
     invariant identical(later, values_at(stages, stages.size - 1, dam))
     invariant every back, solved in stages {
-      stage.are_best(
+      stage.are_solved(
         solved,
         dam.weeks[dam.weeks.size - 1 - back],
         dam.capacity,

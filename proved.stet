@@ -275,7 +275,7 @@ proof fn no_stage_earns_more(
   ours: [F64],
 ) {
   require are_rows_allowed(rival, solved, week.required_flow, week.minimum_pool),
-    solved.is_best(week, ours),
+    solved.is_solved(week, ours),
     is_nowhere_above(theirs, ours)
 
   claim is_nowhere_above(row_values(rival, solved.inflows, week, theirs), solved.values)
@@ -315,7 +315,6 @@ proof fn no_row_earns_more(
   require 0 <= columns <= inflows.size, is_nowhere_above(theirs, ours)
   require is_row_allowed(rival, accepted, storage, inflows, week.required_flow, week.minimum_pool)
   require is_best_row(best, accepted, storage, inflows, week.required_flow, week.minimum_pool, ours)
-  require every offer in accepted { offer.earnings.is_finite() }
   decreases columns
 
   claim if our_value.is_finite() { not their_value > our_value }

@@ -32,9 +32,6 @@ pub type Stage {
   claim is_rising(@inflows)
   claim @values.size == @rows.size
   claim every value in @values { is_within_limit(value) }
-  claim every accepted in @offered {
-    every offer in accepted { offer.earnings.is_finite() }
-  }
   // The table never asks for water that isn't there.
   claim every storage, row in @rows { can_be_followed(row, storage, @inflows) }
   // Nor does it draw on the pool for more than the river needs.
@@ -100,7 +97,7 @@ spec fn Stage.overlooks_nothing(self, number: Int, max_release: Int, wettest: In
 
 // Whether each value is what the best of the offers are expected to be worth, and each release is
 // the smallest that's tied with the best, if `later` is what water is worth a week later.
-pub spec fn Stage.is_best(self, week: Week, later: [F64]) -> Bool {
+pub spec fn Stage.is_solved(self, week: Week, later: [F64]) -> Bool {
   (flow, pool) = (week.required_flow, week.minimum_pool)
   @offered.size == @rows.size and @best_rows.size == @rows.size and every storage, row in @rows {
     best_row = @best_rows[storage]
@@ -130,8 +127,8 @@ pub spec fn are_for(stages: [Stage], week: ConditionalWeek) -> Bool {
   }
 }
 
-// Whether each condition's stage is the best for one who doesn't know which condition comes next.
-pub spec fn are_best(
+// Whether each condition's stage is solved for one who doesn't know which condition comes next.
+pub spec fn are_solved(
   stages: [Stage],
   week: ConditionalWeek,
   capacity: Int,
@@ -139,7 +136,7 @@ pub spec fn are_best(
 ) -> Bool {
   stages.size == week.outlooks.size and every condition, solved in stages {
     outlook = week.outlooks[condition]
-    solved.is_best(week_in(week, outlook), blended(outlook.next_weights, capacity, later))
+    solved.is_solved(week_in(week, outlook), blended(outlook.next_weights, capacity, later))
   }
 }
 
@@ -157,7 +154,7 @@ pub fn solve(
 
   claim if succeeds { are_approved(result, number, week) }
   claim if succeeds { overlook_nothing(result, number, week) }
-  claim if succeeds { are_best(result, week, capacity, later) }
+  claim if succeeds { are_solved(result, week, capacity, later) }
   claim if succeeds { are_for(result, week) }
   claim if succeeds {
     every solved in result { solved.rows.size == capacity + 1 }
@@ -229,7 +226,6 @@ fn drafts_of(week: ConditionalWeek, capacity: Units, later: [List<F64>]) -> List
 fn add_rows(edit drafts: List<Draft>, week: Size, storage: Units, accepted: [Offer]) fails Problem {
   proved require every draft in drafts { draft.stage.rows.size == storage }
   proved require offers.are_smallest_first(accepted)
-  proved require every offer in accepted { offer.earnings.is_finite() }
 
   claim if succeeds {
     drafts.size == (old drafts).size and every condition, draft in drafts {
@@ -288,7 +284,7 @@ type Draft { week: Week, later: List<F64>, chances: List<F64>, stage: Stage }
   claim @stage.required_flow == @week.required_flow and are_columns_of(@stage.inflows, @week)
   claim @stage.minimum_pool == @week.minimum_pool
   claim are_chances_of(@chances, @stage.inflows, @week)
-  claim @stage.is_best(@week, @later)
+  claim @stage.is_solved(@week, @later)
 
 // `later` has the worth of ending the week with each storage, from 0 to the capacity.
 fn Draft.new(take week: Week, take later: List<F64>) -> Draft {
@@ -315,23 +311,22 @@ fn Draft.new(take week: Week, take later: List<F64>) -> Draft {
 
 fn Draft.add_row(edit self, at: ConditionalState, accepted: [Offer]) fails Problem {
   proved require at.storage == @stage.rows.size, offers.are_smallest_first(accepted)
-  proved require every offer in accepted { offer.earnings.is_finite() }
 
   claim if succeeds { @has_grown_from(old self, accepted) }
   claim if fails fault {
     is_true_of_row(fault, at.week, at.storage, (old self).week, accepted)
   }
 
-  (row, best_row) = choose_row(
+  row = choose_row(
     accepted, at.storage, @stage.inflows, @week.required_flow, @week.minimum_pool, @later,
   ) else fail why_no_release(problem.State { week: at.week, storage: at.storage }, accepted)
 
-  value = row_value(best_row, at.storage, @stage.inflows, @chances, @week, @later)
+  value = row_value(row.best, at.storage, @stage.inflows, @chances, @week, @later)
   if not value.abs() <= value_limit { fail :overflow_in(at) }
-  @stage.rows.push(row)
-  @stage.values.push(value)
-  @stage.best_rows = proof_only(@stage.best_rows + [best_row])
+  @stage.best_rows = proof_only(@stage.best_rows + [row.best])
   @stage.offered = proof_only(@stage.offered + [accepted])
+  @stage.rows.push(row.chosen)
+  @stage.values.push(value)
 }
 
 // The pool is only to blame if the caller accepted something that the storage could supply.
@@ -365,8 +360,10 @@ fn blend(next_weights: [F64], capacity: Units, later: [List<F64>]) -> List<F64> 
   sums
 }
 
-// Returns the chosen offer for each inflow and the best offer for each, or none if one of the
-// inflows leaves too little water for any.
+// Like a Choice, with an offer for each column.
+data RowChoice { best: List<Offer>, chosen: List<Offer> }
+
+// Returns none if one of the inflows leaves too little water for any offer.
 fn choose_row(
   accepted: [Offer],
   storage: Units,
@@ -374,7 +371,7 @@ fn choose_row(
   required_flow: Units,
   minimum_pool: Units,
   later: [F64],
-) -> (List<Offer>, List<Offer>)? {
+) -> RowChoice? {
   require not later.is_empty()
   proved require offers.are_smallest_first(accepted)
 
@@ -382,34 +379,34 @@ fn choose_row(
     accepted.all(offer => not has_water(offer.release, storage, required_flow, minimum_pool))
   }
 
-  claim if result is some((row, _)) { can_be_followed(row, storage, inflows) }
-  claim if result is some((row, _)) {
-    row_keeps_pool(row, storage, inflows, required_flow, minimum_pool)
+  claim if result is some(row) { can_be_followed(row.chosen, storage, inflows) }
+  claim if result is some(row) {
+    row_keeps_pool(row.chosen, storage, inflows, required_flow, minimum_pool)
   }
 
-  claim if result is some((row, _)) {
-    every chosen in row {
+  claim if result is some(row) {
+    every chosen in row.chosen {
       any offer in accepted { identical(offer, chosen) }
     }
   }
 
-  claim if result is some((row, best_row)) {
-    is_best_row(best_row, accepted, storage, inflows, required_flow, minimum_pool, later)
+  claim if result is some(row) {
+    is_best_row(row.best, accepted, storage, inflows, required_flow, minimum_pool, later)
       and is_chosen_row(
-        row, best_row, accepted, storage, inflows, required_flow, minimum_pool, later,
+        row.chosen, row.best, accepted, storage, inflows, required_flow, minimum_pool, later,
       )
   }
 
-  var row = List<Offer>(), best_row = List<Offer>()
-  row.reserve(inflows.size)
-  best_row.reserve(inflows.size)
+  var row = RowChoice { best: [], chosen: [] }
+  row.best.reserve(inflows.size)
+  row.chosen.reserve(inflows.size)
   for inflow in inflows {
     choice = try choose(accepted, storage + inflow, required_flow, minimum_pool, later)
-    row.push(choice.chosen)
-    best_row.push(choice.best)
+    row.best.push(choice.best)
+    row.chosen.push(choice.chosen)
   }
 
-  (row, best_row)
+  row
 }
 
 // What the rest of the year is expected to be worth, if the week begins with `storage` and follows
