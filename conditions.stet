@@ -1,12 +1,11 @@
 // What the caller says about a dam whose dry and wet spells last, and the checks on it.
 
-import ./dam { Week }
 import ./inputs {
   Inflow, are_weights, gives_chances, is_a_cost, is_amount, is_within_limit, value_limit,
 }
 import ./optimal
 import ./problem { Problem, WeekCondition }
-import ./water
+import ./water { Rules, Units }
 
 // What to expect of a week that's in one condition.
 pub data Outlook {
@@ -61,7 +60,7 @@ pub spec fn ConditionalWeek.is_valid(self, conditions: Int, capacity: Int) -> Bo
     and @outlooks.all(outlook => outlook.is_valid(conditions))
 }
 
-spec fn Outlook.is_valid(self, conditions: Int) -> Bool {
+pub spec fn Outlook.is_valid(self, conditions: Int) -> Bool {
   @inflows.all(inflow => is_amount(inflow.units))
     and gives_chances(@inflows)
     and @next_weights.size == conditions
@@ -151,17 +150,12 @@ fn can_weigh<T>(outcomes: [T], weight_of: pure fn(T) -> F64) -> Bool {
     and 0.0 < outcomes.sum(outcome => weight_of(outcome)) < F64.infinity()
 }
 
-// The week as it is in the condition that has this outlook.
-pub fn ConditionalWeek.given(self, outlook: Outlook) -> Week {
-  claim identical(result, optimal.week_in(self, outlook))
+pub fn ConditionalWeek.rules(self, capacity: Units) -> Rules {
+  proved require @is_valid(@outlooks.size, capacity)
 
-  Week {
-    inflows: outlook.inflows,
-    required_flow: @required_flow,
-    max_release: @max_release,
-    shortage_cost: @shortage_cost,
-    minimum_pool: @minimum_pool,
-  }
+  claim optimal.rules_of(self, capacity) == result
+
+  Rules { capacity, required_flow: @required_flow, minimum_pool: @minimum_pool }
 }
 
 // The most that the week can bring in any condition, or 0 if that's more.

@@ -1,8 +1,9 @@
 // What the caller says about a dam that has no conditions, and its year.
+//
+// These types are only input. A Dam is checked and planned as a ConditionalDam with one condition.
 
 import ./conditions { ConditionalDam, ConditionalWeek, Outlook }
 import ./inputs { Inflow, gives_chances, is_a_cost, is_amount, is_within_limit }
-import ./optimal
 import ./problem { Problem }
 
 pub data Week {
@@ -31,15 +32,6 @@ pub data Dam {
   ending_values: List<F64>,
 }
 
-pub spec fn Dam.is_valid(self) -> Bool {
-  is_amount(@capacity)
-    and @weeks.all(week => week.has_good_amounts())
-    and @weeks.all(week => 0 <= week.minimum_pool <= @capacity)
-    and @ending_values.size == @capacity + 1
-    and @ending_values.all(value => is_within_limit(value))
-    and @weeks.all(week => gives_chances(week.inflows) and is_a_cost(week.shortage_cost))
-}
-
 // Whether the dam really has this problem, in the place that it names.
 pub spec fn Dam.has(self, fault: Problem) -> Bool {
   match fault {
@@ -62,22 +54,12 @@ pub spec fn Dam.has(self, fault: Problem) -> Bool {
   }
 }
 
-pub spec fn Week.has_good_amounts(self) -> Bool {
-  is_amount(@required_flow)
-    and is_amount(@max_release)
-    and is_amount(@minimum_pool)
-    and every inflow in @inflows { is_amount(inflow.units) }
-}
-
 // The same dam, with one condition that always follows itself.
 pub fn Dam.with_one_condition(self) -> ConditionalDam {
   claim result.capacity == @capacity and result.conditions == 1
   claim identical(result.ending_values, [@ending_values])
-  claim result.weeks.size == @weeks.size and every number, week in result.weeks {
-    week.outlooks is [only]
-      and only.next_weights == [1.0]
-      and identical(optimal.week_in(week, only), @weeks[number])
-  }
+  claim result.weeks.size == @weeks.size
+    and every number, week in result.weeks { is_the_same_week(week, @weeks[number]) }
 
   ConditionalDam {
     capacity: @capacity,
@@ -85,6 +67,16 @@ pub fn Dam.with_one_condition(self) -> ConditionalDam {
     weeks: @weeks.map(week => week.with_one_condition()),
     ending_values: [@ending_values],
   }
+}
+
+spec fn is_the_same_week(week: ConditionalWeek, plain: Week) -> Bool {
+  week.outlooks is [only]
+    and identical(only.inflows, plain.inflows)
+    and only.next_weights == [1.0]
+    and week.required_flow == plain.required_flow
+    and week.max_release == plain.max_release
+    and identical(week.shortage_cost, plain.shortage_cost)
+    and week.minimum_pool == plain.minimum_pool
 }
 
 pub fn Week.with_one_condition(self) -> ConditionalWeek {
@@ -96,5 +88,3 @@ pub fn Week.with_one_condition(self) -> ConditionalWeek {
     minimum_pool: @minimum_pool,
   }
 }
-
-pub fn Week.total_weight(self) -> F64 { @inflows.sum(inflow => inflow.weight) }

@@ -3,10 +3,9 @@
 // It calls none of the code that it judges, so that one slip can't change both.
 
 import ./conditions { ConditionalWeek, Outlook }
-import ./dam { Week }
 import ./inputs { Inflow }
 import ./offers { Offer }
-import ./water { Units }
+import ./water { Rules, Units }
 
 // What the turbines, the river and the spillway leave in the reservoir.
 pub spec fn left_by(offer: Offer, available: Int, required_flow: Int, capacity: Int) -> Int {
@@ -135,19 +134,52 @@ pub spec fn is_the_choice(
     }
 }
 
+// The rules that the caller gave for a week, or none if they aren't amounts of water.
+pub spec fn rules_of(week: ConditionalWeek, capacity: Int) -> Rules? {
+  Rules {
+    capacity: try Units.of(capacity),
+    required_flow: try Units.of(week.required_flow),
+    minimum_pool: try Units.of(week.minimum_pool),
+  }
+}
+
+// The planner's view of one week in one condition.
+pub spec data Forecast {
+  rules: Rules,
+  scenarios: List<Inflow>,
+  shortage_cost: F64,
+  // What ending the week with each storage is expected to be worth.
+  later: List<F64>,
+}
+
+// The forecast for the condition that has this outlook. For each condition that may come next,
+// `later` has the worth of each storage.
+pub spec fn forecast_of(
+  week: ConditionalWeek,
+  outlook: Outlook,
+  rules: Rules,
+  later: [List<F64>],
+) -> Forecast {
+  Forecast {
+    rules,
+    scenarios: outlook.inflows,
+    shortage_cost: week.shortage_cost,
+    later: blended(outlook.next_weights, rules.capacity, later),
+  }
+}
+
 // Whether the row has the best of the accepted offers for each inflow.
 pub spec fn is_best_row(
   row: [Offer],
   accepted: [Offer],
   storage: Int,
   inflows: [Units],
-  required_flow: Int,
-  pool: Int,
-  later: [F64],
+  forecast: Forecast,
 ) -> Bool {
+  (flow, pool) = (forecast.rules.required_flow, forecast.rules.minimum_pool)
   row.size == inflows.size and every column, best in row {
-    is_possible(best, accepted, storage + inflows[column], required_flow, pool)
-      and is_unbeaten(best, accepted, storage + inflows[column], required_flow, pool, later)
+    is_possible(best, accepted, storage + inflows[column], flow, pool)
+      and is_unbeaten(best, accepted, storage + inflows[column], flow, pool, forecast.later)
   }
 }
 
@@ -158,19 +190,18 @@ pub spec fn is_chosen_row(
   accepted: [Offer],
   storage: Int,
   inflows: [Units],
-  required_flow: Int,
-  pool: Int,
-  later: [F64],
+  forecast: Forecast,
 ) -> Bool {
+  (flow, pool) = (forecast.rules.required_flow, forecast.rules.minimum_pool)
   row.size == inflows.size and best_row.size == inflows.size and every column, chosen in row {
     available = storage + inflows[column]
-    is_the_choice(chosen, best_row[column], accepted, available, required_flow, pool, later)
+    is_the_choice(chosen, best_row[column], accepted, available, flow, pool, forecast.later)
   }
 }
 
 // How likely the week is to bring exactly these units.
-pub spec fn chance_of(units: Int, week: Week) -> F64 {
-  share_of(units, week.inflows, week.inflows.sum(inflow => inflow.weight))
+pub spec fn chance_of(units: Int, scenarios: [Inflow]) -> F64 {
+  share_of(units, scenarios, scenarios.sum(inflow => inflow.weight))
 }
 
 pub spec fn share_of(units: Int, inflows: [Inflow], total: F64) -> F64 {
@@ -184,30 +215,22 @@ pub spec fn expected_value(
   row: [Offer],
   storage: Int,
   inflows: [Units],
-  week: Week,
-  later: [F64],
+  forecast: Forecast,
 ) -> F64 {
   inflow = inflows.last() else return 0.0
   offer = row.get(inflows.size - 1) else return 0.0
-  drier = expected_value(row, storage, inflows[..inflows.size - 1], week, later)
-  chance = chance_of(inflow, week)
-  worth = worth_of(offer, storage + inflow, week.required_flow, later)
-  if chance > 0.0 { drier + chance * (worth - penalty(week, storage + inflow)) } else { drier }
-}
-
-pub spec fn penalty(week: Week, available: Int) -> F64 {
-  week.shortage_cost * F64((week.required_flow - available).clamp(0, max(week.required_flow, 0)))
-}
-
-// A week as it is in the condition that has this outlook.
-pub spec fn week_in(week: ConditionalWeek, outlook: Outlook) -> Week {
-  Week {
-    inflows: outlook.inflows,
-    required_flow: week.required_flow,
-    max_release: week.max_release,
-    shortage_cost: week.shortage_cost,
-    minimum_pool: week.minimum_pool,
+  drier = expected_value(row, storage, inflows[..inflows.size - 1], forecast)
+  chance = chance_of(inflow, forecast.scenarios)
+  worth = worth_of(offer, storage + inflow, forecast.rules.required_flow, forecast.later)
+  if chance > 0.0 {
+    drier + chance * (worth - forecast.penalty(storage + inflow))
+  } else {
+    drier
   }
+}
+
+pub spec fn Forecast.penalty(self, available: Int) -> F64 {
+  @shortage_cost * F64((@rules.required_flow - available).clamp(0, @rules.required_flow))
 }
 
 // For each storage, its worth in each condition that may come next, weighted by that one's chance.

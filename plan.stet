@@ -20,7 +20,7 @@ pub type Plan {
     week.size == @conditions and every solved in week { solved.rows.size == @capacity + 1 }
   }
   claim every week in @stages {
-    every solved in week { solved.minimum_pool <= @capacity }
+    every solved in week { solved.rules.minimum_pool <= @capacity }
   }
 
 // A release that the caller rejects never enters the table.
@@ -49,7 +49,7 @@ spec fn Plan.is_for(self, dam: ConditionalDam) -> Bool {
   @capacity == dam.capacity
     and @conditions == dam.conditions
     and @stages.size == dam.weeks.size
-    and every number, week in @stages { stage.are_for(week, dam.weeks[number]) }
+    and every number, week in @stages { stage.are_for(week, dam.weeks[number], dam.capacity) }
 }
 
 // For each condition, the value of each storage.
@@ -71,14 +71,14 @@ export fn Plan.new(dam: Dam, earn: fn(Proposal) -> F64?) -> Plan fails Problem {
   claim if succeeds { result.is_for(dam.with_one_condition()) }
 
   // These say of a Dam what `Plan.with_conditions` says of its own.
-  claim if succeeds { dam.is_valid() }
+  claim if succeeds { dam.with_one_condition().is_valid() }
   claim if fails fault {
     dam.has(fault) or fault is :overflow(_) or any number, week in dam.with_one_condition().weeks {
       offers.answers_have(fault, number, week)
     }
   }
 
-  claim before offers.ask(_, _, _, _) { dam.is_valid() }
+  claim before offers.ask(_, _, _, _) { dam.with_one_condition().is_valid() }
   claim before offers.ask(week, storage, release, _) {
     every offers.ask(past_week, past_storage, past_release, _) returned _ {
       past_week != week or past_storage != storage or past_release != release
@@ -151,7 +151,7 @@ export fn Plan.with_conditions(dam: ConditionalDam, earn: fn(Proposal) -> F64?) 
     }
 
     invariant every back, solved in stages {
-      stage.are_for(solved, dam.weeks[dam.weeks.size - 1 - back])
+      stage.are_for(solved, dam.weeks[dam.weeks.size - 1 - back], dam.capacity)
     }
 
     // The stages are last week first here, so each is solved by the values of the one before it.
@@ -220,7 +220,7 @@ export fn Plan.release_in(self, week: Int, storage: Int, condition: Int, inflow:
   // Nothing is sold from below the pool, whether or not the inflow is a listed one.
   claim if result is some(release) {
     solved = @stages[week][condition]
-    release <= solved.required_flow or storage + inflow - release >= solved.minimum_pool
+    release <= solved.rules.required_flow or storage + inflow - release >= solved.rules.minimum_pool
   }
 
   if not @has(week, storage, condition) { return none }

@@ -1,16 +1,15 @@
 // Choosing the best release a week at a time gives the best table for the whole year.
 
 import ./conditions { ConditionalDam }
-import ./dam { Week }
 import ./inputs { are_weights, is_within_limit }
 import ./offers { Offer }
 import ./optimal {
-  blend_of, blended, chance_of, expected_value, is_best_row, is_possible, penalty, week_in,
-  worth_of,
+  Forecast, blend_of, blended, chance_of, expected_value, forecast_of, is_best_row, is_possible,
+  rules_of, worth_of,
 }
 import ./plan { Plan, values_at }
 import ./stage { Stage }
-import ./water { Units }
+import ./water { Rules, Units }
 
 // No table is expected to earn more than the plan's value, from any week, storage and condition.
 // Planning claims what this requires of the dam and the plan. The rival has a release for each
@@ -32,27 +31,24 @@ pub proof fn no_table_earns_more(
     values_at(plan.stages, number, dam),
   )
 
-  if number < dam.weeks.size {
+  if dam.weeks.get(number) is some(week) and rules_of(week, dam.capacity) is some(rules) {
     no_table_earns_more(plan, dam, rival, number + 1)
-    week = dam.weeks[number]
     theirs = values_under(rival, plan, dam, number + 1)
     ours = values_at(plan.stages, number + 1, dam)
     prove every condition, solved in plan.stages[number] {
-      outlook = week.outlooks[condition]
-      later = blended(outlook.next_weights, dam.capacity, theirs)
+      forecast = forecast_of(week, week.outlooks[condition], rules, theirs)
       is_nowhere_above(
-        row_values(rival[number][condition], solved.inflows, week_in(week, outlook), later),
+        row_values(rival[number][condition], solved.inflows, forecast),
         solved.values,
       )
     } by {
       outlook = week.outlooks[condition]
-      blending_keeps_order(outlook.next_weights, dam.capacity, theirs, ours)
+      blending_keeps_order(outlook.next_weights, rules.capacity, theirs, ours)
       no_stage_earns_more(
         rival[number][condition],
         solved,
-        week_in(week, outlook),
-        blended(outlook.next_weights, dam.capacity, theirs),
-        blended(outlook.next_weights, dam.capacity, ours),
+        forecast_of(week, outlook, rules, theirs),
+        forecast_of(week, outlook, rules, ours),
       )
     }
   }
@@ -101,24 +97,15 @@ pub spec fn is_allowed(rival: [List<Rows>], plan: Plan, dam: ConditionalDam) -> 
     and dam.weeks.size == plan.stages.size
     and every number, week in plan.stages {
       rival[number].size == week.size and every condition, solved in week {
-        are_rows_allowed(
-          rival[number][condition],
-          solved,
-          dam.weeks[number].required_flow,
-          dam.weeks[number].minimum_pool,
-        )
+        rules_of(dam.weeks[number], dam.capacity) is some(rules)
+          and are_rows_allowed(rival[number][condition], solved, rules)
       }
     }
 }
 
-spec fn are_rows_allowed(
-  rows: [List<Offer>],
-  solved: Stage,
-  required_flow: Int,
-  pool: Int,
-) -> Bool {
+spec fn are_rows_allowed(rows: [List<Offer>], solved: Stage, rules: Rules) -> Bool {
   rows.size == solved.offered.size and every storage, row in rows {
-    is_row_allowed(row, solved.offered[storage], storage, solved.inflows, required_flow, pool)
+    is_row_allowed(row, solved.offered[storage], storage, solved.inflows, rules)
   }
 }
 
@@ -127,11 +114,10 @@ spec fn is_row_allowed(
   accepted: [Offer],
   storage: Int,
   inflows: [Units],
-  required_flow: Int,
-  pool: Int,
+  rules: Rules,
 ) -> Bool {
   row.size == inflows.size and every column, offer in row {
-    is_possible(offer, accepted, storage + inflows[column], required_flow, pool)
+    is_possible(offer, accepted, storage + inflows[column], rules.required_flow, rules.minimum_pool)
   }
 }
 
@@ -146,25 +132,26 @@ pub spec fn values_under(
   decreases max(dam.weeks.size - number, 0)
 
   week = dam.weeks.get(number) else return dam.ending_values
+  rules = rules_of(week, dam.capacity) else return []
   tables = rival.get(number) else return []
   stages = plan.stages.get(number) else return []
   if tables.size != week.outlooks.size or stages.size != week.outlooks.size { return [] }
 
   later = values_under(rival, plan, dam, number + 1)
   range_list(0, tables.size).map(condition => {
-    outlook = week.outlooks[condition]
-    row_values(
-      tables[condition],
-      stages[condition].inflows,
-      week_in(week, outlook),
-      blended(outlook.next_weights, dam.capacity, later),
-    )
+    forecast = forecast_of(week, week.outlooks[condition], rules, later)
+    row_values(tables[condition], stages[condition].inflows, forecast)
   })
 }
 
-spec fn row_values(rows: [List<Offer>], inflows: [Units], week: Week, later: [F64]) -> List<F64> {
-  range_list(0, rows.size)
-    .map(storage => expected_value(rows[storage], storage, inflows, week, later))
+spec fn row_values(rows: [List<Offer>], inflows: [Units], forecast: Forecast) -> List<F64> {
+  range_list(0, rows.size).map(storage => expected_value(rows[storage], storage, inflows, forecast))
+}
+
+// Whether the two are for the same week, and no storage is worth more later in theirs.
+spec fn is_no_richer(theirs: Forecast, ours: Forecast) -> Bool {
+  identical(theirs, Forecast { ..ours, later: theirs.later })
+    and is_nowhere_above(theirs.later, ours.later)
 }
 
 pub spec fn are_nowhere_above(theirs: [List<F64>], ours: [List<F64>]) -> Bool {
@@ -270,18 +257,17 @@ proof fn adding_a_share_keeps_order(
 proof fn no_stage_earns_more(
   rival: [List<Offer>],
   solved: Stage,
-  week: Week,
-  theirs: [F64],
-  ours: [F64],
+  theirs: Forecast,
+  ours: Forecast,
 ) {
-  require are_rows_allowed(rival, solved, week.required_flow, week.minimum_pool),
-    solved.is_solved(week, ours),
-    is_nowhere_above(theirs, ours)
+  require are_rows_allowed(rival, solved, ours.rules),
+    solved.is_solved(ours),
+    is_no_richer(theirs, ours)
 
-  claim is_nowhere_above(row_values(rival, solved.inflows, week, theirs), solved.values)
+  claim is_nowhere_above(row_values(rival, solved.inflows, theirs), solved.values)
 
   prove every storage, row in rival {
-    not expected_value(row, storage, solved.inflows, week, theirs) > solved.values[storage]
+    not expected_value(row, storage, solved.inflows, theirs) > solved.values[storage]
   } by {
     no_row_earns_more(
       row,
@@ -289,7 +275,6 @@ proof fn no_stage_earns_more(
       solved.offered[storage],
       storage,
       solved.inflows,
-      week,
       theirs,
       ours,
       solved.inflows.size,
@@ -304,41 +289,40 @@ proof fn no_row_earns_more(
   accepted: [Offer],
   storage: Int,
   inflows: [Units],
-  week: Week,
-  theirs: [F64],
-  ours: [F64],
+  theirs: Forecast,
+  ours: Forecast,
   columns: Int,
 ) {
-  spec their_value = expected_value(rival, storage, inflows[..columns], week, theirs)
-  spec our_value = expected_value(best, storage, inflows[..columns], week, ours)
+  spec their_value = expected_value(rival, storage, inflows[..columns], theirs)
+  spec our_value = expected_value(best, storage, inflows[..columns], ours)
 
-  require 0 <= columns <= inflows.size, is_nowhere_above(theirs, ours)
-  require is_row_allowed(rival, accepted, storage, inflows, week.required_flow, week.minimum_pool)
-  require is_best_row(best, accepted, storage, inflows, week.required_flow, week.minimum_pool, ours)
+  require 0 <= columns <= inflows.size, is_no_richer(theirs, ours)
+  require is_row_allowed(rival, accepted, storage, inflows, ours.rules)
+  require is_best_row(best, accepted, storage, inflows, ours)
   decreases columns
 
   claim if our_value.is_finite() { not their_value > our_value }
 
   if columns > 0 {
     last = columns - 1
-    no_row_earns_more(rival, best, accepted, storage, inflows, week, theirs, ours, last)
+    no_row_earns_more(rival, best, accepted, storage, inflows, theirs, ours, last)
     available = storage + inflows[last]
-    their_worth = worth_of(rival[last], available, week.required_flow, theirs)
-    our_worth = worth_of(best[last], available, week.required_flow, ours)
+    their_worth = worth_of(rival[last], available, ours.rules.required_flow, theirs.later)
+    our_worth = worth_of(best[last], available, ours.rules.required_flow, ours.later)
 
     // The rival's release would be worth at least as much with our future.
-    between = worth_of(rival[last], available, week.required_flow, ours)
+    between = worth_of(rival[last], available, ours.rules.required_flow, ours.later)
     prove not between.is_nan() and not their_worth > between
 
     // Ours beats that, and so it beats the rival's with their future.
     prove not between > our_worth and not their_worth > our_worth
     rounding_keeps_order(
-      expected_value(rival, storage, inflows[..last], week, theirs),
-      expected_value(best, storage, inflows[..last], week, ours),
+      expected_value(rival, storage, inflows[..last], theirs),
+      expected_value(best, storage, inflows[..last], ours),
       their_worth,
       our_worth,
-      chance_of(inflows[last], week),
-      penalty(week, available),
+      chance_of(inflows[last], ours.scenarios),
+      ours.penalty(available),
     )
   }
 }

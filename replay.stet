@@ -231,7 +231,7 @@ spec fn keeps_the_rules(step: Step, plan: Plan, week: Int) -> Bool {
   if not 0 <= week < plan.stages.size or step.condition >= plan.conditions { return false }
 
   solved = plan.stages[week][step.condition]
-  required = solved.required_flow
+  required = solved.rules.required_flow
   available = step.starting + step.inflow
   river = step.release + step.spill
 
@@ -239,7 +239,7 @@ spec fn keeps_the_rules(step: Step, plan: Plan, week: Int) -> Bool {
     available == river + step.ending and step.spill >= 0 and step.ending <= plan.capacity
   is_river_first = if available >= required { river >= required } else { step.ending == 0 }
   is_spill_needed = step.spill == 0 or river <= required or step.ending == plan.capacity
-  is_pool_kept = step.ending >= solved.minimum_pool or river <= required
+  is_pool_kept = step.ending >= solved.rules.minimum_pool or river <= required
   is_balanced
     and is_river_first
     and is_pool_kept
@@ -285,7 +285,7 @@ fn replay_week(plan: Plan, week: Size, starting: Units, condition: Size, inflow:
 
   solved = plan.stages[week][condition]
   offer = solved.entry(starting, inflow)
-  outflow = water.route(starting + inflow, offer.release, solved.required_flow, plan.capacity)
+  outflow = water.route(starting + inflow, offer.release, solved.rules.required_flow, plan.capacity)
   Step {
     starting,
     inflow,
@@ -365,7 +365,7 @@ spec fn depth_in(plan: Plan, steps: [Step], week: Int) -> Int {
   step = steps.get(week) else return 0
   stages = plan.stages.get(week) else return 0
   solved = stages.get(step.condition) else return 0
-  solved.minimum_pool - step.ending
+  solved.rules.minimum_pool - step.ending
 }
 
 fn find_weeks_under(plan: Plan, years: [List<Step>]) -> List<UnderPool> {
@@ -381,8 +381,9 @@ fn find_weeks_under(plan: Plan, years: [List<Step>]) -> List<UnderPool> {
     invariant every under in listed { under.week < week and is_truly_under(under, plan, years) }
 
     // A week that has no pool needs no pass over the years.
-    if stages.all(solved => solved.minimum_pool == 0) { continue }
-    depths = years.map(steps => stages[steps[week].condition].minimum_pool - steps[week].ending)
+    if stages.all(solved => solved.rules.minimum_pool == 0) { continue }
+    depths =
+      years.map(steps => stages[steps[week].condition].rules.minimum_pool - steps[week].ending)
     if depths.max() is some(worst_depth) and worst_depth > 0 {
       listed.push(UnderPool { week, years_under: depths.count(depth => depth > 0), worst_depth })
     }

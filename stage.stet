@@ -1,21 +1,19 @@
 // One week of the release table, worked out from what water is worth a week later.
 
 import ./choice { choose, worth }
-import ./conditions { ConditionalWeek }
-import ./dam { Week }
-import ./inputs { is_within_limit, value_limit }
+import ./conditions { ConditionalWeek, Outlook }
+import ./inputs { Inflow, is_amount, is_within_limit, value_limit }
 import ./offers { Offer, Proposal }
 import ./optimal {
-  blend_of, blended, chance_of, expected_value, has_water, is_best_row, is_chosen_row, keeps_pool,
-  share_of, week_in,
+  Forecast, blend_of, blended, chance_of, expected_value, forecast_of, has_water, is_best_row,
+  is_chosen_row, keeps_pool, rules_of, share_of,
 }
 import ./problem { ConditionalState, Problem }
-import ./water { Units }
+import ./water { Rules, Units }
 
 // A week's table for one condition.
 pub type Stage {
-  pub readonly required_flow: Units,
-  pub readonly minimum_pool: Units,
+  pub readonly rules: Rules,
   // The inflow that each column is for, driest first.
   pub readonly inflows: List<Units>,
   // A row for each storage, which has the chosen release for each column.
@@ -35,9 +33,7 @@ pub type Stage {
   // The table never asks for water that isn't there.
   claim every storage, row in @rows { can_be_followed(row, storage, @inflows) }
   // Nor does it draw on the pool for more than the river needs.
-  claim every storage, row in @rows {
-    row_keeps_pool(row, storage, @inflows, @required_flow, @minimum_pool)
-  }
+  claim every storage, row in @rows { row_keeps_pool(row, storage, @inflows, @rules) }
 
 spec fn is_rising(inflows: [Units]) -> Bool {
   every wetter in 0..inflows.size {
@@ -46,10 +42,9 @@ spec fn is_rising(inflows: [Units]) -> Bool {
 }
 
 // Whether there's a column for each of the week's inflows, and none for any other but 0.
-spec fn are_columns_of(inflows: [Units], week: Week) -> Bool {
-  (every inflow in week.inflows { inflows.has(inflow.units) }) and every units in inflows {
-    units == 0 or week.inflows.any(inflow => inflow.units == units)
-  }
+spec fn are_columns_of(inflows: [Units], scenarios: [Inflow]) -> Bool {
+  (every inflow in scenarios { is_amount(inflow.units) and inflows.has(inflow.units) })
+    and every units in inflows { units == 0 or scenarios.any(inflow => inflow.units == units) }
 }
 
 // Whether the column is for this very inflow, or else for the next drier one.
@@ -64,15 +59,9 @@ spec fn can_be_followed(row: [Offer], storage: Int, inflows: [Units]) -> Bool {
     and every column, offer in row { offer.release <= storage + inflows[column] }
 }
 
-spec fn row_keeps_pool(
-  row: [Offer],
-  storage: Int,
-  inflows: [Units],
-  required_flow: Int,
-  pool: Int,
-) -> Bool {
+spec fn row_keeps_pool(row: [Offer], storage: Int, inflows: [Units], rules: Rules) -> Bool {
   row.size == inflows.size and every column, offer in row {
-    keeps_pool(offer.release, storage + inflows[column], required_flow, pool)
+    keeps_pool(offer.release, storage + inflows[column], rules.required_flow, rules.minimum_pool)
   }
 }
 
@@ -96,14 +85,13 @@ spec fn Stage.overlooks_nothing(self, number: Int, max_release: Int, wettest: In
 }
 
 // Whether each value is what the best of the offers are expected to be worth, and each release is
-// the smallest that's tied with the best, if `later` is what water is worth a week later.
-pub spec fn Stage.is_solved(self, week: Week, later: [F64]) -> Bool {
-  (flow, pool) = (week.required_flow, week.minimum_pool)
+// the smallest that's tied with the best.
+pub spec fn Stage.is_solved(self, forecast: Forecast) -> Bool {
   @offered.size == @rows.size and @best_rows.size == @rows.size and every storage, row in @rows {
     best_row = @best_rows[storage]
-    is_best_row(best_row, @offered[storage], storage, @inflows, flow, pool, later)
-      and is_chosen_row(row, best_row, @offered[storage], storage, @inflows, flow, pool, later)
-      and identical(@values[storage], expected_value(best_row, storage, @inflows, week, later))
+    is_best_row(best_row, @offered[storage], storage, @inflows, forecast)
+      and is_chosen_row(row, best_row, @offered[storage], storage, @inflows, forecast)
+      and identical(@values[storage], expected_value(best_row, storage, @inflows, forecast))
   }
 }
 
@@ -117,13 +105,12 @@ pub spec fn overlook_nothing(stages: [Stage], number: Int, week: ConditionalWeek
   }
 }
 
-// Whether there's a stage for each of the week's conditions, with its river, its pool and that
+// Whether there's a stage for each of the week's conditions, with the week's rules and that
 // condition's inflows.
-pub spec fn are_for(stages: [Stage], week: ConditionalWeek) -> Bool {
+pub spec fn are_for(stages: [Stage], week: ConditionalWeek, capacity: Int) -> Bool {
   stages.size == week.outlooks.size and every condition, solved in stages {
-    solved.required_flow == week.required_flow
-      and solved.minimum_pool == week.minimum_pool
-      and are_columns_of(solved.inflows, week_in(week, week.outlooks[condition]))
+    rules_of(week, capacity) == solved.rules
+      and are_columns_of(solved.inflows, week.outlooks[condition].inflows)
   }
 }
 
@@ -134,9 +121,9 @@ pub spec fn are_solved(
   capacity: Int,
   later: [List<F64>],
 ) -> Bool {
+  rules = rules_of(week, capacity) else return false
   stages.size == week.outlooks.size and every condition, solved in stages {
-    outlook = week.outlooks[condition]
-    solved.is_solved(week_in(week, outlook), blended(outlook.next_weights, capacity, later))
+    solved.is_solved(forecast_of(week, week.outlooks[condition], rules, later))
   }
 }
 
@@ -155,7 +142,7 @@ pub fn solve(
   claim if succeeds { are_approved(result, number, week) }
   claim if succeeds { overlook_nothing(result, number, week) }
   claim if succeeds { are_solved(result, week, capacity, later) }
-  claim if succeeds { are_for(result, week) }
+  claim if succeeds { are_for(result, week, capacity) }
   claim if succeeds {
     every solved in result { solved.rows.size == capacity + 1 }
   }
@@ -172,12 +159,13 @@ pub fn solve(
   }
 
   wettest = week.wettest()
-  var drafts = drafts_of(week, capacity, later)
+  rules = week.rules(capacity)
+  var drafts = drafts_of(week, rules, later)
 
   // Every condition chooses from the same answers, so the caller is asked only once.
   spec var offered = List<List<Offer>>()
   for storage in 0..capacity + 1 {
-    invariant are_drafts_of(drafts, week, capacity, later)
+    invariant are_drafts_of(drafts, week, rules, later)
     invariant offered.size == storage
       and every draft in drafts { identical(draft.stage.offered, offered) }
     invariant every done, accepted in offered {
@@ -199,27 +187,23 @@ pub fn solve(
 spec fn are_drafts_of(
   drafts: [Draft],
   week: ConditionalWeek,
-  capacity: Int,
+  rules: Rules,
   later: [List<F64>],
 ) -> Bool {
   drafts.size == week.outlooks.size and every condition, draft in drafts {
-    identical(draft.week, week_in(week, week.outlooks[condition]))
-      and identical(draft.later, blended(week.outlooks[condition].next_weights, capacity, later))
+    identical(draft.forecast, forecast_of(week, week.outlooks[condition], rules, later))
   }
 }
 
-fn drafts_of(week: ConditionalWeek, capacity: Units, later: [List<F64>]) -> List<Draft> {
-  proved require week.is_valid(later.size, capacity)
-  proved require every values in later { values.size == capacity + 1 }
+fn drafts_of(week: ConditionalWeek, rules: Rules, later: [List<F64>]) -> List<Draft> {
+  proved require week.is_valid(later.size, rules.capacity)
+  proved require every values in later { values.size == rules.capacity + 1 }
 
-  claim are_drafts_of(result, week, capacity, later)
+  claim are_drafts_of(result, week, rules, later)
   claim every draft in result { draft.stage.rows.is_empty() }
 
   var drafts = List<Draft>()
-  for outlook in week.outlooks {
-    drafts.push(Draft.new(week.given(outlook), blend(outlook.next_weights, capacity, later)))
-  }
-
+  for outlook in week.outlooks { drafts.push(Draft.new(week, outlook, rules, later)) }
   drafts
 }
 
@@ -234,7 +218,9 @@ fn add_rows(edit drafts: List<Draft>, week: Size, storage: Units, accepted: [Off
   }
 
   claim if fails fault {
-    any draft in old drafts { is_true_of_row(fault, week, storage, draft.week, accepted) }
+    any draft in old drafts {
+      is_true_of_row(fault, week, storage, draft.stage.rules, accepted)
+    }
   }
 
   for condition, edit draft in drafts {
@@ -243,8 +229,7 @@ fn add_rows(edit drafts: List<Draft>, week: Size, storage: Units, accepted: [Off
 }
 
 spec fn Draft.has_grown_from(self, earlier: Draft, accepted: [Offer]) -> Bool {
-  identical(@week, earlier.week)
-    and identical(@later, earlier.later)
+  identical(@forecast, earlier.forecast)
     and identical(@stage.offered, earlier.stage.offered + [accepted])
 }
 
@@ -252,7 +237,7 @@ spec fn is_true_of_row(
   fault: Problem,
   number: Int,
   storage: Int,
-  week: Week,
+  rules: Rules,
   accepted: [Offer],
 ) -> Bool {
   match fault {
@@ -263,7 +248,7 @@ spec fn is_true_of_row(
       and state.storage == storage
       and accepted.any(offer => offer.release <= storage)
       and accepted.all(
-        offer => not has_water(offer.release, storage, week.required_flow, week.minimum_pool)
+        offer => not has_water(offer.release, storage, rules.required_flow, rules.minimum_pool)
       )
     else => fault is :overflow_in(_)
   }
@@ -279,26 +264,34 @@ fn stages_of(take drafts: List<Draft>) -> List<Stage> {
 }
 
 // A stage that has rows for only the lowest storages so far, and what's needed to add the rest.
-type Draft { week: Week, later: List<F64>, chances: List<F64>, stage: Stage }
-  claim not @later.is_empty() and @week.has_good_amounts()
-  claim @stage.required_flow == @week.required_flow and are_columns_of(@stage.inflows, @week)
-  claim @stage.minimum_pool == @week.minimum_pool
-  claim are_chances_of(@chances, @stage.inflows, @week)
-  claim @stage.is_solved(@week, @later)
+type Draft {
+  stage: Stage,
+  // How likely each column's inflow is.
+  chances: List<F64>,
+  shortage_cost: F64,
+  // What ending the week with each storage is expected to be worth.
+  later: List<F64>,
+  // What the claims judge the stage by.
+  forecast: ProofOnly<Forecast>,
+}
+  claim @later.size == @stage.rules.capacity + 1
+  claim @stage.rules == @forecast.rules and are_columns_of(@stage.inflows, @forecast.scenarios)
+  claim are_chances_of(@chances, @stage.inflows, @forecast.scenarios)
+  claim identical(@shortage_cost, @forecast.shortage_cost) and identical(@later, @forecast.later)
+  claim @stage.is_solved(@forecast)
 
-// `later` has the worth of ending the week with each storage, from 0 to the capacity.
-fn Draft.new(take week: Week, take later: List<F64>) -> Draft {
-  require not later.is_empty()
-  proved require week.has_good_amounts()
+// Begins the stage for the condition that has this outlook.
+fn Draft.new(week: ConditionalWeek, outlook: Outlook, rules: Rules, later: [List<F64>]) -> Draft {
+  proved require outlook.is_valid(later.size)
+  proved require every values in later { values.size == rules.capacity + 1 }
 
-  claim identical(result.week, week) and identical(result.later, later)
+  claim identical(result.forecast, forecast_of(week, outlook, rules, later))
   claim result.stage.rows.is_empty()
 
-  inflows = column_inflows(week)
-  chances = column_chances(week, inflows)
+  inflows = column_inflows(outlook.inflows)
+  chances = column_chances(outlook.inflows, inflows)
   stage = Stage {
-    required_flow: week.required_flow,
-    minimum_pool: week.minimum_pool,
+    rules,
     inflows,
     rows: [],
     values: [],
@@ -306,7 +299,13 @@ fn Draft.new(take week: Week, take later: List<F64>) -> Draft {
     offered: proof_only([]),
   }
 
-  Draft { week, later, chances, stage }
+  Draft {
+    stage,
+    chances,
+    shortage_cost: week.shortage_cost,
+    later: blend(outlook.next_weights, rules.capacity, later),
+    forecast: proof_only(forecast_of(week, outlook, rules, later)),
+  }
 }
 
 fn Draft.add_row(edit self, at: ConditionalState, accepted: [Offer]) fails Problem {
@@ -314,14 +313,12 @@ fn Draft.add_row(edit self, at: ConditionalState, accepted: [Offer]) fails Probl
 
   claim if succeeds { @has_grown_from(old self, accepted) }
   claim if fails fault {
-    is_true_of_row(fault, at.week, at.storage, (old self).week, accepted)
+    is_true_of_row(fault, at.week, at.storage, (old self).stage.rules, accepted)
   }
 
-  row = choose_row(
-    accepted, at.storage, @stage.inflows, @week.required_flow, @week.minimum_pool, @later,
-  ) else fail why_no_release(problem.State { week: at.week, storage: at.storage }, accepted)
-
-  value = row_value(row.best, at.storage, @stage.inflows, @chances, @week, @later)
+  row = @choose_row(at.storage, accepted)
+    else fail why_no_release(problem.State { week: at.week, storage: at.storage }, accepted)
+  value = @row_value(at.storage, row.best)
   if not value.abs() <= value_limit { fail :overflow_in(at) }
   @stage.best_rows = proof_only(@stage.best_rows + [row.best])
   @stage.offered = proof_only(@stage.offered + [accepted])
@@ -364,24 +361,20 @@ fn blend(next_weights: [F64], capacity: Units, later: [List<F64>]) -> List<F64> 
 data RowChoice { best: List<Offer>, chosen: List<Offer> }
 
 // Returns none if one of the inflows leaves too little water for any offer.
-fn choose_row(
-  accepted: [Offer],
-  storage: Units,
-  inflows: [Units],
-  required_flow: Units,
-  minimum_pool: Units,
-  later: [F64],
-) -> RowChoice? {
-  require not later.is_empty()
+fn Draft.choose_row(self, storage: Units, accepted: [Offer]) -> RowChoice? {
   proved require offers.are_smallest_first(accepted)
 
   claim if result is none {
-    accepted.all(offer => not has_water(offer.release, storage, required_flow, minimum_pool))
+    accepted.all(
+      offer => not has_water(
+        offer.release, storage, @stage.rules.required_flow, @stage.rules.minimum_pool,
+      )
+    )
   }
 
-  claim if result is some(row) { can_be_followed(row.chosen, storage, inflows) }
+  claim if result is some(row) { can_be_followed(row.chosen, storage, @stage.inflows) }
   claim if result is some(row) {
-    row_keeps_pool(row.chosen, storage, inflows, required_flow, minimum_pool)
+    row_keeps_pool(row.chosen, storage, @stage.inflows, @stage.rules)
   }
 
   claim if result is some(row) {
@@ -391,17 +384,16 @@ fn choose_row(
   }
 
   claim if result is some(row) {
-    is_best_row(row.best, accepted, storage, inflows, required_flow, minimum_pool, later)
-      and is_chosen_row(
-        row.chosen, row.best, accepted, storage, inflows, required_flow, minimum_pool, later,
-      )
+    is_best_row(row.best, accepted, storage, @stage.inflows, @forecast)
+      and is_chosen_row(row.chosen, row.best, accepted, storage, @stage.inflows, @forecast)
   }
 
+  rules = @stage.rules
   var row = RowChoice { best: [], chosen: [] }
-  row.best.reserve(inflows.size)
-  row.chosen.reserve(inflows.size)
-  for inflow in inflows {
-    choice = try choose(accepted, storage + inflow, required_flow, minimum_pool, later)
+  row.best.reserve(@stage.inflows.size)
+  row.chosen.reserve(@stage.inflows.size)
+  for inflow in @stage.inflows {
+    choice = try choose(accepted, storage + inflow, rules.required_flow, rules.minimum_pool, @later)
     row.best.push(choice.best)
     row.chosen.push(choice.chosen)
   }
@@ -411,27 +403,19 @@ fn choose_row(
 
 // What the rest of the year is expected to be worth, if the week begins with `storage` and follows
 // `row`.
-fn row_value(
-  row: [Offer],
-  storage: Units,
-  inflows: [Units],
-  chances: [F64],
-  week: Week,
-  later: [F64],
-) -> F64 {
-  require chances.size == inflows.size, not later.is_empty()
-  proved require week.has_good_amounts()
-  proved require can_be_followed(row, storage, inflows), are_chances_of(chances, inflows, week)
+fn Draft.row_value(self, storage: Units, row: [Offer]) -> F64 {
+  proved require can_be_followed(row, storage, @stage.inflows)
 
-  claim identical(result, expected_value(row, storage, inflows, week, later))
+  claim identical(result, expected_value(row, storage, @stage.inflows, @forecast))
 
   var value = 0.0
   for column, offer in row {
     // An inflow that can't happen is left out, since its penalty may overflow, and 0 × ∞ is NaN.
-    if chances[column] > 0.0 {
-      available = storage + inflows[column]
-      penalty = week.shortage_cost * F64(max(week.required_flow - available, 0))
-      value += chances[column] * (worth(offer, available, week.required_flow, later) - penalty)
+    if @chances[column] > 0.0 {
+      available = storage + @stage.inflows[column]
+      penalty = @shortage_cost * F64(max(@stage.rules.required_flow - available, 0))
+      value += @chances[column]
+        * (worth(offer, available, @stage.rules.required_flow, @later) - penalty)
     }
   }
 
@@ -439,38 +423,38 @@ fn row_value(
 }
 
 // The week's distinct inflows, and also 0, since a real week may be drier than every scenario.
-fn column_inflows(week: Week) -> List<Units> {
-  proved require week.has_good_amounts()
+fn column_inflows(scenarios: [Inflow]) -> List<Units> {
+  proved require every inflow in scenarios { is_amount(inflow.units) }
 
   claim not result.is_empty() and result[0] == 0
-  claim is_rising(result) and are_columns_of(result, week)
+  claim is_rising(result) and are_columns_of(result, scenarios)
 
-  var inflows = week.inflows.map(inflow => Units(inflow.units))
+  var inflows = scenarios.map(inflow => Units(inflow.units))
   inflows.push(0)
   inflows.sort()
   inflows.dedup()
   inflows
 }
 
-spec fn are_chances_of(chances: [F64], inflows: [Units], week: Week) -> Bool {
+spec fn are_chances_of(chances: [F64], inflows: [Units], scenarios: [Inflow]) -> Bool {
   chances.size == inflows.size
-    and every column, chance in chances { identical(chance, chance_of(inflows[column], week)) }
+    and every column, chance in chances { identical(chance, chance_of(inflows[column], scenarios)) }
 }
 
-fn column_chances(week: Week, inflows: [Units]) -> List<F64> {
+fn column_chances(scenarios: [Inflow], inflows: [Units]) -> List<F64> {
   require not inflows.is_empty(), inflows[0] == 0
-  proved require week.has_good_amounts()
+  proved require every inflow in scenarios { is_amount(inflow.units) }
 
-  claim if is_rising(inflows) and are_columns_of(inflows, week) {
-    are_chances_of(result, inflows, week)
+  claim if is_rising(inflows) and are_columns_of(inflows, scenarios) {
+    are_chances_of(result, inflows, scenarios)
   }
 
-  total = week.total_weight()
+  total = scenarios.sum(inflow => inflow.weight)
   var chances = List.filled(inflows.size, 0.0)
-  for at, inflow in week.inflows {
-    invariant if is_rising(inflows) and are_columns_of(inflows, week) {
+  for at, inflow in scenarios {
+    invariant if is_rising(inflows) and are_columns_of(inflows, scenarios) {
       every column, chance in chances {
-        identical(chance, share_of(inflows[column], week.inflows[..at], total))
+        identical(chance, share_of(inflows[column], scenarios[..at], total))
       }
     }
 
@@ -497,7 +481,7 @@ pub fn Stage.entry(self, storage: Units, inflow: Units) -> Offer {
   require storage < @rows.size
 
   claim result.release <= storage + inflow
-  claim keeps_pool(result.release, storage + inflow, @required_flow, @minimum_pool)
+  claim keeps_pool(result.release, storage + inflow, @rules.required_flow, @rules.minimum_pool)
   claim any column, offer in @rows[storage] {
     is_column_for(@inflows, column, inflow) and identical(offer, result)
   }

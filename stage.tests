@@ -1,4 +1,4 @@
-import ./inputs { Inflow }
+import ./dam { Week }
 import ./samples { dry, spells_dam, wet }
 
 // A week that brings 5 units three times in four, and otherwise 2.

@@ -10,6 +10,9 @@ pub type Units = Size
 
 pub fn is_in_range(amount: Int) -> Bool { Units.of(amount) is not none }
 
+// What a week's water has to keep to, whatever a release earns.
+pub data Rules { capacity: Units, required_flow: Units, minimum_pool: Units }
+
 // What became of the water that a week had.
 pub data Outflow {
   // What went down the river without passing through the turbines.
