@@ -1,23 +1,40 @@
 // Chooses the release for one entry of the table, among those that the caller accepted.
 
 import ./offers { Offer, are_smallest_first }
-import ./optimal {
-  has_water, is_possible, is_the_choice, is_unbeaten, left_by, margin_of, worth_of,
-}
-import ./water { Units }
+import ./optimal
+import ./water { Rules, Units }
 
 // An entry's margin is the most that any allowed release earns, divided by this.
 const margin_divisor = 1e9
 
-// What an offer earns now, plus the worth of the water that it leaves. `later` has that worth for
-// each storage up to the capacity. A shortage isn't counted, since no release changes this week's.
-pub fn worth(offer: Offer, available: Int, required_flow: Units, later: [F64]) -> F64 {
-  require offer.release <= available, not later.is_empty()
+// What decides one entry of the table, apart from the offers.
+pub data Situation {
+  // Starting storage plus inflow.
+  available: Int,
+  rules: Rules,
+  // What ending the week with each storage is expected to be worth.
+  later: [F64],
+} where later.size == rules.capacity + 1
 
-  claim identical(result, worth_of(offer, available, required_flow, later))
+pub spec fn Situation.as_spec(self) -> optimal.Situation {
+  optimal.Situation { available: @available, rules: @rules, later: @later }
+}
 
-  offer.earnings
-    + later[water.route(available, offer.release, required_flow, later.size - 1).ending]
+// The storage that the week ends with.
+fn Situation.ending(self, offer: Offer) -> Units {
+  require offer.release <= @available
+
+  @rules.route(@available, offer.release).ending
+}
+
+// What an offer earns now, plus the worth of the water that it leaves. A shortage isn't counted,
+// since no release changes this week's.
+pub fn Situation.worth(self, offer: Offer) -> F64 {
+  require offer.release <= @available
+
+  claim identical(result, @as_spec().worth_of(offer))
+
+  offer.earnings + @later[@ending(offer)]
 }
 
 // What's decided for one entry of the table.
@@ -30,44 +47,36 @@ pub data Choice {
 
 // Chooses the smallest release whose worth is within the margin of the best, so that rounding alone
 // doesn't sell water. Returns none if there isn't enough for any offer once the pool is held back.
-pub fn choose(
-  offers: [Offer],
-  available: Int,
-  required_flow: Units,
-  minimum_pool: Units,
-  later: [F64],
-) -> Choice? {
-  require not later.is_empty()
+pub fn choose(offers: [Offer], situation: Situation) -> Choice? {
   proved require are_smallest_first(offers)
+  spec judge = situation.as_spec()
 
-  claim (result is none)
-    == offers.all(offer => not has_water(offer.release, available, required_flow, minimum_pool))
-  claim if result is some(choice) {
-    is_possible(choice.best, offers, available, required_flow, minimum_pool)
-      and is_unbeaten(choice.best, offers, available, required_flow, minimum_pool, later)
-  }
+  claim (result is none) == offers.all(offer => not judge.has_water_for(offer))
+  claim if result is some(choice) { judge.is_best(choice.best, offers) }
+  claim if result is some(choice) { judge.is_the_choice(choice.chosen, choice.best, offers) }
 
-  claim if result is some(choice) {
-    is_the_choice(choice.chosen, choice.best, offers, available, required_flow, minimum_pool, later)
-  }
-
-  largest = water.largest_release(available, required_flow, minimum_pool)
+  largest = situation.rules.largest_release(situation.available)
   allowed = offers[..offers.partition_point(offer => offer.release <= largest)]
   if allowed.is_empty() { return none }
 
-  Places { best, tied } = find_best_and_tied(allowed, available, required_flow, later)
-  chosen = highest_earner(allowed, tied, available, required_flow, later.size - 1)
+  Places { best, tied } = find_best_and_tied(allowed, situation)
+  chosen = highest_earner(allowed, tied, situation)
 
-  spec left = left_by(chosen, available, required_flow, later.size - 1)
-  spec most = worth_of(allowed[best], available, required_flow, later)
-  spec margin = margin_of(offers, available, required_flow, minimum_pool)
-  proof only_the_allowed_count(offers, allowed.size, available, required_flow, minimum_pool)
-  proof earning_more_stays_tied(chosen.earnings, allowed[tied].earnings, later[left], most, margin)
+  spec left = judge.left_by(chosen)
+  spec most = judge.worth_of(allowed[best])
+  spec margin = judge.margin(offers)
+  prove identical(judge.most_earned(offers), judge.most_earned(allowed))
+  proof earning_more_stays_tied(
+    chosen.earnings,
+    allowed[tied].earnings,
+    judge.later[left],
+    most,
+    margin,
+  )
   prove every at in 0..tied {
-    left_by(allowed[at], available, required_flow, later.size - 1) != left
-      or allowed[at].earnings <= allowed[tied].earnings
+    judge.left_by(allowed[at]) != left or allowed[at].earnings <= allowed[tied].earnings
   } by {
-    adding_keeps_order(allowed[at].earnings, allowed[tied].earnings, later[left])
+    adding_keeps_order(allowed[at].earnings, allowed[tied].earnings, judge.later[left])
   }
 
   Choice { best: allowed[best], chosen }
@@ -76,20 +85,16 @@ pub fn choose(
 // The place of the offer that's worth most, and of the first that's within the margin of it.
 data Places { best: Size, tied: Size }
 
-// The offers already keep to the pool, so the claims take that to be 0.
-fn find_best_and_tied(
-  allowed: [Offer],
-  available: Int,
-  required_flow: Units,
-  later: [F64],
-) -> Places {
-  require not allowed.is_empty(), not later.is_empty()
-  proved require every offer in allowed { offer.release <= available }
-  spec worths = allowed.map(offer => worth_of(offer, available, required_flow, later))
-  spec right_margin = margin_of(allowed, available, required_flow, 0)
+fn find_best_and_tied(allowed: [Offer], situation: Situation) -> Places {
+  spec judge = situation.as_spec()
+  spec worths = allowed.map(offer => judge.worth_of(offer))
+  spec right_margin = judge.margin(allowed)
+
+  require not allowed.is_empty()
+  proved require every offer in allowed { judge.has_water_for(offer) }
 
   claim result.tied <= result.best < allowed.size
-  claim is_unbeaten(allowed[result.best], allowed, available, required_flow, 0, later)
+  claim judge.is_best(allowed[result.best], allowed)
   claim not worths[result.best] - worths[result.tied] > right_margin
   claim every at in 0..result.tied {
     not worths[result.best] - worths[at] <= right_margin
@@ -97,7 +102,7 @@ fn find_best_and_tied(
   }
 
   // `runner_up` is the most that an offer before the best is worth.
-  var best = 0, most = worth(allowed[0], available, required_flow, later)
+  var best = 0, most = situation.worth(allowed[0])
   var runner_up = -F64.infinity(), earned = 0.0
   for at, offer in allowed {
     invariant 0 <= best <= at and best < allowed.size and identical(most, worths[best])
@@ -106,9 +111,9 @@ fn find_best_and_tied(
       not worths[seen] > runner_up and falls_short(worths[seen], most)
     }
 
-    invariant identical(earned, optimal.most_earned(allowed[..at], available, required_flow, 0))
+    invariant identical(earned, judge.most_earned(allowed[..at]))
 
-    total = worth(offer, available, required_flow, later)
+    total = situation.worth(offer)
     if total > most { (best, most, runner_up) = (at, total, most) }
     if offer.earnings > earned { earned = offer.earnings }
   }
@@ -125,9 +130,8 @@ fn find_best_and_tied(
     return Places { best, tied: best }
   }
 
-  tied = allowed[..best].find_where(offer => {
-    most - worth(offer, available, required_flow, later) <= margin
-  }) else return Places { best, tied: best }
+  tied = allowed[..best].find_where(offer => { most - situation.worth(offer) <= margin })
+    else return Places { best, tied: best }
 
   prove every at in 0..tied { falls_short(worths[at], worths[tied]) } by {
     losses_keep_order(worths[at], worths[tied], most, margin)
@@ -141,22 +145,18 @@ spec fn falls_short(less: F64, more: F64) -> Bool { not more.is_nan() and not le
 
 // Of the offers from `first` on that leave the same water as it does, returns the smallest that
 // earns most. A huge later value can round away the earnings, so here they decide alone.
-fn highest_earner(
-  allowed: [Offer],
-  first: Size,
-  available: Int,
-  required_flow: Units,
-  capacity: Units,
-) -> Offer {
+fn highest_earner(allowed: [Offer], first: Size, situation: Situation) -> Offer {
   require first < allowed.size
-  proved require are_smallest_first(allowed), every offer in allowed { offer.release <= available }
-  spec left = left_by(allowed[first], available, required_flow, capacity)
+  proved require are_smallest_first(allowed),
+    every offer in allowed { offer.release <= situation.available }
+  spec judge = situation.as_spec()
+  spec left = judge.left_by(allowed[first])
 
   claim any offer in allowed { identical(offer, result) }
-  claim left_by(result, available, required_flow, capacity) == left
+  claim judge.left_by(result) == left
   claim every at in first..allowed.size {
     offer = allowed[at]
-    if left_by(offer, available, required_flow, capacity) == left {
+    if judge.left_by(offer) == left {
       offer.earnings <= result.earnings
         and (offer.release >= result.release or offer.earnings < result.earnings)
     } else {
@@ -165,42 +165,16 @@ fn highest_earner(
   }
 
   var chosen = allowed[first]
-  kept = water.route(available, chosen.release, required_flow, capacity).ending
+  kept = situation.ending(chosen)
   for at in first..allowed.size {
     invariant every next in at..allowed.size { allowed[next].release >= chosen.release }
 
     offer = allowed[at]
-    if water.route(available, offer.release, required_flow, capacity).ending != kept { break }
+    if situation.ending(offer) != kept { break }
     if offer.earnings > chosen.earnings { chosen = offer }
   }
 
   chosen
-}
-
-// Once the offers that there's no water for are cut off, the pool has no bearing on the margin.
-proof fn only_the_allowed_count(
-  offers: [Offer],
-  count: Int,
-  available: Int,
-  required_flow: Int,
-  pool: Int,
-) {
-  require 0 <= count <= offers.size
-  require every at, offer in offers {
-    has_water(offer.release, available, required_flow, pool) == (at < count)
-  }
-
-  decreases offers.size
-
-  claim identical(
-    optimal.most_earned(offers, available, required_flow, pool),
-    optimal.most_earned(offers[..count], available, required_flow, 0),
-  )
-
-  last = offers.size - 1
-  if last >= 0 {
-    only_the_allowed_count(offers[..last], min(count, last), available, required_flow, pool)
-  }
 }
 
 proof fn losses_keep_order(a: F64, b: F64, most: F64, margin: F64) {

@@ -42,7 +42,12 @@ spec fn was_rejected(week: Int, storage: Int, release: Int) -> Bool {
 }
 
 // Whether the caller's answers in this week really have this problem, in the place that it names.
-pub spec fn answers_have(fault: Problem, number: Int, week: ConditionalWeek) -> Bool {
+pub spec fn answers_have(
+  fault: Problem,
+  number: Int,
+  week: ConditionalWeek,
+  capacity: Int,
+) -> Bool {
   match fault {
     :bad_earnings(proposal) => proposal.week == number and had_bad_earnings(proposal)
     :no_release(state) => state.week == number
@@ -50,10 +55,11 @@ pub spec fn answers_have(fault: Problem, number: Int, week: ConditionalWeek) -> 
         was_rejected(number, state.storage, release)
       }
     :no_release_keeps_pool(state) => state.week == number
+      and optimal.rules_of(week, capacity) is some(rules)
       and had_release_within(number, state.storage)
       and every release in 0..min(state.storage, week.max_release) + 1 {
         was_rejected(number, state.storage, release)
-          or not optimal.keeps_pool(release, state.storage, week.required_flow, week.minimum_pool)
+          or not optimal.keeps_pool(rules, state.storage, release)
       }
     else => false
   }

@@ -7,130 +7,93 @@ import ./inputs { Inflow }
 import ./offers { Offer }
 import ./water { Rules, Units }
 
-// What the turbines, the river and the spillway leave in the reservoir.
-pub spec fn left_by(offer: Offer, available: Int, required_flow: Int, capacity: Int) -> Int {
-  min(max(available - max(offer.release, required_flow), 0), capacity)
-}
-
-// What an offer earns now, plus the worth of the water that it leaves.
-pub spec fn worth_of(offer: Offer, available: Int, required_flow: Int, later: [F64]) -> F64 {
-  offer.earnings + (later.get(left_by(offer, available, required_flow, later.size - 1)) else 0.0)
-}
-
 // Whether the week ends with at least its pool, or else with all that the river's required flow
 // leaves. The spillway is left out, since it takes nothing from below the capacity.
-pub spec fn keeps_pool(release: Int, available: Int, required_flow: Int, pool: Int) -> Bool {
-  left = max(available - max(release, required_flow), 0)
-  left >= pool or left == max(available - required_flow, 0)
+pub spec fn keeps_pool(rules: Rules, available: Int, release: Int) -> Bool {
+  left = max(available - max(release, rules.required_flow), 0)
+  left >= rules.minimum_pool or left == max(available - rules.required_flow, 0)
 }
 
 // Whether there's water for a release, once the pool is held back.
-pub spec fn has_water(release: Int, available: Int, required_flow: Int, pool: Int) -> Bool {
-  release <= available and keeps_pool(release, available, required_flow, pool)
+pub spec fn has_water(rules: Rules, available: Int, release: Int) -> Bool {
+  release <= available and keeps_pool(rules, available, release)
 }
 
 // Whether `chosen` is one of the offers, and there's water for it.
-pub spec fn is_possible(
-  chosen: Offer,
-  accepted: [Offer],
-  available: Int,
-  required_flow: Int,
-  pool: Int,
-) -> Bool {
-  has_water(chosen.release, available, required_flow, pool)
-    and any offer in accepted { identical(offer, chosen) }
+pub spec fn is_possible(rules: Rules, available: Int, chosen: Offer, accepted: [Offer]) -> Bool {
+  has_water(rules, available, chosen.release) and any offer in accepted { identical(offer, chosen) }
 }
 
-// No offer that there's water for is worth more than `chosen`.
-pub spec fn is_unbeaten(
-  chosen: Offer,
-  accepted: [Offer],
-  available: Int,
-  required_flow: Int,
-  pool: Int,
-  later: [F64],
-) -> Bool {
-  every offer in accepted {
-    not has_water(offer.release, available, required_flow, pool)
-      or not (worth_of(offer, available, required_flow, later)
-        > worth_of(chosen, available, required_flow, later))
+// What decides one entry of the table. The code has its own, `choice.Situation`, which can't hold
+// the sums and lists that a claim works out, since those have no limit.
+pub spec data Situation { available: Int, rules: Rules, later: List<F64> }
+
+// What the turbines, the river and the spillway leave in the reservoir.
+pub spec fn Situation.left_by(self, offer: Offer) -> Int {
+  min(max(@available - max(offer.release, @rules.required_flow), 0), @rules.capacity)
+}
+
+// What an offer earns now, plus the worth of the water that it leaves.
+pub spec fn Situation.worth_of(self, offer: Offer) -> F64 {
+  offer.earnings + (@later.get(@left_by(offer)) else 0.0)
+}
+
+pub spec fn Situation.has_water_for(self, offer: Offer) -> Bool {
+  has_water(@rules, @available, offer.release)
+}
+
+// Whether `best` is possible, and no offer that there's water for is worth more.
+pub spec fn Situation.is_best(self, best: Offer, accepted: [Offer]) -> Bool {
+  is_possible(@rules, @available, best, accepted) and every offer in accepted {
+    not @has_water_for(offer) or not @worth_of(offer) > @worth_of(best)
   }
 }
 
 // No offer that there's water for leaves the same water as `chosen`, and earns more. This adds no
 // floats, so it holds however large the values are.
-pub spec fn wastes_nothing(
-  chosen: Offer,
-  accepted: [Offer],
-  available: Int,
-  required_flow: Int,
-  pool: Int,
-  capacity: Int,
-) -> Bool {
+spec fn Situation.wastes_nothing(self, chosen: Offer, accepted: [Offer]) -> Bool {
   every offer in accepted {
-    not has_water(offer.release, available, required_flow, pool)
-      or not earns_more_for_the_water(offer, chosen, available, required_flow, capacity)
+    not @has_water_for(offer) or not @earns_more_for_the_water(offer, chosen)
   }
 }
 
-spec fn earns_more_for_the_water(
-  offer: Offer,
-  other: Offer,
-  available: Int,
-  required_flow: Int,
-  capacity: Int,
-) -> Bool {
-  offer.earnings > other.earnings
-    and left_by(offer, available, required_flow, capacity)
-      == left_by(other, available, required_flow, capacity)
+spec fn Situation.earns_more_for_the_water(self, offer: Offer, other: Offer) -> Bool {
+  offer.earnings > other.earnings and @left_by(offer) == @left_by(other)
 }
 
 // The most that any offer that there's water for earns, or 0 if that's more.
-pub spec fn most_earned(accepted: [Offer], available: Int, required_flow: Int, pool: Int) -> F64 {
+pub spec fn Situation.most_earned(self, accepted: [Offer]) -> F64 {
   claim result.is_finite() and result >= 0.0
+  claim every offer in accepted { not @has_water_for(offer) or offer.earnings <= result }
+  claim identical(result, 0.0) or any offer in accepted {
+    @has_water_for(offer) and offer.earnings > 0.0 and identical(result, offer.earnings)
+  }
 
   last = accepted.last() else return 0.0
-  earlier = most_earned(accepted[..accepted.size - 1], available, required_flow, pool)
-  is_more = has_water(last.release, available, required_flow, pool) and last.earnings > earlier
-  if is_more { last.earnings } else { earlier }
+  earlier = @most_earned(accepted[..accepted.size - 1])
+  if @has_water_for(last) and last.earnings > earlier { last.earnings } else { earlier }
 }
 
 // An offer is tied if its loss is at most this, which is a billionth of the most that can be
 // earned.
-pub spec fn margin_of(accepted: [Offer], available: Int, required_flow: Int, pool: Int) -> F64 {
-  most_earned(accepted, available, required_flow, pool) / 1e9
-}
+pub spec fn Situation.margin(self, accepted: [Offer]) -> F64 { @most_earned(accepted) / 1e9 }
 
 // How much less an offer is worth than the best.
-pub spec fn loss(
-  offer: Offer,
-  best: Offer,
-  available: Int,
-  required_flow: Int,
-  later: [F64],
-) -> F64 {
-  worth_of(best, available, required_flow, later) - worth_of(offer, available, required_flow, later)
+pub spec fn Situation.loss(self, offer: Offer, best: Offer) -> F64 {
+  @worth_of(best) - @worth_of(offer)
 }
 
 // Whether `chosen` belongs in the table, if no offer is worth more than `best`. It's tied with
 // that, and any smaller release that's tied leaves the same water and earns less.
-pub spec fn is_the_choice(
-  chosen: Offer,
-  best: Offer,
-  accepted: [Offer],
-  available: Int,
-  required_flow: Int,
-  pool: Int,
-  later: [F64],
-) -> Bool {
-  margin = margin_of(accepted, available, required_flow, pool)
-  is_possible(chosen, accepted, available, required_flow, pool)
-    and not loss(chosen, best, available, required_flow, later) > margin
-    and wastes_nothing(chosen, accepted, available, required_flow, pool, later.size - 1)
+pub spec fn Situation.is_the_choice(self, chosen: Offer, best: Offer, accepted: [Offer]) -> Bool {
+  margin = @margin(accepted)
+  is_possible(@rules, @available, chosen, accepted)
+    and not @loss(chosen, best) > margin
+    and @wastes_nothing(chosen, accepted)
     and every offer in accepted {
       offer.release >= chosen.release
-        or not loss(offer, best, available, required_flow, later) <= margin
-        or earns_more_for_the_water(chosen, offer, available, required_flow, later.size - 1)
+        or not @loss(offer, best) <= margin
+        or @earns_more_for_the_water(chosen, offer)
     }
 }
 
@@ -168,34 +131,29 @@ pub spec fn forecast_of(
   }
 }
 
-// Whether the row has the best of the accepted offers for each inflow.
-pub spec fn is_best_row(
-  row: [Offer],
-  accepted: [Offer],
-  storage: Int,
-  inflows: [Units],
-  forecast: Forecast,
-) -> Bool {
-  (flow, pool) = (forecast.rules.required_flow, forecast.rules.minimum_pool)
-  row.size == inflows.size and every column, best in row {
-    is_possible(best, accepted, storage + inflows[column], flow, pool)
-      and is_unbeaten(best, accepted, storage + inflows[column], flow, pool, forecast.later)
-  }
+pub spec fn Forecast.situation(self, available: Int) -> Situation {
+  Situation { available, rules: @rules, later: @later }
 }
 
-// Whether the row belongs in the table, if `best_row` has the best offer for each inflow.
+// What decides each entry of the row for this storage.
+pub spec fn Forecast.situations(self, storage: Int, inflows: [Units]) -> [Situation] {
+  inflows.map(inflow => @situation(storage + inflow))
+}
+
+// Whether the row has the best of the accepted offers for each column.
+pub spec fn is_best_row(row: [Offer], accepted: [Offer], columns: [Situation]) -> Bool {
+  row.size == columns.size and every column, best in row { columns[column].is_best(best, accepted) }
+}
+
+// Whether the row belongs in the table, if `best_row` has the best offer for each column.
 pub spec fn is_chosen_row(
   row: [Offer],
   best_row: [Offer],
   accepted: [Offer],
-  storage: Int,
-  inflows: [Units],
-  forecast: Forecast,
+  columns: [Situation],
 ) -> Bool {
-  (flow, pool) = (forecast.rules.required_flow, forecast.rules.minimum_pool)
-  row.size == inflows.size and best_row.size == inflows.size and every column, chosen in row {
-    available = storage + inflows[column]
-    is_the_choice(chosen, best_row[column], accepted, available, flow, pool, forecast.later)
+  row.size == columns.size and best_row.size == columns.size and every column, chosen in row {
+    columns[column].is_the_choice(chosen, best_row[column], accepted)
   }
 }
 
@@ -221,7 +179,7 @@ pub spec fn expected_value(
   offer = row.get(inflows.size - 1) else return 0.0
   drier = expected_value(row, storage, inflows[..inflows.size - 1], forecast)
   chance = chance_of(inflow, forecast.scenarios)
-  worth = worth_of(offer, storage + inflow, forecast.rules.required_flow, forecast.later)
+  worth = forecast.situation(storage + inflow).worth_of(offer)
   if chance > 0.0 {
     drier + chance * (worth - forecast.penalty(storage + inflow))
   } else {

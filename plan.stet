@@ -20,7 +20,9 @@ pub type Plan {
     week.size == @conditions and every solved in week { solved.rows.size == @capacity + 1 }
   }
   claim every week in @stages {
-    every solved in week { solved.rules.minimum_pool <= @capacity }
+    every solved in week {
+      solved.rules.capacity == @capacity and solved.rules.minimum_pool <= @capacity
+    }
   }
 
 // A release that the caller rejects never enters the table.
@@ -74,7 +76,7 @@ export fn Plan.new(dam: Dam, earn: fn(Proposal) -> F64?) -> Plan fails Problem {
   claim if succeeds { dam.with_one_condition().is_valid() }
   claim if fails fault {
     dam.has(fault) or fault is :overflow(_) or any number, week in dam.with_one_condition().weeks {
-      offers.answers_have(fault, number, week)
+      offers.answers_have(fault, number, week, dam.capacity)
     }
   }
 
@@ -110,7 +112,7 @@ export fn Plan.with_conditions(dam: ConditionalDam, earn: fn(Proposal) -> F64?) 
   claim if fails fault {
     dam.has(fault)
       or fault is :overflow_in(_)
-      or any number, week in dam.weeks { offers.answers_have(fault, number, week) }
+      or any number, week in dam.weeks { offers.answers_have(fault, number, week, dam.capacity) }
   }
 
   // A bad dam is refused before the caller is asked anything.

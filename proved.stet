@@ -5,7 +5,7 @@ import ./inputs { are_weights, is_within_limit }
 import ./offers { Offer }
 import ./optimal {
   Forecast, blend_of, blended, chance_of, expected_value, forecast_of, is_best_row, is_possible,
-  rules_of, worth_of,
+  rules_of,
 }
 import ./plan { Plan, values_at }
 import ./stage { Stage }
@@ -117,7 +117,7 @@ spec fn is_row_allowed(
   rules: Rules,
 ) -> Bool {
   row.size == inflows.size and every column, offer in row {
-    is_possible(offer, accepted, storage + inflows[column], rules.required_flow, rules.minimum_pool)
+    is_possible(rules, storage + inflows[column], offer, accepted)
   }
 }
 
@@ -298,7 +298,7 @@ proof fn no_row_earns_more(
 
   require 0 <= columns <= inflows.size, is_no_richer(theirs, ours)
   require is_row_allowed(rival, accepted, storage, inflows, ours.rules)
-  require is_best_row(best, accepted, storage, inflows, ours)
+  require is_best_row(best, accepted, ours.situations(storage, inflows))
   decreases columns
 
   claim if our_value.is_finite() { not their_value > our_value }
@@ -307,11 +307,11 @@ proof fn no_row_earns_more(
     last = columns - 1
     no_row_earns_more(rival, best, accepted, storage, inflows, theirs, ours, last)
     available = storage + inflows[last]
-    their_worth = worth_of(rival[last], available, ours.rules.required_flow, theirs.later)
-    our_worth = worth_of(best[last], available, ours.rules.required_flow, ours.later)
+    their_worth = theirs.situation(available).worth_of(rival[last])
+    our_worth = ours.situation(available).worth_of(best[last])
 
     // The rival's release would be worth at least as much with our future.
-    between = worth_of(rival[last], available, ours.rules.required_flow, ours.later)
+    between = ours.situation(available).worth_of(rival[last])
     prove not between.is_nan() and not their_worth > between
 
     // Ours beats that, and so it beats the rival's with their future.

@@ -285,7 +285,7 @@ fn replay_week(plan: Plan, week: Size, starting: Units, condition: Size, inflow:
 
   solved = plan.stages[week][condition]
   offer = solved.entry(starting, inflow)
-  outflow = water.route(starting + inflow, offer.release, solved.rules.required_flow, plan.capacity)
+  outflow = solved.rules.route(starting + inflow, offer.release)
   Step {
     starting,
     inflow,

@@ -1,6 +1,6 @@
 // One week of the release table, worked out from what water is worth a week later.
 
-import ./choice { choose, worth }
+import ./choice { Situation, choose }
 import ./conditions { ConditionalWeek, Outlook }
 import ./inputs { Inflow, is_amount, is_within_limit, value_limit }
 import ./offers { Offer, Proposal }
@@ -60,9 +60,8 @@ spec fn can_be_followed(row: [Offer], storage: Int, inflows: [Units]) -> Bool {
 }
 
 spec fn row_keeps_pool(row: [Offer], storage: Int, inflows: [Units], rules: Rules) -> Bool {
-  row.size == inflows.size and every column, offer in row {
-    keeps_pool(offer.release, storage + inflows[column], rules.required_flow, rules.minimum_pool)
-  }
+  row.size == inflows.size
+    and every column, offer in row { keeps_pool(rules, storage + inflows[column], offer.release) }
 }
 
 // Whether the caller accepted each release in the stage, and each is within the week's limit.
@@ -89,8 +88,9 @@ spec fn Stage.overlooks_nothing(self, number: Int, max_release: Int, wettest: In
 pub spec fn Stage.is_solved(self, forecast: Forecast) -> Bool {
   @offered.size == @rows.size and @best_rows.size == @rows.size and every storage, row in @rows {
     best_row = @best_rows[storage]
-    is_best_row(best_row, @offered[storage], storage, @inflows, forecast)
-      and is_chosen_row(row, best_row, @offered[storage], storage, @inflows, forecast)
+    columns = forecast.situations(storage, @inflows)
+    is_best_row(best_row, @offered[storage], columns)
+      and is_chosen_row(row, best_row, @offered[storage], columns)
       and identical(@values[storage], expected_value(best_row, storage, @inflows, forecast))
   }
 }
@@ -148,7 +148,7 @@ pub fn solve(
   }
 
   claim if fails fault {
-    fault is :overflow_in(_) or offers.answers_have(fault, number, week)
+    fault is :overflow_in(_) or offers.answers_have(fault, number, week, capacity)
   }
 
   claim every offers.ask(asked_week, _, _, _) returned _ { asked_week == number }
@@ -247,9 +247,7 @@ spec fn is_true_of_row(
     :no_release_keeps_pool(state) => state.week == number
       and state.storage == storage
       and accepted.any(offer => offer.release <= storage)
-      and accepted.all(
-        offer => not has_water(offer.release, storage, rules.required_flow, rules.minimum_pool)
-      )
+      and accepted.all(offer => not has_water(rules, storage, offer.release))
     else => fault is :overflow_in(_)
   }
 }
@@ -357,6 +355,10 @@ fn blend(next_weights: [F64], capacity: Units, later: [List<F64>]) -> List<F64> 
   sums
 }
 
+fn Draft.situation(self, available: Int) -> Situation {
+  Situation { available, rules: @stage.rules, later: @later }
+}
+
 // Like a Choice, with an offer for each column.
 data RowChoice { best: List<Offer>, chosen: List<Offer> }
 
@@ -365,11 +367,7 @@ fn Draft.choose_row(self, storage: Units, accepted: [Offer]) -> RowChoice? {
   proved require offers.are_smallest_first(accepted)
 
   claim if result is none {
-    accepted.all(
-      offer => not has_water(
-        offer.release, storage, @stage.rules.required_flow, @stage.rules.minimum_pool,
-      )
-    )
+    accepted.all(offer => not has_water(@stage.rules, storage, offer.release))
   }
 
   claim if result is some(row) { can_be_followed(row.chosen, storage, @stage.inflows) }
@@ -384,16 +382,16 @@ fn Draft.choose_row(self, storage: Units, accepted: [Offer]) -> RowChoice? {
   }
 
   claim if result is some(row) {
-    is_best_row(row.best, accepted, storage, @stage.inflows, @forecast)
-      and is_chosen_row(row.chosen, row.best, accepted, storage, @stage.inflows, @forecast)
+    columns = @forecast.situations(storage, @stage.inflows)
+    is_best_row(row.best, accepted, columns)
+      and is_chosen_row(row.chosen, row.best, accepted, columns)
   }
 
-  rules = @stage.rules
   var row = RowChoice { best: [], chosen: [] }
   row.best.reserve(@stage.inflows.size)
   row.chosen.reserve(@stage.inflows.size)
   for inflow in @stage.inflows {
-    choice = try choose(accepted, storage + inflow, rules.required_flow, rules.minimum_pool, @later)
+    choice = try choose(accepted, @situation(storage + inflow))
     row.best.push(choice.best)
     row.chosen.push(choice.chosen)
   }
@@ -414,8 +412,7 @@ fn Draft.row_value(self, storage: Units, row: [Offer]) -> F64 {
     if @chances[column] > 0.0 {
       available = storage + @stage.inflows[column]
       penalty = @shortage_cost * F64(max(@stage.rules.required_flow - available, 0))
-      value += @chances[column]
-        * (worth(offer, available, @stage.rules.required_flow, @later) - penalty)
+      value += @chances[column] * (@situation(available).worth(offer) - penalty)
     }
   }
 
@@ -481,7 +478,7 @@ pub fn Stage.entry(self, storage: Units, inflow: Units) -> Offer {
   require storage < @rows.size
 
   claim result.release <= storage + inflow
-  claim keeps_pool(result.release, storage + inflow, @rules.required_flow, @rules.minimum_pool)
+  claim keeps_pool(@rules, storage + inflow, result.release)
   claim any column, offer in @rows[storage] {
     is_column_for(@inflows, column, inflow) and identical(offer, result)
   }

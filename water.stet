@@ -24,32 +24,33 @@ pub data Outflow {
 }
 
 // Divides the available water, which is starting storage plus inflow, once a release is chosen.
-pub fn route(available: Int, release: Units, required_flow: Units, capacity: Units) -> Outflow {
+pub fn Rules.route(self, available: Int, release: Units) -> Outflow {
   require release <= available
   spec river = release + result.spill
 
   // No water appears or vanishes.
   claim available == release + result.spill + result.ending
-  claim result.spill >= 0 and result.ending <= capacity
+  claim result.spill >= 0 and result.ending <= @capacity
 
   // The river comes first.
-  claim if available >= required_flow { river >= required_flow } else { result.ending == 0 }
-  claim result.shortage == max(required_flow - river, 0)
+  claim if available >= @required_flow { river >= @required_flow } else { result.ending == 0 }
+  claim result.shortage == max(@required_flow - river, 0)
 
   // Nothing is spilled unless the river needs it or the reservoir is full.
-  claim if result.spill > 0 { river <= required_flow or result.ending == capacity }
+  claim if result.spill > 0 { river <= @required_flow or result.ending == @capacity }
 
-  owed = min(required_flow, available)
-  ending = min(available - max(release, owed), capacity)
-  Outflow { spill: available - release - ending, ending, shortage: required_flow - owed }
+  owed = min(@required_flow, available)
+  ending = min(available - max(release, owed), @capacity)
+  Outflow { spill: available - release - ending, ending, shortage: @required_flow - owed }
 }
 
 // The most that the turbines may take of the available water. They may always carry the river's
 // required flow, even from below the pool, since that water leaves anyway.
-pub fn largest_release(available: Int, required_flow: Units, minimum_pool: Units) -> Int {
+pub fn Rules.largest_release(self, available: Int) -> Int {
   claim every release: Units {
-    (release <= result) == optimal.has_water(release, available, required_flow, minimum_pool)
+    (release <= result) == optimal.has_water(self, available, release)
   }
 
-  if available <= required_flow { available } else { max(available - minimum_pool, required_flow) }
+  if available <= @required_flow { return available }
+  max(available - @minimum_pool, @required_flow)
 }

@@ -1,5 +1,8 @@
-// The columns are the available water, the release, the required flow and the capacity.
-test route {
+fn outflow(available: Int, release: Units, required_flow: Units, capacity: Units) -> Outflow {
+  Rules { capacity, required_flow, minimum_pool: 0 }.route(available, release)
+}
+
+test outflow {
   // The release covers the river, and the rest is saved.
   9, 3, 2, 10  => Outflow { spill: 0, ending: 6, shortage: 0 }
   // The turbines take less than the river needs, so the difference is spilled.
@@ -16,5 +19,5 @@ test route {
 
 test "the largest amounts still balance" {
   most = 1 << 56
-  expect route(2 * most, 0, most, 0) == Outflow { spill: 2 * most, ending: 0, shortage: 0 }
+  expect outflow(2 * most, 0, most, 0) == Outflow { spill: 2 * most, ending: 0, shortage: 0 }
 }
