@@ -1,5 +1,7 @@
 // Chooses the release for one entry of the table, among those that the caller accepted.
 
+part proofs/choice
+
 import ./offers { Offer, are_smallest_first }
 import ./optimal
 import ./water { Rules, Units }
@@ -16,6 +18,7 @@ pub data Situation {
   later: [F64],
 } where later.size == rules.capacity + 1
 
+// The same situation, for the claims to judge a choice by.
 pub spec fn Situation.as_spec(self) -> optimal.Situation {
   optimal.Situation { available: @available, rules: @rules, later: @later }
 }
@@ -59,47 +62,36 @@ pub fn choose(offers: [Offer], situation: Situation) -> Choice? {
   allowed = offers[..offers.partition_point(offer => offer.release <= largest)]
   if allowed.is_empty() { return none }
 
-  Places { best, tied } = find_best_and_tied(allowed, situation)
-  chosen = highest_earner(allowed, tied, situation)
-
-  spec left = judge.left_by(chosen)
-  spec most = judge.worth_of(allowed[best])
-  spec margin = judge.margin(offers)
-  prove identical(judge.most_earned(offers), judge.most_earned(allowed))
-  proof earning_more_stays_tied(
-    chosen.earnings,
-    allowed[tied].earnings,
-    judge.later[left],
-    most,
-    margin,
-  )
-  prove every at in 0..tied {
-    judge.left_by(allowed[at]) != left or allowed[at].earnings <= allowed[tied].earnings
-  } by {
-    adding_keeps_order(allowed[at].earnings, allowed[tied].earnings, judge.later[left])
-  }
-
-  Choice { best: allowed[best], chosen }
+  places = find_best_and_tied(allowed, situation)
+  chosen = highest_earner(allowed, places.tied, situation)
+  proof earnings_settle_the_tie(judge, offers, allowed.size, places, chosen)
+  Choice { best: allowed[places.best], chosen }
 }
 
 // The place of the offer that's worth most, and of the first that's within the margin of it.
 data Places { best: Size, tied: Size }
 
+spec fn are_best_and_tied(places: Places, allowed: [Offer], judge: optimal.Situation) -> Bool {
+  if not places.tied <= places.best < allowed.size { return false }
+
+  (best, tied) = (allowed[places.best], allowed[places.tied])
+  margin = judge.margin(allowed)
+  judge.is_best(best, allowed)
+    and not judge.loss(tied, best) > margin
+    and every at in 0..places.tied {
+      not judge.loss(allowed[at], best) <= margin
+        and falls_short(judge.worth_of(allowed[at]), judge.worth_of(tied))
+    }
+}
+
 fn find_best_and_tied(allowed: [Offer], situation: Situation) -> Places {
   spec judge = situation.as_spec()
   spec worths = allowed.map(offer => judge.worth_of(offer))
-  spec right_margin = judge.margin(allowed)
 
   require not allowed.is_empty()
   proved require every offer in allowed { judge.has_water_for(offer) }
 
-  claim result.tied <= result.best < allowed.size
-  claim judge.is_best(allowed[result.best], allowed)
-  claim not worths[result.best] - worths[result.tied] > right_margin
-  claim every at in 0..result.tied {
-    not worths[result.best] - worths[at] <= right_margin
-      and falls_short(worths[at], worths[result.tied])
-  }
+  claim are_best_and_tied(result, allowed, judge)
 
   // `runner_up` is the most that an offer before the best is worth.
   var best = 0, most = situation.worth(allowed[0])
@@ -130,7 +122,7 @@ fn find_best_and_tied(allowed: [Offer], situation: Situation) -> Places {
     return Places { best, tied: best }
   }
 
-  tied = allowed[..best].find_where(offer => { most - situation.worth(offer) <= margin })
+  tied = allowed[..best].find_where(offer => most - situation.worth(offer) <= margin)
     else return Places { best, tied: best }
 
   prove every at in 0..tied { falls_short(worths[at], worths[tied]) } by {
@@ -175,25 +167,4 @@ fn highest_earner(allowed: [Offer], first: Size, situation: Situation) -> Offer 
   }
 
   chosen
-}
-
-proof fn losses_keep_order(a: F64, b: F64, most: F64, margin: F64) {
-  require margin.is_finite()
-
-  claim if not a > b and most - b > margin { not most - a <= margin }
-  claim if most - b <= margin { falls_short(a, b) or most - a <= margin }
-}
-
-proof fn earning_more_stays_tied(more: F64, less: F64, added: F64, most: F64, margin: F64) {
-  require more.is_finite(), less.is_finite(), less <= more, margin >= 0.0
-  require not most - (less + added) > margin
-
-  claim not most - (more + added) > margin
-}
-
-proof fn adding_keeps_order(a: F64, b: F64, added: F64) {
-  require a.is_finite(), b.is_finite()
-
-  claim (a + added).is_nan() == (b + added).is_nan()
-  claim if a > b { not b + added > a + added } else { not a + added > b + added }
 }
