@@ -152,8 +152,14 @@ fn replay_years<T: Recorded>(plan: Plan, start: Int, years: [List<T>], run: Run)
     replayed.push(steps)
   }
 
-  threats = find_threats(replayed, plan.stages.size)
-  under_pool = find_weeks_under(plan, replayed)
+  threats = find_weeks_with(:shortage, plan, replayed).map(tally => {
+    Threat { week: tally.week, years_short: tally.years, worst_shortage: tally.worst }
+  })
+
+  under_pool = find_weeks_with(:low_pool, plan, replayed).map(tally => {
+    UnderPool { week: tally.week, years_under: tally.years, worst_depth: tally.worst }
+  })
+
   Replay { years: replayed, threats, under_pool }
 }
 
@@ -176,14 +182,7 @@ spec fn is_true_replay(
     is_true_account(steps, plan, start_of(year, shown.years, start, run), years[year])
   }
 
-  // No shortage is hidden, and none is made up.
-  are_true_threats = reports_every_shortage(shown.threats, shown.years, plan.stages.size)
-    and every threat in shown.threats { is_accurate(threat, shown.years) }
-
-  are_true_accounts
-    and are_true_threats
-    and are_in_order(shown.threats)
-    and are_the_weeks_under(shown.under_pool, plan, shown.years)
+  are_true_accounts and has_true_lists(shown, plan)
 }
 
 // End to end, no water appears or vanishes between one year and the next.
@@ -298,96 +297,106 @@ fn replay_week(plan: Plan, week: Size, starting: Units, condition: Size, inflow:
   }
 }
 
-spec fn reports_every_shortage(threats: [Threat], years: [List<Step>], weeks: Int) -> Bool {
-  every week in 0..weeks {
-    threats.any(threat => threat.week == week) == years.any(steps => shortage_in(steps, week) > 0)
-  }
-}
+// What a week can lack: some of the river's required flow, or some of the lake's minimum pool.
+type Deficit = shortage | low_pool
 
-spec fn is_accurate(threat: Threat, years: [List<Step>]) -> Bool {
-  threat.years_short > 0
-    and threat.years_short == years.count(steps => shortage_in(steps, threat.week) > 0)
-    and years.all(steps => shortage_in(steps, threat.week) <= threat.worst_shortage)
-    and years.any(steps => shortage_in(steps, threat.week) == threat.worst_shortage)
-}
+// In how many years a week had a deficit, and the worst amount.
+data Tally { week: Size, years: Size, worst: Units }
 
-// Earliest first, and no week twice.
-spec fn are_in_order(threats: [Threat]) -> Bool {
-  every at in 1..threats.size { threats[at - 1].week < threats[at].week }
-}
-
-spec fn shortage_in(steps: [Step], week: Int) -> Int {
-  if 0 <= week < steps.size { steps[week].shortage } else { 0 }
-}
-
-fn find_threats(years: [List<Step>], weeks: Size) -> List<Threat> {
-  require years.all(steps => steps.size == weeks)
-
-  claim reports_every_shortage(result, years, weeks)
-  claim every threat in result { is_accurate(threat, years) }
-  claim are_in_order(result)
-
-  var threats = List<Threat>()
-  for week in 0..weeks {
-    invariant every threat in threats { threat.week < week and is_accurate(threat, years) }
-
-    shortages = years.map(steps => steps[week].shortage)
-    if shortages.max() is some(worst_shortage) and worst_shortage > 0 {
-      threats.push(Threat {
-        week,
-        years_short: shortages.count(units => units > 0),
-        worst_shortage,
-      })
-    }
-  }
-
-  threats
-}
-
-// A week is listed exactly when it ends below its pool in some year, once and earliest first.
-spec fn are_the_weeks_under(listed: [UnderPool], plan: Plan, years: [List<Step>]) -> Bool {
-  (every week in 0..plan.stages.size {
-    listed.any(under => under.week == week) == years.any(steps => depth_in(plan, steps, week) > 0)
+// No shortage or week under its pool is hidden, and none is made up.
+spec fn has_true_lists(shown: Replay, plan: Plan) -> Bool {
+  threats = shown.threats.map(threat => {
+    Tally { week: threat.week, years: threat.years_short, worst: threat.worst_shortage }
   })
-    and (every under in listed { is_truly_under(under, plan, years) })
-    and every at in 1..listed.size { listed[at - 1].week < listed[at].week }
+
+  under_pool = shown.under_pool.map(under => {
+    Tally { week: under.week, years: under.years_under, worst: under.worst_depth }
+  })
+
+  are_the_tallies(threats, :shortage, plan, shown.years)
+    and are_the_tallies(under_pool, :low_pool, plan, shown.years)
 }
 
-spec fn is_truly_under(under: UnderPool, plan: Plan, years: [List<Step>]) -> Bool {
-  under.years_under > 0
-    and under.years_under == years.count(steps => depth_in(plan, steps, under.week) > 0)
-    and years.all(steps => depth_in(plan, steps, under.week) <= under.worst_depth)
-    and years.any(steps => depth_in(plan, steps, under.week) == under.worst_depth)
+// A week is listed exactly when it has the deficit in some year, once and earliest first.
+spec fn are_the_tallies(
+  tallies: [Tally],
+  deficit: Deficit,
+  plan: Plan,
+  years: [List<Step>],
+) -> Bool {
+  (every week in 0..plan.stages.size {
+    tallies.any(tally => tally.week == week)
+      == years.any(steps => amount_in(deficit, plan, steps, week) > 0)
+  })
+    and (every tally in tallies {
+      tally.years > 0 and tally.worst > 0 and is_accurate(tally, deficit, plan, years)
+    })
+    and every at in 1..tallies.size { tallies[at - 1].week < tallies[at].week }
 }
 
-// How far the week ended below its pool, which is negative if it ended above.
-spec fn depth_in(plan: Plan, steps: [Step], week: Int) -> Int {
+spec fn is_accurate(tally: Tally, deficit: Deficit, plan: Plan, years: [List<Step>]) -> Bool {
+  tally.years == years.count(steps => amount_in(deficit, plan, steps, tally.week) > 0)
+    and years.all(steps => amount_in(deficit, plan, steps, tally.week) <= tally.worst)
+    and (tally.worst == 0
+      or years.any(steps => amount_in(deficit, plan, steps, tally.week) == tally.worst))
+}
+
+// How much one week of a year lacked, which is 0 or less if it had enough.
+spec fn amount_in(deficit: Deficit, plan: Plan, steps: [Step], week: Int) -> Int {
   step = steps.get(week) else return 0
+  if deficit is :shortage { return step.shortage }
+
   stages = plan.stages.get(week) else return 0
   solved = stages.get(step.condition) else return 0
   solved.rules.minimum_pool - step.ending
 }
 
-fn find_weeks_under(plan: Plan, years: [List<Step>]) -> List<UnderPool> {
-  require years.all(steps => steps.size == plan.stages.size)
-  proved require every steps in years {
-    every step in steps { step.condition < plan.conditions }
+spec fn are_years_of(plan: Plan, years: [List<Step>]) -> Bool {
+  every steps in years {
+    steps.size == plan.stages.size and every step in steps { step.condition < plan.conditions }
+  }
+}
+
+fn find_weeks_with(deficit: Deficit, plan: Plan, years: [List<Step>]) -> List<Tally> {
+  proved require are_years_of(plan, years)
+
+  claim are_the_tallies(result, deficit, plan, years)
+
+  // A plan that has no pools needs no pass over the years.
+  has_no_pools = plan.stages.all(week => week.all(solved => solved.rules.minimum_pool == 0))
+  if deficit is :low_pool and has_no_pools { return [] }
+
+  var tallies = tally_every_week(deficit, plan, years)
+  tallies.retain(tally => tally.years > 0)
+  tallies
+}
+
+// This takes a year at a time, which reads a long record in the order that it lies in memory.
+fn tally_every_week(deficit: Deficit, plan: Plan, years: [List<Step>]) -> List<Tally> {
+  proved require are_years_of(plan, years)
+
+  claim result.size == plan.stages.size
+  claim every week, tally in result {
+    tally.week == week and is_accurate(tally, deficit, plan, years)
   }
 
-  claim are_the_weeks_under(result, plan, years)
+  var tallies = List.filled_by(plan.stages.size, week => Tally { week, years: 0, worst: 0 })
+  for year, steps in years {
+    invariant every week, tally in tallies {
+      tally.week == week and is_accurate(tally, deficit, plan, years[..year])
+    }
 
-  var listed = List<UnderPool>()
-  for week, stages in plan.stages {
-    invariant every under in listed { under.week < week and is_truly_under(under, plan, years) }
+    for week, edit tally in tallies {
+      step = steps[week]
+      amount: Int = match deficit {
+        :shortage => step.shortage
+        :low_pool => plan.stages[week][step.condition].rules.minimum_pool - step.ending
+      }
 
-    // A week that has no pool needs no pass over the years.
-    if stages.all(solved => solved.rules.minimum_pool == 0) { continue }
-    depths =
-      years.map(steps => stages[steps[week].condition].rules.minimum_pool - steps[week].ending)
-    if depths.max() is some(worst_depth) and worst_depth > 0 {
-      listed.push(UnderPool { week, years_under: depths.count(depth => depth > 0), worst_depth })
+      if amount > 0 { tally.years += 1 }
+      tally.worst = max(tally.worst, amount)
     }
   }
 
-  listed
+  tallies
 }
