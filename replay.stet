@@ -114,11 +114,21 @@ Int is Recorded {
 
 fn replay_years<T: Recorded>(plan: Plan, start: Int, years: [List<T>], run: Run) -> Replay
     fails Problem {
-  spec samples = years.map(weeks => weeks.map(given => given.sample()))
+  spec samples = samples_of(years)
 
   claim succeeds == can_be_replayed(plan, start, samples)
   claim if fails fault { is_true_refusal(fault, plan, start, samples) }
   claim if succeeds { is_true_replay(result, plan, start, samples, run) }
+
+  check_input(plan, start, years)
+  report(plan, run_years(plan, start, years, run))
+}
+
+fn check_input<T: Recorded>(plan: Plan, start: Int, years: [List<T>]) fails Problem {
+  spec samples = samples_of(years)
+
+  claim succeeds == can_be_replayed(plan, start, samples)
+  claim if fails fault { is_true_refusal(fault, plan, start, samples) }
 
   if not water.is_in_range(start) { fail :bad_start }
   if start > plan.capacity { fail :start_over_capacity }
@@ -138,6 +148,14 @@ fn replay_years<T: Recorded>(plan: Plan, start: Int, years: [List<T>], run: Run)
       if not water.is_in_range(sample.inflow) { fail :bad_sample_inflow(SampleWeek { year, week }) }
     }
   }
+}
+
+fn run_years<T: Recorded>(plan: Plan, start: Int, years: [List<T>], run: Run) -> List<List<Step>> {
+  spec samples = samples_of(years)
+
+  proved require can_be_replayed(plan, start, samples)
+
+  claim are_true_accounts(result, plan, start, samples, run)
 
   var replayed = List<List<Step>>(), storage = start
   for year, weeks in years {
@@ -152,15 +170,27 @@ fn replay_years<T: Recorded>(plan: Plan, start: Int, years: [List<T>], run: Run)
     replayed.push(steps)
   }
 
-  threats = find_weeks_with(:shortage, plan, replayed).map(tally => {
+  replayed
+}
+
+fn report(plan: Plan, take years: List<List<Step>>) -> Replay {
+  proved require are_years_of(plan, years)
+
+  claim identical(result.years, years) and has_true_lists(result, plan)
+
+  threats = find_weeks_with(:shortage, plan, years).map(tally => {
     Threat { week: tally.week, years_short: tally.years, worst_shortage: tally.worst }
   })
 
-  under_pool = find_weeks_with(:low_pool, plan, replayed).map(tally => {
+  under_pool = find_weeks_with(:low_pool, plan, years).map(tally => {
     UnderPool { week: tally.week, years_under: tally.years, worst_depth: tally.worst }
   })
 
-  Replay { years: replayed, threats, under_pool }
+  Replay { years, threats, under_pool }
+}
+
+spec fn samples_of<T: Recorded>(years: [List<T>]) -> [List<Sample>] {
+  years.map(weeks => weeks.map(given => given.sample()))
 }
 
 spec fn in_condition_0(years: [List<Int>]) -> [List<Sample>] {
@@ -178,11 +208,19 @@ spec fn is_true_replay(
   years: [List<Sample>],
   run: Run,
 ) -> Bool {
-  are_true_accounts = shown.years.size == years.size and every year, steps in shown.years {
-    is_true_account(steps, plan, start_of(year, shown.years, start, run), years[year])
-  }
+  are_true_accounts(shown.years, plan, start, years, run) and has_true_lists(shown, plan)
+}
 
-  are_true_accounts and has_true_lists(shown, plan)
+spec fn are_true_accounts(
+  replayed: [List<Step>],
+  plan: Plan,
+  start: Int,
+  years: [List<Sample>],
+  run: Run,
+) -> Bool {
+  replayed.size == years.size and every year, steps in replayed {
+    is_true_account(steps, plan, start_of(year, replayed, start, run), years[year])
+  }
 }
 
 // End to end, no water appears or vanishes between one year and the next.
