@@ -664,48 +664,30 @@ test "a penalty of any size is refused, or leaves the water values as they were"
   }
 }
 
-// Multiplying all the money by a power of 2 multiplies each value by just that. These keep the
-// ending values within the limit.
-test "planning fails exactly when a value is beyond the limit, and says where" (drawn: SmallDam) {
-  var small = drawn
-  for edit value in small.ending_values { value /= 16 }
-
-  scale = 2.0.powi(each(43..=46))
-  var dam = small.dam()
-  for edit value in dam.ending_values { value *= scale }
-  for edit week in dam.weeks { week.shortage_cost *= scale }
-
-  expected = too_large_at(small, small.dam().with_one_condition(), scale)
-  _ = Plan.new(dam, proposal => scale * (try small.earn(proposal))) catch fault {
-    expect expected is some(at)
-      and fault == :overflow(problem.State { week: at.week, storage: at.storage })
-    return
-  }
-
-  expect expected is none
+fn problem_with(make_plan: fn() -> Plan fails Problem) -> Problem? {
+  _ = make_plan() catch fault { return fault }
+  none
 }
 
-test "with conditions, planning fails exactly when a value is beyond the limit" (
+// Multiplying all the money by a power of 2 multiplies each value by just that. These keep the
+// ending values within the limit.
+test "planning fails exactly when a value is beyond the limit, and says where" (
   drawn: SmallSpells,
 ) {
   var spells = drawn
+  for edit value in spells.small.ending_values { value /= 16 }
   for edit values in spells.ending_values {
     for edit value in values { value /= 16 }
   }
 
-  scale = 2.0.powi(each(44, 46))
-  var dam = spells.dam()
-  for edit values in dam.ending_values {
-    for edit value in values { value *= scale }
-  }
+  small = spells.small
+  scale = 2.0.powi(each(43..=46))
+  without = problem_with(() => Plan.new(small.dam(scale), asked => small.earn(asked, scale)))
+  expect without
+    == too_large_at(small, small.dam().with_one_condition(), scale)
+      .map(at => Problem.overflow(problem.State { week: at.week, storage: at.storage }))
 
-  for edit week in dam.weeks { week.shortage_cost *= scale }
-
-  expected = too_large_at(spells.small, spells.dam(), scale)
-  _ = Plan.with_conditions(dam, proposal => scale * (try spells.small.earn(proposal))) catch fault {
-    expect expected is some(at) and fault == :overflow_in(at)
-    return
-  }
-
-  expect expected is none
+  in_spells =
+    problem_with(() => Plan.with_conditions(spells.dam(scale), asked => small.earn(asked, scale)))
+  expect in_spells == too_large_at(small, spells.dam(), scale).map(at => Problem.overflow_in(at))
 }

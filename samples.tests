@@ -106,7 +106,8 @@ pub data SmallDam {
   has_pools: Bool,
 }
 
-pub fn SmallDam.dam(self) -> Dam {
+// `scale` multiplies all the money, here and below.
+pub fn SmallDam.dam(self, scale: F64 = 1.0) -> Dam {
   weeks = @weeks.map(week => {
     var inflows = week.inflows.map(((units, weight)) => Inflow { units, weight: F64(weight) })
     inflows[0].weight += 1.0  // A dam is refused if all of a week's weights are 0.
@@ -114,7 +115,7 @@ pub fn SmallDam.dam(self) -> Dam {
       inflows,
       required_flow: week.required_flow,
       max_release: week.max_release,
-      shortage_cost: 7.0 * F64(week.shortage_cost),
+      shortage_cost: scale * 7.0 * F64(week.shortage_cost),
       minimum_pool: @pool_of(week),
     }
   })
@@ -122,7 +123,7 @@ pub fn SmallDam.dam(self) -> Dam {
   Dam {
     capacity: @capacity,
     weeks,
-    ending_values: @ending_values[..=@capacity].map(value => F64(value)),
+    ending_values: @ending_values[..=@capacity].map(value => scale * F64(value)),
   }
 }
 
@@ -132,7 +133,7 @@ fn SmallDam.pool_of(self, week: SmallWeek) -> Units {
 
 // Rejects about a third of the releases, and sometimes 0 too, if there's a unit in storage that
 // the pool doesn't hold back.
-pub fn SmallDam.earn(self, proposal: Proposal) -> F64? {
+pub fn SmallDam.earn(self, proposal: Proposal, scale: F64 = 1.0) -> F64? {
   var rng =
     random.new(((Int(@seed) * 8 + proposal.week) * 8 + proposal.storage) * 8 + proposal.release)
   week = @weeks[proposal.week]
@@ -144,7 +145,7 @@ pub fn SmallDam.earn(self, proposal: Proposal) -> F64? {
   }
 
   if proposal.release != always_accepted and rng.below(3) == 0 { return none }
-  F64(rng.below(60) - 10)
+  scale * F64(rng.below(60) - 10)
 }
 
 pub type FewConditions = Int where 1 <= it <= 3
@@ -159,11 +160,12 @@ pub data SmallSpells {
   ending_values: [[i8; 6]; 3],
 }
 
-pub fn SmallSpells.dam(self) -> ConditionalDam {
-  var dam = @small.dam().with_one_condition()
+pub fn SmallSpells.dam(self, scale: F64 = 1.0) -> ConditionalDam {
+  var dam = @small.dam(scale).with_one_condition()
   dam.conditions = @conditions
-  dam.ending_values =
-    @ending_values[..@conditions].map(values => values[..=dam.capacity].map(value => F64(value)))
+  dam.ending_values = @ending_values[..@conditions].map(
+    values => values[..=dam.capacity].map(value => scale * F64(value))
+  )
   for number, edit week in dam.weeks {
     week.outlooks = @outlooks[number][..@conditions].map(drawn => {
       var inflows = drawn.inflows.map(((units, weight)) => Inflow { units, weight: F64(weight) })
