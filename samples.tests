@@ -1,10 +1,11 @@
-// Dams and turbine models that several tests share.
+// Dams, turbine models and lookups that several tests share.
 
 import random
 import ./conditions { ConditionalDam, ConditionalWeek, Outlook }
 import ./dam { Dam, Week }
 import ./inputs { Inflow }
 import ./offers { Proposal }
+import ./plan { Plan }
 import ./water { Units }
 
 // Numbers that aren't amounts of water.
@@ -84,6 +85,15 @@ pub fn one_a_unit(proposal: Proposal) -> F64? { F64(proposal.release) }
 
 pub fn at_prices(proposal: Proposal, prices: [F64]) -> F64? {
   prices[proposal.week] * F64(proposal.release)
+}
+
+// These two read a plan for storages 0 to 4.
+pub fn values_in(plan: Plan, week: Int, condition: Int) -> List<F64> {
+  List.filled_by(5, storage => plan.value_in(week, storage, condition) else panic("it's there"))
+}
+
+pub fn releases_for(plan: Plan, week: Int, inflow: Int) -> List<Units> {
+  List.filled_by(5, storage => plan.release(week, storage, inflow) else panic("it's there"))
 }
 
 // Amounts are small, so that full and empty reservoirs, shortages and ties are all common.
