@@ -18,8 +18,6 @@ diff - dist/stops.txt << 'END'
 // replay_with_conditions may stop: uses the heap (List<Sample>)
 END
 
-# conditions.c gives a week's fields by position and leaves out its pool, as an older caller may.
-# -Wextra warns of that.
 for program in tests full_size conditions pools flat_price planner spells spells_tests; do
   cc -O2 -Wall -Wextra -iquote dist/c "hosts/c/$program.c" dist/c/reservoir_rt.c \
     dist/c/libreservoir.a -pthread -lm -o "dist/$program"

@@ -1,10 +1,9 @@
 // Tests the calls for a dam that has conditions, on a small one and then at full size.
 #include <math.h>
 #include <stdlib.h>
-#include <string.h>
 #include "expect.h"
 #include "reservoir.h"
-#include "ties.h"
+#include "solver.h"
 
 enum { DRY, WET };
 
@@ -27,13 +26,6 @@ static const reservoir_ConditionalDam small_dam = {
 static reservoir_F64OrNone five_then_one(void *questions, const reservoir_Proposal *proposal) {
   ++*(int *)questions;
   return (reservoir_F64OrNone){.is_some = true, .value = (proposal->week == 0 ? 5.0 : 1.0) * (double)proposal->release};
-}
-
-static bool has_message(const reservoir_Problem *problem, const char *expected) {
-  reservoir_Text text = reservoir_Problem_message(problem);
-  bool is_same = text.size == strlen(expected) && memcmp(text.data, expected, text.size) == 0;
-  reservoir_drop_Text(&text);
-  return is_same;
 }
 
 static void test_refusals(void) {
@@ -91,82 +83,55 @@ static void test_small_dam(void) {
 enum { WEEKS = 52, CAPACITY = 2000, CONDITIONS = 3, INFLOWS = 8, MAX_RELEASE = 150, REQUIRED = 60, YEARS = 2000 };
 enum { SHORTAGE_COST = 900 };
 
-static reservoir_Inflow inflows[CONDITIONS][INFLOWS];
-static double next_weights[WEEKS][CONDITIONS][CONDITIONS];
-
-// The plain solver's own values. Those after the last week are the ending values.
-static double values[WEEKS + 1][CONDITIONS][CAPACITY + 1];
-
-static double earnings(int64_t storage, int64_t release) {
-  return sqrt((double)release) * (double)(CAPACITY + storage);
-}
-
 static reservoir_F64OrNone earn(void *context, const reservoir_Proposal *proposal) {
   (void)context;
-  return (reservoir_F64OrNone){.is_some = true, .value = earnings(proposal->storage, proposal->release)};
+  double earnings = sqrt((double)proposal->release) * (double)(CAPACITY + proposal->storage);
+  return (reservoir_F64OrNone){.is_some = true, .value = earnings};
 }
 
 // Each condition has its own inflows and ending values, and next weights that move with the week.
+static reservoir_Inflow scenario(int condition, int i) { return (reservoir_Inflow){(condition + 1) * (9 * i + 4), i + 1}; }
+
+static double ending_value(int condition, int storage) { return 400.0 * storage / (condition + 1); }
+
+static double next_weight(int week, int condition, int next) {
+  return next == condition ? 9 : (week + 2 * condition + next) % 3;
+}
+
+// A caller that was written before there were pools may give a week's fields by position, and stop short of
+// the pool. It still has to compile, and get a plan with no pools. So don't fill in the field that -Wextra misses.
+#pragma GCC diagnostic push
+#pragma GCC diagnostic ignored "-Wmissing-field-initializers"
+static reservoir_ConditionalWeek week_of_an_older_caller(reservoir_Outlook *outlooks) {
+  return (reservoir_ConditionalWeek){{outlooks, CONDITIONS, 0}, REQUIRED, MAX_RELEASE, SHORTAGE_COST};
+}
+#pragma GCC diagnostic pop
+
 static reservoir_Plan make_large_plan(void) {
+  static reservoir_Inflow inflows[CONDITIONS][INFLOWS];
+  static double ending_values[CONDITIONS][CAPACITY + 1], next_weights[WEEKS][CONDITIONS][CONDITIONS];
   static reservoir_Outlook outlooks[WEEKS][CONDITIONS];
   reservoir_ConditionalWeek weeks[WEEKS];
   reservoir_F64List endings[CONDITIONS];
   for (int condition = 0; condition < CONDITIONS; condition++) {
-    for (int i = 0; i < INFLOWS; i++) inflows[condition][i] = (reservoir_Inflow){(condition + 1) * (9 * i + 4), i + 1};
+    for (int i = 0; i < INFLOWS; i++) inflows[condition][i] = scenario(condition, i);
     for (int storage = 0; storage <= CAPACITY; storage++) {
-      values[WEEKS][condition][storage] = 400.0 * storage / (condition + 1);
+      ending_values[condition][storage] = ending_value(condition, storage);
     }
-    endings[condition] = (reservoir_F64List){values[WEEKS][condition], CAPACITY + 1, 0};
+    endings[condition] = (reservoir_F64List){ending_values[condition], CAPACITY + 1, 0};
   }
   for (int week = 0; week < WEEKS; week++) {
     for (int condition = 0; condition < CONDITIONS; condition++) {
       double *weights = next_weights[week][condition];
-      for (int next = 0; next < CONDITIONS; next++) {
-        weights[next] = next == condition ? 9 : (week + 2 * condition + next) % 3;
-      }
+      for (int next = 0; next < CONDITIONS; next++) weights[next] = next_weight(week, condition, next);
       outlooks[week][condition] = (reservoir_Outlook){{inflows[condition], INFLOWS, 0}, {weights, CONDITIONS, 0}};
     }
-    weeks[week] = (reservoir_ConditionalWeek){{outlooks[week], CONDITIONS, 0}, REQUIRED, MAX_RELEASE, SHORTAGE_COST};
+    weeks[week] = week_of_an_older_caller(outlooks[week]);
   }
   reservoir_ConditionalDam dam = {CAPACITY, CONDITIONS, {weeks, WEEKS, 0}, {endings, CONDITIONS, 0}};
   reservoir_PlanOrProblem made = reservoir_Plan_with_conditions(&dam, earn, NULL);
   EXPECT(made.kind == reservoir_PlanOrProblem_ok);
   return made.ok;
-}
-
-// A release is worth what it earns, less the cost of a shortage, plus the worth of what it leaves in
-// whichever condition comes next.
-static Tried try_release(int week, int storage, int condition, int inflow, int release) {
-  int left = storage + inflow - (release > REQUIRED ? release : REQUIRED);
-  double now = earnings(storage, release) + (left < 0 ? SHORTAGE_COST * left : 0), later = 0, total = 0;
-  int kept = left < 0 ? 0 : left > CAPACITY ? CAPACITY : left;
-  for (int next = 0; next < CONDITIONS; next++) {
-    later += next_weights[week][condition][next] * values[week + 1][next][kept];
-    total += next_weights[week][condition][next];
-  }
-  return (Tried){earnings(storage, release), kept, now + later / total};
-}
-
-// Values reach a few million, so this is far above their rounding and far below a unit's worth.
-static bool is_near(double a, double b) { return fabs(a - b) <= 1e-6; }
-
-// Tries every release for each inflow, and expects the table's to be the smallest that's tied.
-static void check_row(const reservoir_Plan *plan, int week, int storage, int condition) {
-  double sum = 0, total = 0;
-  for (int i = 0; i < INFLOWS; i++) {
-    int inflow = (int)inflows[condition][i].units;
-    Tried tried[MAX_RELEASE + 1];
-    int count = 0;
-    for (int release = 0; release <= MAX_RELEASE && release <= storage + inflow; release++) {
-      tried[count++] = try_release(week, storage, condition, inflow, release);
-    }
-    int chosen = (int)reservoir_Plan_release_in(plan, week, storage, condition, inflow).value;
-    EXPECT(is_the_choice(chosen, tried, count));
-    sum += inflows[condition][i].weight * best_worth(tried, count);
-    total += inflows[condition][i].weight;
-  }
-  values[week][condition][storage] = sum / total;
-  EXPECT(is_near(reservoir_Plan_value_in(plan, week, storage, condition).value, sum / total));
 }
 
 // Follows one reservoir through all the years, with no break between them.
@@ -197,11 +162,11 @@ static void check_end_to_end(const reservoir_Plan *plan) {
 
 static void test_large_dam(void) {
   reservoir_Plan plan = make_large_plan();
-  for (int week = WEEKS - 1; week >= 0; week--) {
-    for (int condition = 0; condition < CONDITIONS; condition++) {
-      for (int storage = 0; storage <= CAPACITY; storage++) check_row(&plan, week, storage, condition);
-    }
-  }
+  check_against_solver(&plan, &(PlainDam){
+    .weeks = WEEKS, .capacity = CAPACITY, .max_release = MAX_RELEASE, .required_flow = REQUIRED,
+    .shortage_cost = SHORTAGE_COST, .scenarios = INFLOWS, .scenario = scenario, .earn = earn,
+    .ending_value = ending_value, .conditions = CONDITIONS, .next_weight = next_weight,
+  });
   check_end_to_end(&plan);
   reservoir_drop_Plan(&plan);
 }

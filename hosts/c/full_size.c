@@ -3,7 +3,7 @@
 #include <stdlib.h>
 #include "expect.h"
 #include "reservoir.h"
-#include "ties.h"
+#include "solver.h"
 
 enum { WEEKS = 52, CAPACITY = 2000, MAX_RELEASE = 150, INFLOWS = 20, REQUIRED = 60, YEARS = 2000 };
 enum { SHORTAGE_COST = 900 };
@@ -22,13 +22,16 @@ static bool is_accepted(int64_t week, int64_t storage, int64_t release) {
   return earn(NULL, &(reservoir_Proposal){.week = week, .storage = storage, .release = release}).is_some;
 }
 
-static reservoir_Inflow scenario(int i) { return (reservoir_Inflow){.units = 10 * i + 5, .weight = INFLOWS - i}; }
+static reservoir_Inflow scenario(int condition, int i) {
+  (void)condition;
+  return (reservoir_Inflow){.units = 10 * i + 5, .weight = INFLOWS - i};
+}
 
 static reservoir_Plan make_plan(void) {
   static reservoir_Inflow inflows[INFLOWS];
   static reservoir_Week weeks[WEEKS];
   static double ending_values[CAPACITY + 1];
-  for (int i = 0; i < INFLOWS; i++) inflows[i] = scenario(i);
+  for (int i = 0; i < INFLOWS; i++) inflows[i] = scenario(0, i);
   for (int week = 0; week < WEEKS; week++) {
     weeks[week] = (reservoir_Week){
       .inflows = {inflows, INFLOWS, 0}, .required_flow = REQUIRED, .max_release = MAX_RELEASE,
@@ -51,60 +54,6 @@ static void check_table(const reservoir_Plan *plan) {
         EXPECT(release.is_some && is_accepted(week, storage, release.value));
         EXPECT(release.value <= storage + inflow && release.value <= MAX_RELEASE);
       }
-    }
-  }
-}
-
-// A release is worth what it earns, less the cost of a shortage, plus the worth of the water that it leaves.
-static Tried try_release(double earnings, int available, int release, const double *later) {
-  int left = available - (release > REQUIRED ? release : REQUIRED);
-  if (left < 0) return (Tried){earnings, 0, earnings + SHORTAGE_COST * left + later[0]};
-  if (left > CAPACITY) left = CAPACITY;
-  return (Tried){earnings, left, earnings + later[left]};
-}
-
-// Values reach a few million, so this is far above their rounding and far below a unit's worth.
-static bool is_near(double a, double b) { return fabs(a - b) <= 1e-6; }
-
-// Tries every release for each inflow, expects the table's to be the smallest that's tied, and
-// returns the expected value.
-static double check_row(const reservoir_Plan *plan, int week, int storage, const double *later) {
-  reservoir_F64OrNone answers[MAX_RELEASE + 1];
-  for (int release = 0; release <= MAX_RELEASE; release++) {
-    answers[release] = earn(NULL, &(reservoir_Proposal){.week = week, .storage = storage, .release = release});
-  }
-
-  double sum = 0, weights = 0;
-  for (int i = 0; i < INFLOWS; i++) {
-    reservoir_Inflow inflow = scenario(i);
-    int available = storage + (int)inflow.units;
-    Tried tried[MAX_RELEASE + 1];
-    int count = 0;
-    for (int release = 0; release <= MAX_RELEASE && release <= available; release++) {
-      tried[count++] = try_release(answers[release].value, available, release, later);
-      if (!answers[release].is_some) tried[release].worth = -INFINITY;
-    }
-    int chosen = (int)reservoir_Plan_release(plan, week, storage, inflow.units).value;
-    EXPECT(is_the_choice(chosen, tried, count));
-    sum += inflow.weight * best_worth(tried, count);
-    weights += inflow.weight;
-  }
-  return sum / weights;
-}
-
-// Solves the year again, plainly and from its own values, and compares each answer with the plan's.
-static void check_values(const reservoir_Plan *plan) {
-  static double values[WEEKS + 1][CAPACITY + 1];
-  for (int week = WEEKS - 1; week >= 0; week--) {
-    double *now = values[week];
-    for (int storage = 0; storage <= CAPACITY; storage++) {
-      now[storage] = check_row(plan, week, storage, values[week + 1]);
-      reservoir_F64OrNone value = reservoir_Plan_value(plan, week, storage);
-      EXPECT(value.is_some && is_near(value.value, now[storage]));
-    }
-    for (int storage = 0; storage < CAPACITY; storage++) {
-      reservoir_F64OrNone extra = reservoir_Plan_water_value(plan, week, storage);
-      EXPECT(extra.is_some && is_near(extra.value, now[storage + 1] - now[storage]));
     }
   }
 }
@@ -145,7 +94,10 @@ static void check_replay(const reservoir_Plan *plan) {
 int main(void) {
   reservoir_Plan plan = make_plan();
   check_table(&plan);
-  check_values(&plan);
+  check_against_solver(&plan, &(PlainDam){
+    .weeks = WEEKS, .capacity = CAPACITY, .max_release = MAX_RELEASE, .required_flow = REQUIRED,
+    .shortage_cost = SHORTAGE_COST, .scenarios = INFLOWS, .scenario = scenario, .earn = earn,
+  });
   check_replay(&plan);
   reservoir_drop_Plan(&plan);
 }

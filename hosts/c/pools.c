@@ -1,10 +1,9 @@
 // Tests minimum pools, on a small dam and then at full size.
 #include <math.h>
 #include <stdlib.h>
-#include <string.h>
 #include "expect.h"
 #include "reservoir.h"
-#include "ties.h"
+#include "solver.h"
 
 static int questions;
 
@@ -29,13 +28,6 @@ static reservoir_PlanOrProblem plan_small_dam(int64_t first_pool, int64_t second
   reservoir_Dam dam = {.capacity = 4, .weeks = {weeks, 2, 0}, .ending_values = {ending_values, 5, 0}};
   questions = 0;
   return reservoir_Plan_new(&dam, must_run_at_2, NULL);
-}
-
-static bool has_message(const reservoir_Problem *problem, const char *expected) {
-  reservoir_Text text = reservoir_Problem_message(problem);
-  bool is_same = text.size == strlen(expected) && memcmp(text.data, expected, text.size) == 0;
-  reservoir_drop_Text(&text);
-  return is_same;
 }
 
 static void test_small_dam(void) {
@@ -63,20 +55,21 @@ enum { WEEKS = 52, CAPACITY = 2000, MAX_RELEASE = 150, INFLOWS = 10, REQUIRED = 
 // The pool rises from 0 to the capacity by the middle of the year, and then falls.
 static int pool_in(int week) { return CAPACITY - CAPACITY * abs(week - WEEKS / 2) / (WEEKS / 2); }
 
-static int scenario(int i) { return 20 * i + 5; }
-
-static double earnings(int64_t release) { return 1000 * sqrt((double)release); }
+static reservoir_Inflow scenario(int condition, int i) {
+  (void)condition;
+  return (reservoir_Inflow){.units = 20 * i + 5, .weight = 1};
+}
 
 static reservoir_F64OrNone earn(void *context, const reservoir_Proposal *proposal) {
   (void)context;
-  return (reservoir_F64OrNone){.is_some = true, .value = earnings(proposal->release)};
+  return (reservoir_F64OrNone){.is_some = true, .value = 1000 * sqrt((double)proposal->release)};
 }
 
 static reservoir_Plan make_large_plan(void) {
   static double ending_values[CAPACITY + 1];
   reservoir_Inflow inflows[INFLOWS];
   reservoir_Week weeks[WEEKS];
-  for (int i = 0; i < INFLOWS; i++) inflows[i] = (reservoir_Inflow){.units = scenario(i), .weight = 1};
+  for (int i = 0; i < INFLOWS; i++) inflows[i] = scenario(0, i);
   for (int week = 0; week < WEEKS; week++) {
     weeks[week] = (reservoir_Week){
       .inflows = {inflows, INFLOWS, 0}, .required_flow = REQUIRED, .max_release = MAX_RELEASE,
@@ -89,44 +82,6 @@ static reservoir_Plan make_large_plan(void) {
   reservoir_PlanOrProblem made = reservoir_Plan_new(&dam, earn, NULL);
   EXPECT(made.kind == reservoir_PlanOrProblem_ok);
   return made.ok;
-}
-
-static int left_by(int available, int release) {
-  int left = available - (release > REQUIRED ? release : REQUIRED);
-  return left < 0 ? 0 : left > CAPACITY ? CAPACITY : left;
-}
-
-// What a release earns plus the worth of the water that it leaves. It's out of the question if it
-// ends the week below the pool, and lower than releasing nothing would.
-static double worth(int week, int available, int release, const double *later) {
-  int left = left_by(available, release);
-  if (left < pool_in(week) && left < left_by(available, 0)) return -INFINITY;
-  return earnings(release) + later[left];
-}
-
-// Values reach about a million, so this is far above their rounding and far below a unit's worth.
-static bool is_near(double a, double b) { return fabs(a - b) <= 1e-6; }
-
-// Solves the year again, plainly and from its own values, and compares each answer with the plan's.
-static void check_values(const reservoir_Plan *plan) {
-  static double values[WEEKS + 1][CAPACITY + 1];
-  for (int week = WEEKS - 1; week >= 0; week--) {
-    for (int storage = 0; storage <= CAPACITY; storage++) {
-      for (int i = 0; i < INFLOWS; i++) {
-        int available = storage + scenario(i);
-        Tried tried[MAX_RELEASE + 1];
-        int count = 0;
-        for (int release = 0; release <= MAX_RELEASE && release <= available; release++) {
-          double total = worth(week, available, release, values[week + 1]);
-          tried[count++] = (Tried){earnings(release), left_by(available, release), total};
-        }
-        int chosen = (int)reservoir_Plan_release(plan, week, storage, scenario(i)).value;
-        EXPECT(is_the_choice(chosen, tried, count));
-        values[week][storage] += best_worth(tried, count) / INFLOWS;
-      }
-      EXPECT(is_near(reservoir_Plan_value(plan, week, storage).value, values[week][storage]));
-    }
-  }
 }
 
 static void check_weeks_under(const reservoir_Replay *shown) {
@@ -175,7 +130,10 @@ static void check_replay(const reservoir_Plan *plan) {
 int main(void) {
   test_small_dam();
   reservoir_Plan plan = make_large_plan();
-  check_values(&plan);
+  check_against_solver(&plan, &(PlainDam){
+    .weeks = WEEKS, .capacity = CAPACITY, .max_release = MAX_RELEASE, .required_flow = REQUIRED,
+    .scenarios = INFLOWS, .scenario = scenario, .earn = earn, .minimum_pool = pool_in,
+  });
   check_replay(&plan);
   reservoir_drop_Plan(&plan);
 }

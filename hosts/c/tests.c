@@ -1,7 +1,6 @@
 // Tests what only a caller in C can see: the callback, errors, stops and memory.
 #include <math.h>
 #include <pthread.h>
-#include <string.h>
 #include "expect.h"
 #include "reservoir.h"
 
@@ -33,13 +32,6 @@ static reservoir_Plan plan_for(Market market) {
   reservoir_PlanOrProblem made = reservoir_Plan_new(&dam, earn, &market);
   EXPECT(made.kind == reservoir_PlanOrProblem_ok);
   return made.ok;
-}
-
-static bool has_message(const reservoir_Problem *problem, const char *expected) {
-  reservoir_Text text = reservoir_Problem_message(problem);
-  bool is_same = text.size == strlen(expected) && memcmp(text.data, expected, text.size) == 0;
-  reservoir_drop_Text(&text);
-  return is_same;
 }
 
 static void test_table(void) {
