@@ -1,13 +1,59 @@
 # reservoir
-A library, called from C, that chooses a hydroelectric dam's weekly releases. It works backward
-through a year of uncertain inflows, by stochastic dynamic programming over whole storage units, and
-asks your model what each release earns at each water level. It gives you a release table and the
-value of extra stored water, and replays sample years to find the weeks when the river goes short. If
-dry and wet spells last on your river, [conditions](#dry-and-wet-spells) let it plan for them. If
-your licence sets a lowest lake level, give each week a [minimum pool](#minimum-pools).
+Planners at a hydroelectric dam have to weigh generating now against saving water for a dry month.
+This library, which you call from C, does that for each week of a year. You describe the dam and the
+inflows that each week might bring, and your own model says what any release would earn. The library
+works backward through the year, by stochastic dynamic programming, and tells you how much to release
+and what stored water is worth. You can then replay sample years to see when the river would go short.
 
-## Using it
-Save this as example.c.
+## Planning a year
+You count water in whole units, of any size that you like, and money in any one currency. Weeks, and
+everything else that's numbered, are counted from 0.
+
+**First describe the dam.** A `Dam` has a capacity, a list of any number of weeks, and an *ending
+value* for each *storage*, which is an amount in the lake from 0 to the capacity. An ending value says
+what it's worth to finish the year with that much. If they're all the same, the plan saves nothing for
+next year. Each `Week` has these fields.
+
+| Field | What it means |
+|-|-|
+| `inflows` | These are the week's *scenarios*. Each is an inflow that might come, with a weight that says how likely it is beside the others. |
+| `max_release` | A *release* is the water that goes through the turbines, and this is its limit. |
+| `required_flow` | The river gets this much before any water is saved. Whatever part the turbines don't carry is *spilled* past them, and earns nothing. |
+| `shortage_cost` | If there's too little water for that flow, the river goes short, and each missing unit costs this much. **If you leave it at 0, the plan saves nothing for that week's river.** |
+| `minimum_pool` | The plan sells no water from below this storage, except what the river needs anyway. Leave it at 0 unless you need a [pool](#minimum-pools). |
+
+If you fill in a week field by field, zero it first. Otherwise a field that you skip, such as the pool,
+holds whatever was in that memory. An initializer sets the fields that it leaves out to 0.
+
+**Then write your model,** which is a function called `earn`. It's given a *proposal*, made of a week,
+the storage as that week begins, and a release. It returns what that release earns, or else rejects it.
+At each storage it has to accept some release that needs no inflow, which is usually 0.
+
+**Then make the plan.** A plan is a table with a release for each week, storage and inflow. A release
+is *allowed* if your model accepts it, it's within the week's limit, there's water for it and it keeps
+to the pool. Its *worth* is what it earns, plus the expected value of the water that it leaves. The
+table takes the allowed release that's worth most, or the smallest that's [tied](#ties) with it.
+
+| Call | What it does |
+|-|-|
+| `reservoir_Plan_new` | It makes a plan from a dam and your `earn`, or returns a `Problem` that says what to correct. |
+| `reservoir_Plan_release` | It looks up the release for a week, a starting storage and that week's inflow. |
+| `reservoir_Plan_value` | It gives the *value* of a storage as a week begins. That's what the rest of the year is expected to earn, less the cost of shortages, plus the ending value. |
+| `reservoir_Plan_water_value` | It gives the *water value*, which is what one more stored unit would add to the value. |
+
+## Replaying a year
+A *sample year* has one inflow for each week, and usually comes from your river's record.
+`reservoir_replay` follows the table through each sample year, from a starting storage that you give.
+`reservoir_replay_end_to_end` does the same, but starts each later year with what the one before left.
+Either returns three lists.
+- `years` shows each week's storage, release, spill, shortage and earnings.
+- `threats` has each *threat*, which is a week in which the river went short in some sample year. It
+  says in how many years that happened, and by how much at worst.
+- `under_pool` says the same of each week that ended below its minimum pool.
+
+## An example
+This plans two weeks for a lake of 4 units, and then replays a drought. Save it as example.c, and run
+the commands below it in this folder.
 ```c
 #include <stdio.h>
 #include "reservoir.h"
@@ -62,118 +108,61 @@ Release 2
 A fourth unit is worth 19.375
 Week 1 is short by up to 1
 ```
-hosts/c/planner.c is a fuller caller, with 52 weeks, a turbine curve and 40 years of inflows. Build
-it in the same way.
-
-| Call | What it gives |
-|-|-|
-| `reservoir_Plan_new` | A plan, from a dam and your `earn` function |
-| `reservoir_Plan_release` | The table's release for a week, a starting storage and that week's inflow |
-| `reservoir_Plan_value` | What the rest of the year is expected to be worth, for a week and a storage |
-| `reservoir_Plan_water_value` | What one more stored unit adds to that |
-| `reservoir_replay` | Each week of each sample year, and the weeks in which any of them went short or ended under its pool |
-| `reservoir_replay_end_to_end` | The same, but each year after the first begins with what the one before left |
-
-out/reservoir.h describes each field. Weeks, conditions, scenarios and sample years are counted from 0.
-- **The river** gets release plus spill. Whatever part of its required flow the turbines don't carry
-  is spilled. Set `shortage_cost`, or the plan saves nothing for a later dry week.
-- **Every value has to be from -1e15 to 1e15,** since a double has 16 digits, and beyond that the plan
-  would lose sight of what water earns. An ending value outside that range is refused with
-  `bad_ending_value`. If an expected value is outside it, planning fails with `overflow`, which names
-  the latest such week and its lowest such storage.
-- **If you meet that limit,** lower the shortage costs from that week on, or bring the ending values
-  nearer to 0. For "the river comes first", don't write 1e30, but a cost such as 1,000 times the most
-  that a unit can earn. Adding the same amount to every ending value changes no choice, apart from
-  rounding. If the earnings themselves are that large, count all money in a larger unit. Near the
-  limit, values go in steps of 0.125, so stay well inside it if smaller differences matter to you.
-- **`earn`** has to accept, at each storage, some release that needs no inflow, which is usually 0.
-  It also has to keep to the week's pool. Otherwise planning fails, and says where.
-- **An inflow that isn't one of the week's** gets the release for the next drier one, or for no
-  inflow. That's always possible, but may not be the best. To give an inflow its own entry in the
-  table, list it with a weight of 0.
-- **An amount of water runs from 0 to 2^56.** Planning refuses any other capacity, required flow,
-  release limit or scenario inflow, even at a weight of 0, before it asks your model anything. A
-  replay refuses any other starting storage or sample inflow, and the plan can still be used. The
-  problem says which number to correct, so mend a record's gaps and negative inflows first. A lookup
-  for such an inflow gives none, as one outside the table does.
-- **Running out of memory aborts the process,** unless you make the call inside `reservoir_TRY`.
-- **Time** grows with weeks × storages × distinct inflows × releases. With 52 weeks, a capacity of
-  2,000, 20 inflows and releases up to 150, a plan takes under a second and 50 MB. With 6,000, 40 and
-  400, it takes about 10 seconds and 200 MB.
-
-## Ties
-At a flat price, selling now or later is often worth the same. So that rounding doesn't decide, each
-entry of the table has a **margin**: a billionth of the most that any allowed release earns that week,
-at that storage and inflow. If none earns more than 0, it's 0.
-- **A release is tied** if its worth is at most the margin below the best. The smallest tied release is
-  chosen, which keeps the water for the river.
-- **Of releases that leave the same water,** the one that earns more wins, however small the difference.
-- **Values and water values go by the best worth,** so margins don't build up in them. The table may
-  earn less than a value, by at most the margin in each week.
-- **Rounding can still decide** at the margin's edge, or where values dwarf a week's earnings. That
-  begins once they're about a million times as large, as with a huge shortage cost or ending value.
+out/reservoir.h describes every call and field. hosts/c/planner.c is a fuller caller to copy, with 52
+weeks, a turbine curve and 40 years of inflows. You build it in the same way.
 
 ## Minimum pools
-Set `minimum_pool` in a `Week` or a `ConditionalWeek`, from 0 to the capacity. The plan then holds
-water back to end that week with at least so much, counting the week's inflow, however much selling
-it would earn. Values and water values allow for that. A pool of 0 changes nothing.
-- **A pool binds only its own week. To fill the lake ahead of time, raise the earlier weeks' pools.**
-  Otherwise the plan may empty the lake the week before, since water that a pool holds back can't be
-  sold then.
-- **The river still comes first.** Its required flow is met even from below the pool, and the turbines
-  may carry that flow, but no more.
-- **A lake that's too low** keeps all that the river leaves. That isn't a shortage, has no cost and
-  isn't among a replay's threats.
-- **Use a replay's `under_pool` to see which earlier pools to raise,** since entering your licence's
-  levels isn't enough to keep to them. It lists each week that ended below its pool in some sample
-  year, earliest first, with `years_under` and `worst_depth`. Ending exactly at the pool doesn't count.
-  Raise the pools of the weeks before a listed one, and then plan and replay again.
-- **At or below the pool, `earn` has to accept** 0, or some release that the storage can supply and
-  that's within the required flow. If the pool rules out all that it accepts for a week with no
-  inflow, planning fails with `no_release_keeps_pool`, which names the week and the storage.
-- **An unlisted inflow** still gets the release for the next drier one. That keeps to the pool too,
-  but may hold back more than it needs to.
-- **A pool that's out of range** is refused with `bad_minimum_pool`, which names the week.
-- **An older caller** needs only to be recompiled, since an initializer that leaves the field out sets
-  it to 0. But a week that's filled in field by field has to be zeroed first.
+If your licence sets a lowest lake level, give each week a `minimum_pool`, from 0 to the capacity. The
+plan then holds water back to end that week with at least so much, counting the week's inflow, however
+much selling it would earn. Values and water values allow for that.
+- **A pool binds only its own week, so entering your licence's levels isn't enough to keep to them.**
+  The plan may even empty the lake the week before, since water that a pool holds back can't be sold
+  then. To fill the lake ahead of time, raise the earlier weeks' pools.
+- **A replay's `under_pool` shows which pools to raise.** Raise those of the weeks before a listed one,
+  and then plan and replay again. A week that ends exactly at its pool isn't listed.
+- **The river comes before the pool.** Its required flow is met even from below the pool, and the
+  turbines may carry that flow, but no more.
+- **A lake that's too low keeps all that the river leaves.** That isn't a shortage, so it has no cost
+  and isn't a threat.
+- **At or below the pool, `earn` has to accept 0,** or else some release that the storage can supply and
+  that's within the required flow. That's so even if every scenario brings plenty. For example, a model
+  that makes a full lake release something can't have a pool at the capacity and no required flow.
 
 ## Dry and wet spells
-A plan without conditions expects every drought to end next week. To do better, give it a
-`ConditionalDam`, with conditions such as dry, normal and wet. Each week has an `Outlook` for each
-condition, with its inflow scenarios and a weight for each condition that may come next. Each
-condition also has its own ending values, and the last week's next weights choose among them.
+The plans above expect every drought to end next week. So they understate a long one, and only a replay
+of real years shows that risk. To do better, divide the river's states into *conditions*, such as dry,
+normal and wet, and describe a `ConditionalDam`.
+
+Each of its weeks has an `Outlook` for each condition. That holds the condition's scenarios, and its
+*next weights*, which say how likely each condition is to come next. The week's other fields, its pool
+included, are the same in every condition. Each condition has its own ending values, and the last
+week's next weights choose among them.
 
 | Call | How it differs |
 |-|-|
-| `reservoir_Plan_with_conditions` | It takes a `ConditionalDam`, and the same `earn` |
-| `reservoir_Plan_release_in`, `_value_in`, `_water_value_in` | Each takes a condition after the storage |
-| `reservoir_replay_with_conditions` | Each sample week gives its condition, and each step shows it |
-| `reservoir_replay_end_to_end_with_conditions` | The same, with the years run end to end |
+| `reservoir_Plan_with_conditions` | It takes a `ConditionalDam`, and the same `earn`. |
+| `reservoir_Plan_release_in`, `_value_in`, `_water_value_in` | Each takes a condition after the storage. |
+| `reservoir_replay_with_conditions` | Each sample week gives its condition, and the replay shows it. |
+| `reservoir_replay_end_to_end_with_conditions` | It does the same, with the years run end to end. |
 
-- **A release is chosen** knowing this week's condition and inflow. The next condition goes by the
-  next weights alone, whatever the inflow.
-- **A condition is never guessed.** If a plan has several, a lookup that gives no condition gets none,
-  and such a replay is refused with `conditions_needed`.
-- **Problems name the condition** where it matters, as `overflow_in` does in place of `overflow`.
-- **`earn`** is still asked about each proposal at most once. The rest of the time, and the memory,
-  grow with the number of conditions: with 3, the smaller dam above takes about 2 seconds and 120 MB.
-  Each next weight that isn't 0 also costs one pass over the storages.
+A release is chosen knowing this week's condition and inflow. The next condition goes by the next
+weights alone, whatever the inflow. The library never guesses a condition: if a plan has several, a
+lookup that gives no condition gets none, and such a replay is refused with `conditions_needed`.
 
 ### Getting conditions from a record
 hosts/c/spells.c is a worked example, which you build like the first. It uses only what was known as
-each week began, since a condition that goes by the whole year's inflow would flatter the plan. It
-refuses a record that has any inflow outside 0 to 2^56, such as a gap of -9999. It then names the
-earliest by the record's own year and week, and prints no results.
+each week began, since a condition that goes by the whole year's inflow would flatter the plan.
 1. **Choose a rule that looks back.** Here a week is dry, normal or wet by the inflow of the 13 weeks
-   before it. The thresholds are the thirds of an early part of the record, for that time of year.
-   But a week is always dry if its 13 weeks brought no more than they did in the driest of those base
-   years. On a river that runs dry, dry weeks may then be well over a third.
-2. **Count.** Go through the next part of the record. Each week adds its inflow to the scenarios of the
-   condition that it began in, and 1 to the next weight of the condition that followed. A condition
-   that never came in some week still needs an outlook, and the example shows one way to fill it.
+   before it. The thresholds are the thirds of the record's early years, for that time of year. But a
+   week is always dry if its 13 weeks brought no more than they did in the driest of those years. On a
+   river that runs dry, dry weeks may then be well over a third.
+2. **Count what followed.** Go through the next part of the record. Each week adds its inflow to the
+   scenarios of the condition that it began in, and 1 to the next weight of the condition that followed.
+   A condition that never came in some week still needs an outlook, and the example shows one way to
+   fill it.
 3. **Plan a few times,** each time taking a condition's ending values from its values in week 0.
-4. **Try it on years that it hasn't seen,** by the same rule, and end to end. On the example's made-up
-   river, that gives:
+4. **Try it on years that it hasn't seen,** by the same rule, and end to end. On its made-up river, the
+   example prints this.
 ```text
 One condition: 14 of 100 years go short, and a year earns 165932.
 Dry, normal and wet: 8 of 100 years go short, and a year earns 170692.
@@ -181,8 +170,78 @@ Dry, normal and wet: 8 of 100 years go short, and a year earns 170692.
 Under such a rule, a week's inflow does bear on the next condition, which the plan leaves out. So judge
 a rule by the replay, and not by the plan's own values.
 
+The example refuses a record that has any inflow outside 0 to 2^56, such as a gap that's marked -9999.
+It then names the earliest by the record's own year and week, and prints no results.
+
+## Edges and limits
+### Inflows that you didn't list
+An inflow that isn't one of the week's scenarios gets the release for the next drier one, or for no
+inflow. That release can always be made, and keeps to the pool, but it may not be the best. The week may
+keep or spill water that it could have sold, even the whole of an inflow that's just under the driest
+scenario. To give an inflow its own entry in the table, list it with a weight of 0.
+
+### Spills
+The dam never spills by choice, even if a high level costs money. Water is spilled only for the river's
+required flow, or because the lake is full. So a low ending value for a full lake won't make the plan
+spill to keep room for a flood.
+
+### Ties
+At a flat price, selling now or later is often worth the same. So that rounding doesn't decide, each
+entry of the table has a *margin*, which is a billionth of the most that any allowed release earns for
+that entry. If none earns more than 0, the margin is 0. A release is *tied* if its worth is at most the
+margin below the best.
+- **The smallest tied release is chosen,** which keeps the water for the river. But of releases that
+  leave the same water, the one that earns more wins, however small the difference.
+- **Values and water values go by the best worth,** so margins don't build up in them. The table may
+  earn less than a value, by at most the margin in each week.
+- **Leave out of `earn` any payment that no release changes.** A large fixed payment widens the margin,
+  and so can change releases. Take one week in which a unit earns 0.25, with 4 units that are worth
+  nothing afterward. The plan releases all 4, but only 3 if every release, even 0, earns 3e8 more.
+- **Rounding can still decide** at the margin's edge, or where values dwarf a week's earnings. That
+  begins once they're about a million times as large, as with a huge shortage cost or ending value.
+
+### Large sums of money
+Every value and ending value has to be from -1e15 to 1e15. A double has 16 digits, so beyond that the
+plan would lose sight of what water earns. Near the limit, values go in steps of 0.125, so stay well
+inside it if smaller differences matter to you.
+
+An ending value outside that range is refused with `bad_ending_value`. If a value is outside it,
+planning fails with `overflow`, which names the latest such week and its lowest such storage. There are
+three cures.
+- Lower the shortage costs from that week on. For "the river comes first", don't write 1e30, but a cost
+  such as 1,000 times the most that a unit can earn.
+- Bring the ending values nearer to 0. Adding the same amount to all of them changes no choice, apart
+  from rounding.
+- If the earnings themselves are that large, count all money in a larger unit.
+
+### Other problems
+A problem names the place to correct. If your dam has conditions, it names the condition where that
+matters, as `overflow_in` does in place of `overflow`.
+- **An amount of water runs from 0 to 2^56.** Planning refuses any other capacity, required flow,
+  release limit or scenario inflow, even at a weight of 0. A replay refuses any other starting storage
+  or sample inflow, and the plan can still be used. So mend a record's gaps and negative inflows first.
+  A lookup for such an inflow gives none, as one outside the table does.
+- **A pool below 0 or over the capacity** is refused with `bad_minimum_pool`, which names the week.
+- **Every storage needs an allowed release for a week with no inflow,** so that any year can be
+  replayed. Otherwise planning fails, and names the week and the storage. The problem is `no_release` if
+  your model rejected all that the storage can supply, and `no_release_keeps_pool` if it accepted some,
+  but the pool rules them out.
+- **Earnings that aren't finite** end the planning with `bad_earnings`, and don't count as a rejection.
+
+### Time and memory
+Planning time grows with weeks × storages × distinct inflows × releases. With 52 weeks, a capacity of
+2,000, 20 inflows and releases up to 150, a plan takes under a second and 50 MB. With 6,000, 40 and 400,
+it takes about 10 seconds and 200 MB.
+
+However many conditions there are, `earn` is asked about each proposal at most once. The rest of the
+time, and the memory, grow with their number: with 3, the smaller dam takes about 2 seconds and 120 MB.
+Each next weight that isn't 0 also costs one pass over the storages.
+
+**Running out of memory aborts the process,** unless you make the call inside `reservoir_TRY`.
+
 ## What's proved
-These hold for any plan that's made, in each of its conditions, and for any replay of it.
+The library is written in Stet, whose compiler proves claims about code for every input. These hold for
+any plan that's made, in each of its conditions, and for any replay of it.
 
 **Water**
 - Starting storage plus inflow equals release, spill and ending storage exactly. Each week starts
@@ -202,8 +261,6 @@ These hold for any plan that's made, in each of its conditions, and for any repl
   over the week's limit.
 
 **The best releases**
-- A release is *allowed* if your model accepts it, it's within the limit, there's water for it and it
-  keeps to the pool. Its *worth* is what it earns, plus the expected value of the water that it leaves.
 - No allowed release is worth more than the table's by over the [margin](#ties), and none leaves the
   same water and earns more. The table's is the smallest of which that's true.
 - No table of allowed releases, the plan's own included, is expected to earn more than the plan's
@@ -253,25 +310,25 @@ whole tables.
 - **The plan is compared only with tables of its own kind.** They go by week, storage, condition and
   one of that condition's inflows, and never spill by choice. Weeks' inflows are taken to bear on each
   other only through the conditions.
-- **A release may not be the best for an inflow that you didn't list.** The week may keep or spill
-  water that it could have sold.
+- **A release may not be the best for an [inflow that you didn't list](#inflows-that-you-didnt-list).**
 
 ## What's only tested
-- That a good dam gets a plan. The proofs would let planning fail with `overflow` or `overflow_in` for
-  any dam. Tests check that it does so only when a value is beyond the limit, and names the right place.
-- That the proofs' definitions match the spec. Plans are compared with a search of every future on
-  small dams, and with a plain solver in C on ones of 52 weeks and 2,000 units. Both sizes cover
-  conditions and pools, but only the small dams have the two together.
-- That at a flat price, the unit of money changes no release on small dams, and no count of shortages
-  on the fuller example's.
-- That a plan with one condition has exactly the releases, values and replays of one without.
-- That if several storages have no release, the one that's named is the latest week's lowest.
-- That adding the same amount to every ending value, within the limit, moves water values only by a
-  little rounding.
-- The words of each message.
-- That the worked example judges each week by the rule above, refuses a bad inflow, and uses none
-  before it has happened.
-- That each proposal reaches your `earn` intact and at most once, last week first. The proofs are
-  about `offers.ask`, the one line that calls it, which is proved never to get a proposal twice.
-- The interface to C, by the programs in hosts/c. test/hosts.sh also checks, from the header, that no
-  amount of water can abort a call on its way in.
+Tests check each of these, but no proof does.
+- A good dam gets a plan. The proofs would let planning fail with `overflow` or `overflow_in` for any
+  dam. Tests check that it does so only when a value is beyond the limit, and names the right place.
+- The proofs' definitions match the spec. Small dams are compared with a search of every future, in
+  plain_models.tests, and ones of 52 weeks and 2,000 units with a plain solver, in hosts/c/solver.h.
+  Both sizes cover conditions and pools, but only the small dams have the two together.
+- At a flat price, the unit of money changes no release on small dams, and no count of shortages on
+  planner.c's.
+- A plan with one condition has exactly the releases, values and replays of one without.
+- If several storages have no release, the one that's named is the latest week's lowest.
+- Adding the same amount to every ending value, within the limit, moves water values only by a little
+  rounding.
+- Each message has the right words, and the two examples above print what's shown.
+- spells.c judges each week by the rule above, refuses a bad inflow, and uses none before it has
+  happened.
+- Each proposal reaches your `earn` intact and at most once, last week first. The proofs are about
+  `offers.ask`, the one line that calls it, which is proved never to get a proposal twice.
+- The calls work from C, as the programs in hosts/c show. test/hosts.sh also checks, from the header,
+  that no amount of water can abort a call on its way in.

@@ -18,9 +18,13 @@ diff - dist/stops.txt << 'END'
 // replay_with_conditions may stop: uses the heap (List<Sample>)
 END
 
+compile() {
+  cc -O2 -Wall -Wextra -iquote dist/c "$1" dist/c/reservoir_rt.c dist/c/libreservoir.a \
+    -pthread -lm -o "$2"
+}
+
 for program in tests full_size conditions pools flat_price planner spells spells_tests; do
-  cc -O2 -Wall -Wextra -iquote dist/c "hosts/c/$program.c" dist/c/reservoir_rt.c \
-    dist/c/libreservoir.a -pthread -lm -o "dist/$program"
+  compile "hosts/c/$program.c" "dist/$program"
 done
 
 dist/tests
@@ -52,3 +56,10 @@ diff - dist/spells.txt << 'END'
 One condition: 14 of 100 years go short, and a year earns 165932.
 Dry, normal and wet: 8 of 100 years go short, and a year earns 170692.
 END
+
+# README.md's example prints what's shown below it.
+first_block() { sed -n "/^\`\`\`$1\$/,\$p" README.md | sed '1d; /^```$/,$d'; }
+first_block c > dist/example.c
+compile dist/example.c dist/example
+dist/example > dist/example.txt
+first_block text | diff - dist/example.txt
