@@ -158,6 +158,13 @@ pub fn solve(
       and release <= min(week.max_release, storage + week.wettest())
   }
 
+  // No proposal is asked about twice.
+  claim before offers.ask(_, storage, release, _) {
+    every offers.ask(_, past_storage, past_release, _) returned _ {
+      past_storage != storage or past_release != release
+    }
+  }
+
   wettest = week.wettest()
   rules = week.rules(capacity)
   var drafts = drafts_of(week, rules, later)
