@@ -109,6 +109,7 @@ pub fn collect(week: Size, storage: Units, most: Units, earn: fn(Proposal) -> F6
 
   var offers = List<Offer>()
   for release in 0..most + 1 {
+    // Each earlier question was about a smaller release, so none is repeated.
     invariant every ask(asked_week, asked_storage, asked_release, _) returned _ {
       asked_week == week and asked_storage == storage and asked_release < release
     }

@@ -152,6 +152,7 @@ export fn Plan.with_conditions(dam: ConditionalDam, earn: fn(Proposal) -> F64?) 
       )
     }
 
+    // This gives `is_for`, which ties a replay's rules to the ones that the caller gave.
     invariant every back, solved in stages {
       stage.are_for(solved, dam.weeks[dam.weeks.size - 1 - back], dam.capacity)
     }

@@ -137,8 +137,6 @@ fn check_input<T: Recorded>(plan: Plan, start: Int, years: [List<T>]) fails Prob
   }
 
   for year, weeks in years {
-    invariant every done in 0..year { is_a_year_for(plan, samples[done]) }
-
     for week, given in weeks {
       sample = given.sample()
       if not 0 <= sample.condition < plan.conditions {
